@@ -1,0 +1,16 @@
+# Notes
+
+## Open questions about the spec
+- **Is a query budget a count or an amount of money?** Some suppliers charge, so a budget has both a number of questions and a total of fees, and neither is exceeded.
+- **Is an answer "missing" if its supplier was never asked?** Most searches leave suppliers out on purpose, so no, unless the page is empty. An answer is missing if its supplier was asked and is still thinking, failed or was canceled.
+- **May rows that haven't been reported as seen change order?** A report can still be on its way when a page is published, so no: every published row keeps its order. Reports decide how high up a new row may go.
+- **What makes itineraries identical?** The same carriers, numbers, places and departure times, in the same order. The frontend has to name a codeshare by its operating carrier, and run one search for each cabin.
+- **What makes an offer win?** The lower price. The frontend gives all of a search's prices in one currency.
+
+## Rules that must always hold
+1. I get my first page by the deadline, however slow the suppliers are.
+2. A page that's missing an answer says so.
+3. A search never asks more questions, or runs up more fees, than its budget allows.
+4. Rows that I've seen keep their order until I refresh.
+5. I never see the same itinerary twice on a page.
+6. Each row shows the lowest price that any supplier has offered for it.
