@@ -1,0 +1,38 @@
+// Keeps the best offer for each itinerary that a search has heard of.
+
+import ./trips { Leg, Money, Offer, standard_legs }
+
+// Names an itinerary for as long as its search lasts.
+pub type RowId = Size
+
+// An itinerary with the best offer for it.
+pub data Row { id: RowId, legs: List<Leg>, price: Money, supplier: Text, reference: Text }
+
+pub data Quote { price: Money, supplier: Text, reference: Text }
+
+// Nothing is ever removed, so an itinerary's position in the map serves as its id.
+pub type Catalog { pub readonly quotes: Map<List<Leg>, Quote> = Map() }
+
+pub fn Catalog.new() -> Catalog { Catalog {} }
+
+// On a tie the earlier offer stays, so that a row doesn't change its supplier for nothing.
+pub fn Catalog.add(edit self, supplier: Str, offer: Offer) {
+  legs = standard_legs(offer.legs)
+  if @quotes.get(legs) is some(best) and best.price <= offer.price { return }
+  @quotes[legs] = Quote { price: offer.price, supplier, reference: offer.reference }
+}
+
+pub fn Catalog.price(self, id: RowId) -> Money { @quotes.value_at(id).price }
+
+pub fn Catalog.row(self, id: RowId) -> Row {
+  Quote { price, supplier, reference } = @quotes.value_at(id)
+  Row { id, legs: @quotes.key_at(id), price, supplier, reference }
+}
+
+// Returns up to `count` itineraries, cheapest first. Equal prices are in the order they were found.
+pub fn Catalog.cheapest(self, count: Size) -> List<RowId> {
+  var ids: List<RowId> = List.filled_by(@quotes.size, id => id)
+  ids.sort_by_int(id => @price(id))
+  ids.truncate(count)
+  ids
+}
