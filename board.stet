@@ -1,0 +1,33 @@
+// Decides which rows are on the page, and in what order.
+//
+// A row that has been published never leaves or changes places with another, even if nobody has
+// reported seeing it, because that report may still be on its way. Reports only decide how high up
+// a new row may go.
+
+import ./catalog { Catalog, RowId }
+
+// The traveler has scrolled through the first `seen` rows.
+pub type Board { pub readonly order: List<RowId> = [], pub readonly seen: Size = 0 }
+  claim @seen <= @order.size
+
+pub fn Board.new() -> Board { Board {} }
+
+// Records that the traveler has got as far as a row. Returns false if it isn't on the board.
+pub fn Board.mark_seen(edit self, id: RowId) -> Bool {
+  at = @order.find(id) else return false
+  @seen = max(@seen, at + 1)
+  true
+}
+
+// Adds those of the `count` cheapest itineraries that aren't here yet. Each goes above the first
+// dearer row that hasn't been seen.
+pub fn Board.admit(edit self, catalog: Catalog, count: Size) {
+  present = Set.of(@order)
+  var at = @seen
+  for id in catalog.cheapest(count) {
+    if present.has(id) { continue }
+    while at < @order.size and catalog.price(@order[at]) <= catalog.price(id) { at += 1 }
+    @order.insert(at, id)
+    at += 1
+  }
+}
