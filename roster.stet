@@ -1,0 +1,71 @@
+// Records which suppliers a search has asked, and what became of each question. Only this module
+// can spend the budget.
+
+import ./trips { Money }
+
+// The fee is what the supplier charges for each question, answered or not.
+pub data Supplier { name: Text, fee: Money }
+
+// The most that one search may spend.
+pub data Budget { queries: Size, fees: Money }
+
+pub type Outcome = answered | failed | canceled
+
+// `waiting` holds when the question was asked, and `ended` how long it lasted.
+pub type Standing = unasked | waiting(Duration) | ended(Outcome, Duration)
+
+pub data Seat { supplier: Supplier, standing: Standing }
+
+// Whether the supplier was asked and hasn't given an answer.
+pub fn Seat.is_missing(self) -> Bool { @standing is :waiting(_) | :ended(:failed | :canceled, _) }
+
+pub type Roster {
+  pub readonly budget: Budget,
+  pub readonly spent: Budget,
+  pub readonly seats: List<Seat>,
+}
+  claim @spent.queries <= @budget.queries and @spent.fees <= @budget.fees
+
+pub fn Roster.new(suppliers: [Supplier], budget: Budget) -> Roster {
+  seats = suppliers.map(supplier => Seat { supplier, standing: :unasked })
+  Roster { budget, spent: Budget { queries: 0, fees: 0 }, seats }
+}
+
+pub fn Roster.find(self, name: Str) -> Size? {
+  @seats.find_where(seat => seat.supplier.name == name)
+}
+
+pub fn Roster.is_waiting(self) -> Bool { @seats.any(seat => seat.standing is :waiting(_)) }
+
+pub fn Roster.can_ask(self, at: Size) -> Bool {
+  @seats[at].standing is :unasked
+    and @spent.queries < @budget.queries
+    and @seats[at].supplier.fee <= @budget.fees - @spent.fees
+}
+
+// Pays for a question, and returns whom to send it to. Returns none if the supplier has been asked
+// already or costs too much.
+pub fn Roster.ask(edit self, at: Size, now: Duration) -> Supplier? {
+  if not @can_ask(at) { return none }
+  @spent.queries += 1
+  @spent.fees += @seats[at].supplier.fee
+  @seats[at].standing = :waiting(now)
+  @seats[at].supplier
+}
+
+// Ends a question if it's still open, and returns whether it was. Nothing is refunded.
+pub fn Roster.end(edit self, at: Size, outcome: Outcome, now: Duration) -> Bool {
+  :waiting(since) = @seats[at].standing else return false
+  @seats[at].standing = :ended(outcome, now - since)
+  true
+}
+
+// Cancels every open question, and returns their suppliers.
+pub fn Roster.cancel_all(edit self, now: Duration) -> List<Supplier> {
+  var canceled = List<Supplier>()
+  for at in 0..@seats.size {
+    if @end(at, :canceled, now) { canceled.push(@seats[at].supplier) }
+  }
+
+  canceled
+}
