@@ -1,5 +1,7 @@
 // Values that the tests of several modules share.
 
+import ./roster { Budget, Supplier }
+import ./search { Answer, Event, Request }
 import ./trips { Leg, Money, Offer }
 
 pub fn leg(number: Size) -> Leg {
@@ -9,4 +11,26 @@ pub fn leg(number: Size) -> Leg {
 // Returns an offer for a direct flight.
 pub fn offer(number: Size, price: Money) -> Offer {
   Offer { legs: [leg(number)], price, reference: "BA{number} at {price}" }
+}
+
+// Returns a supplier's answer, with a flight number and a price for each offer.
+pub fn answer(supplier: Str, flights: [(Int, Int)]) -> Event {
+  :answered(Answer { supplier, offers: flights.map(((number, price)) => offer(number, price)) })
+}
+
+pub fn free_suppliers(names: [Str]) -> List<Supplier> {
+  names.map(name => Supplier { name, fee: 0 })
+}
+
+pub fn names_of(suppliers: [Supplier]) -> List<Text> { suppliers.map(supplier => supplier.name) }
+
+pub fn request() -> Request {
+  Request {
+    origin: "LHR",
+    destination: "JFK",
+    budget: Budget { queries: 100, fees: 100 },
+    page_size: 3,
+    deadline: 1s,
+    time_limit: 5s,
+  }
 }

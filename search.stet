@@ -1,0 +1,220 @@
+// One search, from its first question to its last page. It has no clock and no connections: the
+// frontend reports each event, and carries out the step that comes back.
+
+import ./board { Board }
+import ./catalog { Catalog, Row, RowId }
+import ./roster { Budget, Outcome, Roster, Supplier }
+import ./settings { Count, Settings }
+import ./trips { Code, Offer }
+
+// What a traveler is looking for. Both times are measured from the start of the search.
+pub data Request {
+  origin: Code,
+  destination: Code,
+  budget: Budget,
+
+  // How many of the cheapest itineraries to show. Updates never drop a row, so they can be longer.
+  page_size: Count,
+
+  // When the first page has to be out.
+  deadline: Duration,
+
+  // When to stop waiting for answers altogether.
+  time_limit: Duration,
+} where 0s < deadline <= time_limit, "the deadline has to be positive and within the time limit"
+
+// All of a supplier's offers, which may be none.
+pub data Answer { supplier: Text, offers: List<Offer> }
+
+// The traveler has seen this row of this version of the page, and so the rows above it.
+pub data View { version: Count, row: RowId }
+
+pub type Event =
+  // The search has just started, or its timer has fired.
+  | tick
+  | answered(Answer)
+  // The question to this supplier failed.
+  | failed(Text)
+  | viewed(View)
+  // The traveler wants the page sorted afresh. No supplier is asked again.
+  | refresh
+  // End the search now, as when the traveler has left.
+  | stop
+
+// The whole page, which replaces any with a lower version.
+pub data Page {
+  version: Count,
+  rows: List<Row>,
+
+  // Whether a supplier is missing, or the page is empty and some supplier wasn't asked.
+  is_incomplete: Bool,
+
+  // The suppliers that were asked and haven't answered, or that failed.
+  missing: List<Text>,
+
+  // Whether a cheaper row is below a dearer one, which a refresh would put right.
+  is_out_of_order: Bool,
+
+  // Whether the search is over, so that only a refresh can bring another page.
+  is_final: Bool,
+}
+
+// What the frontend has to do now.
+pub data Step {
+  ask: List<Supplier>,
+  cancel: List<Supplier>,
+  publish: Page?,
+
+  // When to report a tick, in place of any earlier timer. There's none once the search is over.
+  wake_at: Duration?,
+}
+
+// A report that can't be true, which the search refuses without changing.
+pub type BadReport = not_asked(Text) | already_reported(Text) | not_published(View)
+
+pub BadReport is Shown {
+  fn text(self) -> Text {
+    match self {
+      :not_asked(name) => "supplier {name} wasn't asked"
+      :already_reported(name) => "supplier {name} has already answered or failed"
+      :not_published(view) => "row {view.row} of page {view.version} hasn't been published"
+    }
+  }
+}
+
+pub type Search {
+  request: Request,
+  settings: Settings,
+  roster: Roster,
+  catalog: Catalog,
+  board: Board,
+  now: Duration = 0s,
+  is_over: Bool = false,
+  next_wave_at: Duration = 0s,
+
+  // The latest page's version, which is 0 before the first, and its rows.
+  version: Size = 0,
+  rows: List<Row> = [],
+
+  // The version that the latest refresh published. Views of earlier ones no longer count.
+  refreshed_version: Size = 0,
+  next_update_at: Duration = 0s,
+
+  // Whether an answer has arrived that the page hasn't been checked against.
+  has_news: Bool = false,
+}
+
+pub fn Search.new(request: Request, settings: Settings, suppliers: [Supplier]) -> Search {
+  roster = Roster.new(suppliers, request.budget)
+  Search { request, settings, roster, catalog: Catalog.new(), board: Board.new() }
+}
+
+// Reports an event that happened `elapsed` after the search started. Begin with a tick. A time
+// that's before an earlier report's counts as that one, since goroutines can overtake each other.
+export fn Search.report(edit self, elapsed: Duration, event: Event) -> Step fails BadReport {
+  now = max(@now, elapsed)
+  @record(event, now)
+  @now = now
+
+  must_end = event is :stop or now >= @request.time_limit
+  ask = if @is_over or must_end { [] } else { @ask_wave() }
+
+  is_ending = not @is_over and (must_end or not @roster.is_waiting())
+  cancel = if is_ending { @roster.cancel_all(now) } else { [] }
+  if is_ending { @is_over = true }
+
+  publish = @next_page(is_ending, event is :refresh)
+  Step { ask, cancel, publish, wake_at: @wake_at() }
+}
+
+fn Search.record(edit self, event: Event, now: Duration) fails BadReport {
+  match event {
+    :answered(answer) => if end_question(edit @roster, answer.supplier, :answered, now) {
+      for offer in answer.offers { @catalog.add(answer.supplier, offer) }
+      @has_news = true
+    }
+    :failed(supplier) => _ = end_question(edit @roster, supplier, :failed, now)
+    :viewed(view) => {
+      if view.version < @refreshed_version { return }
+      if view.version > @version or not @board.mark_seen(view.row) { fail :not_published(view) }
+    }
+    :tick | :refresh | :stop => {}
+  }
+}
+
+// Returns false if the question was canceled. A reply can cross with that, so it's no mistake.
+fn end_question(edit roster: Roster, name: Str, outcome: Outcome, now: Duration) -> Bool
+    fails BadReport {
+  at = roster.find(name) else fail :not_asked(name)
+  match roster.seats[at].standing {
+    :unasked => fail :not_asked(name)
+    :ended(:answered | :failed, _) => fail :already_reported(name)
+    :waiting(_) | :ended(:canceled, _) => roster.end(at, outcome, now)
+  }
+}
+
+// Asks more suppliers, once the earlier ones have replied or had their time.
+fn Search.ask_wave(edit self) -> List<Supplier> {
+  var wave = List<Supplier>()
+  if @now < @next_wave_at and @roster.is_waiting() { return wave }
+
+  for at in 0..@roster.seats.size {
+    if wave.size >= @settings.wave_size { break }
+    if @roster.ask(at, @now) is some(supplier) { wave.push(supplier) }
+  }
+
+  @next_wave_at = @now + @settings.wave_gap
+  wave
+}
+
+fn Search.first_page_due(self) -> Duration { @request.deadline - @settings.timer_margin }
+
+// Returns the page to publish now, if there is one.
+fn Search.next_page(edit self, is_ending: Bool, wants_refresh: Bool) -> Page? {
+  if @version == 0 {
+    if not is_ending and @now < @first_page_due() { return none }
+    return @publish(@updated_rows())
+  }
+
+  if wants_refresh {
+    @board = Board.new()
+    @refreshed_version = @version + 1
+  }
+
+  if is_ending or wants_refresh { return @publish(@updated_rows()) }
+  if not @has_news or @now < @next_update_at { return none }
+  rows = @updated_rows()
+  if rows == @rows { none } else { @publish(rows) }
+}
+
+fn Search.updated_rows(edit self) -> List<Row> {
+  @has_news = false
+  @board.admit(@catalog, @request.page_size)
+  @board.order.map(id => @catalog.row(id))
+}
+
+fn Search.publish(edit self, take rows: List<Row>) -> Page {
+  @version += 1
+  @rows = rows
+
+  // An empty page has nothing that could jump, so its update needn't wait.
+  @next_update_at = if rows.is_empty() { @now } else { @now + @settings.update_gap }
+
+  missing = @roster.seats.filter(seat => seat.is_missing()).map(seat => seat.supplier.name)
+  has_unasked = @roster.seats.any(seat => seat.standing is :unasked)
+  Page {
+    version: @version,
+    is_incomplete: not missing.is_empty() or (rows.is_empty() and has_unasked),
+    missing,
+    is_out_of_order: not rows.map(row => row.price).is_sorted(),
+    is_final: @is_over,
+    rows,
+  }
+}
+
+fn Search.wake_at(self) -> Duration? {
+  if @is_over { return none }
+  wake_at = min(@next_wave_at, @request.time_limit)
+  if @version == 0 { return min(wake_at, @first_page_due()) }
+  if @has_news { min(wake_at, @next_update_at) } else { wake_at }
+}

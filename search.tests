@@ -1,0 +1,123 @@
+import ./samples { answer, free_suppliers, names_of, request }
+
+fn new_search(
+  names: [Str],
+  settings: Settings = Settings {},
+  wanted: Request = request(),
+) -> Search {
+  Search.new(wanted, settings, free_suppliers(names))
+}
+
+// Returns a search that has asked a, b and c, and published a's three flights at its deadline.
+fn search_with_a_page() -> Search {
+  var search = new_search(["a", "b", "c"])
+  _ = search.report(0s, :tick)
+  _ = search.report(100ms, answer("a", [(1, 100), (2, 200), (3, 300)]))
+  _ = search.report(980ms, :tick)
+  search
+}
+
+fn Step.page(self) -> Page { @publish else panic("nothing was published") }
+fn Step.flights(self) -> List<Int> { @page().rows.map(row => Int(row.legs[0].number)) }
+
+test "the next wave goes when the last has replied, or has had its time" {
+  var search = new_search(["a", "b", "c", "d", "e"], Settings { wave_size: 2 })
+  first = search.report(0s, :tick)
+  expect names_of(first.ask) == ["a", "b"] and first.wake_at == 150ms
+  expect search.report(10ms, :failed("a")).ask == []
+  expect names_of(search.report(20ms, answer("b", [])).ask) == ["c", "d"]
+  expect search.report(169ms, :tick).ask == []
+  expect names_of(search.report(170ms, :tick).ask) == ["e"]
+}
+
+test "when everyone has answered, the page is complete and the search is over" {
+  var search = new_search(["a", "b"])
+  _ = search.report(0s, :tick)
+  expect search.report(10ms, answer("a", [(1, 300), (2, 200)])).publish is none
+  step = search.report(20ms, answer("b", [(1, 100)]))
+  expect step.flights() == [1, 2] and step.page().rows[0].supplier == "b"
+  expect step.page().is_final and not step.page().is_incomplete and step.wake_at is none
+}
+
+test "the first page goes out just before the deadline, and names who is missing" {
+  var search = new_search(["a", "b", "c"])
+  _ = search.report(0s, :tick)
+  _ = search.report(10ms, :failed("a"))
+  early = search.report(979ms, :tick)
+  expect early.publish is none and early.wake_at == 980ms
+  page = search.report(980ms, :tick).page()
+  expect page.is_incomplete and page.missing == ["a", "b", "c"] and not page.is_final
+
+  // The page was empty, so the first offers go straight out.
+  expect search.report(990ms, answer("b", [(1, 100)])).flights() == [1]
+}
+
+test "an empty page is only complete if every supplier had nothing" {
+  var penniless =
+    new_search(["a"], wanted: Request { ..request(), budget: Budget { queries: 0, fees: 0 } })
+  expect penniless.report(0s, :tick).page().is_incomplete
+
+  var overslept = new_search(["a"])
+  step = overslept.report(1h, :tick)
+  expect step.ask == [] and step.page().is_incomplete
+
+  var sold_out = new_search(["a"])
+  _ = sold_out.report(0s, :tick)
+  expect not sold_out.report(10ms, answer("a", [])).page().is_incomplete
+}
+
+test "open questions are canceled at the time limit or a stop, and late replies are ignored" {
+  var search = search_with_a_page()
+  (at, event) = each((5s, Event.tick), (2s, Event.stop))
+  step = search.report(at, event)
+  expect names_of(step.cancel) == ["b", "c"] and step.wake_at is none
+  expect step.page().is_final and step.page().missing == ["b", "c"]
+
+  expect search.report(6s, answer("b", [(9, 1)])).publish is none
+  expect search.report(6s, :failed("c")).publish is none
+  expect search.report(7s, :refresh).flights() == [1, 2, 3]
+}
+
+test "updates are spaced out" {
+  var search = search_with_a_page()
+  expect search.report(1s, answer("b", [(4, 50)])).publish is none
+  early = search.report(1700ms, :tick)
+  expect early.publish is none and early.wake_at == 1730ms
+  expect search.report(1730ms, :tick).flights() == [4, 1, 2, 3]
+}
+
+test "an answer that changes no row brings no update" {
+  var search = search_with_a_page()
+  expect search.report(2s, answer("b", [(1, 100), (4, 400)])).publish is none
+}
+
+test "seen rows stay put until a refresh" {
+  var search = search_with_a_page()
+  _ = search.report(1s, :viewed(View { version: 1, row: 1 }))
+  update = search.report(2s, answer("b", [(4, 50), (2, 70)]))
+  expect update.flights() == [1, 2, 4, 3] and update.page().rows[1].price == 70
+  expect update.page().is_out_of_order
+
+  refreshed = search.report(2100ms, :refresh)
+  expect refreshed.flights() == [4, 2, 1] and not refreshed.page().is_out_of_order
+  expect refreshed.ask == []
+
+  // A view of the old page says nothing about the new one.
+  _ = search.report(2200ms, :viewed(View { version: 2, row: 0 }))
+  expect search.report(3s, answer("c", [(5, 10)])).flights() == [5, 4, 2, 1]
+}
+
+test "a refresh doesn't hurry the first page" {
+  var search = new_search(["a"])
+  _ = search.report(0s, :tick)
+  expect search.report(10ms, :refresh).publish is none
+}
+
+test "a report that can't be true is refused" {
+  var search = search_with_a_page()
+  expect search.report(2s, :failed("z")) fails :not_asked("z")
+  expect search.report(2s, answer("a", [])) fails :already_reported("a")
+  expect search.report(2s, :viewed(View { version: 2, row: 0 })) fails :not_published(_)
+  expect search.report(2s, :viewed(View { version: 1, row: 3 })) fails :not_published(_)
+  expect new_search(["a"]).report(0s, answer("a", [])) fails :not_asked("a")
+}

@@ -1,0 +1,21 @@
+// What a frontend can tune.
+
+pub type Count = Int where it >= 1
+
+pub data Settings {
+  // The most suppliers that are asked at once.
+  wave_size: Count = 8,
+
+  // How long to wait for a wave's answers before asking more suppliers.
+  wave_gap: Duration = 150ms,
+
+  // The least time between a page and an update to it, apart from the final page and a refresh.
+  update_gap: Duration = 750ms,
+
+  // How long before the deadline the first page is due, to allow for a timer that fires late.
+  timer_margin: Duration = 20ms,
+}
+  where wave_gap > 0s, "the wave gap has to be positive",
+    update_gap >= 0s and timer_margin >= 0s, "a gap or a margin can't be negative"
+
+export fn default_settings() -> Settings { Settings {} }
