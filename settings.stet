@@ -17,5 +17,3 @@ pub data Settings {
 }
   where wave_gap > 0s, "the wave gap has to be positive",
     update_gap >= 0s and timer_margin >= 0s, "a gap or a margin can't be negative"
-
-export fn default_settings() -> Settings { Settings {} }

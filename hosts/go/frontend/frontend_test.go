@@ -1,0 +1,160 @@
+package frontend
+
+// These tests run under synctest, so time is simulated, and a leaked goroutine fails them.
+
+import (
+	"context"
+	"errors"
+	"maps"
+	"slices"
+	"testing"
+	"testing/synctest"
+	"time"
+
+	"stet/fanout"
+)
+
+const ms = time.Millisecond
+
+var request = fanout.Request{
+	Origin: "LHR", Destination: "JFK", Budget: fanout.Budget{Queries: 10, Fees: 10},
+	PageSize: 3, Deadline: time.Second, TimeLimit: 5 * time.Second,
+}
+
+var departure = time.Date(2027, 3, 1, 9, 0, 0, 0, time.UTC)
+
+func offer(number, price int) fanout.Offer {
+	leg := fanout.Leg{Carrier: "BA", Number: number, Origin: "LHR", Destination: "JFK", Departs: departure}
+	return fanout.Offer{Legs: []fanout.Leg{leg}, Price: price}
+}
+
+type fake struct {
+	delay  time.Duration
+	offers []fanout.Offer
+	err    error
+}
+
+func replies(delay time.Duration, offers ...fanout.Offer) fake {
+	return fake{delay: delay, offers: offers}
+}
+
+func newFrontend(t *testing.T, fakes map[string]fake) *Frontend {
+	var suppliers []fanout.Supplier
+	for _, name := range slices.Sorted(maps.Keys(fakes)) {
+		suppliers = append(suppliers, fanout.Supplier{Name: name, Fee: 1})
+	}
+	planner, err := fanout.NewPlanner(suppliers, fanout.DefaultSettings())
+	if err != nil {
+		t.Fatal(err)
+	}
+	return &Frontend{planner, func(ctx context.Context, name string, _ fanout.Request) ([]fanout.Offer, error) {
+		select {
+		case <-time.After(fakes[name].delay):
+			return fakes[name].offers, fakes[name].err
+		case <-ctx.Done():
+			return nil, ctx.Err()
+		}
+	}}
+}
+
+type published struct {
+	fanout.Page
+	at time.Duration
+}
+
+func run(ctx context.Context, f *Frontend, traveler <-chan fanout.Event) (pages []published, err error) {
+	started := time.Now()
+	err = f.Search(ctx, request, traveler, func(page fanout.Page) {
+		pages = append(pages, published{page, time.Since(started)})
+	})
+	return pages, err
+}
+
+func (p published) expect(t *testing.T, at time.Duration, flights []int, missing ...string) {
+	t.Helper()
+	var got []int
+	for _, row := range p.Rows {
+		got = append(got, row.Legs[0].Number)
+	}
+	if p.at != at || !slices.Equal(got, flights) || !slices.Equal(p.Missing, missing) || p.IsIncomplete != (len(missing) > 0) {
+		t.Errorf("got flights %v at %v, missing %v (incomplete: %v)", got, p.at, p.Missing, p.IsIncomplete)
+	}
+}
+
+func TestAHungSupplierDoesNotHoldUpThePage(t *testing.T) {
+	synctest.Test(t, func(t *testing.T) {
+		f := newFrontend(t, map[string]fake{"quick": replies(50*ms, offer(1, 100)), "hung": replies(time.Hour)})
+		pages, err := run(t.Context(), f, nil)
+		if err != nil || len(pages) != 2 {
+			t.Fatal(pages, err)
+		}
+		pages[0].expect(t, 980*ms, []int{1}, "hung")
+		pages[1].expect(t, 5*time.Second, []int{1}, "hung")
+	})
+}
+
+func TestOneFlightInTwoTimeZonesAppearsOnce(t *testing.T) {
+	synctest.Test(t, func(t *testing.T) {
+		local := offer(1, 90)
+		local.Legs[0].Departs = departure.In(time.FixedZone("New York", -5*3600))
+		f := newFrontend(t, map[string]fake{"a": replies(10*ms, offer(1, 100)), "b": replies(20*ms, local)})
+		pages, err := run(t.Context(), f, nil)
+		if err != nil || len(pages) != 1 || pages[0].Rows[0].Price != 90 {
+			t.Fatal(pages, err)
+		}
+		pages[0].expect(t, 20*ms, []int{1})
+	})
+}
+
+func TestErrorsAndMalformedAnswersAreFailures(t *testing.T) {
+	synctest.Test(t, func(t *testing.T) {
+		f := newFrontend(t, map[string]fake{
+			"down":     {delay: 10 * ms, err: errors.New("503")},
+			"legless":  replies(20*ms, fanout.Offer{Price: 1}),
+			"negative": replies(30*ms, offer(2, -1)),
+			"sound":    replies(40*ms, offer(1, 100)),
+		})
+		pages, err := run(t.Context(), f, nil)
+		if err != nil || len(pages) != 1 {
+			t.Fatal(pages, err)
+		}
+		pages[0].expect(t, 40*ms, []int{1}, "down", "legless", "negative")
+	})
+}
+
+func TestSeenRowsStayUntilARefresh(t *testing.T) {
+	synctest.Test(t, func(t *testing.T) {
+		f := newFrontend(t, map[string]fake{
+			"quick": replies(50*ms, offer(1, 100), offer(2, 200)),
+			"slow":  replies(2*time.Second, offer(3, 50)),
+		})
+		traveler := make(chan fanout.Event)
+		go func() {
+			time.Sleep(1500 * ms)
+			traveler <- fanout.EventViewed{Value: fanout.View{Version: 7, Row: 1}} // There's no such page.
+			traveler <- fanout.EventViewed{Value: fanout.View{Version: 1, Row: 0}}
+			time.Sleep(time.Second)
+			traveler <- fanout.EventRefresh{}
+			close(traveler)
+		}()
+		pages, err := run(t.Context(), f, traveler)
+		if err != nil || len(pages) != 3 {
+			t.Fatal(pages, err)
+		}
+		pages[0].expect(t, 980*ms, []int{1, 2}, "slow")
+		pages[1].expect(t, 2000*ms, []int{1, 3, 2})
+		pages[2].expect(t, 2500*ms, []int{3, 1, 2})
+	})
+}
+
+func TestASearchEndsWhenTheTravelerLeaves(t *testing.T) {
+	synctest.Test(t, func(t *testing.T) {
+		ctx, cancel := context.WithTimeout(t.Context(), 300*ms)
+		defer cancel()
+		pages, err := run(ctx, newFrontend(t, map[string]fake{"hung": replies(time.Hour)}), make(chan fanout.Event))
+		if !errors.Is(err, context.DeadlineExceeded) || len(pages) != 1 {
+			t.Fatal(pages, err)
+		}
+		pages[0].expect(t, 300*ms, nil, "hung")
+	})
+}
