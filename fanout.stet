@@ -1,5 +1,6 @@
 // Chooses which suppliers to ask for a trip, and when to publish a page of their offers.
 
+import ./forecast { Forecast }
 import ./roster { Supplier }
 import ./search { Request, Search }
 import ./settings { Settings }
@@ -26,5 +27,6 @@ export fn Planner.new(suppliers: [Supplier], settings: Settings) -> Planner
 
 // Plans a search. Report a tick to it at once, to get its first wave.
 export fn Planner.start(self, request: Request) -> Search {
-  Search.new(request, @settings, @suppliers)
+  forecasts = @suppliers.map(supplier => Forecast { supplier, share: 1.0, timings: [] })
+  Search.new(request, @settings, forecasts)
 }

@@ -1,5 +1,6 @@
 // Values that the tests of several modules share.
 
+import ./forecast { Forecast, Timing }
 import ./roster { Budget, Supplier }
 import ./search { Answer, Event, Request }
 import ./trips { Leg, Money, Offer }
@@ -20,6 +21,12 @@ pub fn answer(supplier: Str, flights: [(Int, Int)]) -> Event {
 
 pub fn free_suppliers(names: [Str]) -> List<Supplier> {
   names.map(name => Supplier { name, fee: 0 })
+}
+
+// Returns the forecast for a free supplier that has always answered in the same time.
+pub fn usually(name: Str, share: F64, took: Duration) -> Forecast {
+  timings = List.filled(30, Timing { is_answer: true, took })
+  Forecast { supplier: Supplier { name, fee: 0 }, share, timings }
 }
 
 pub fn names_of(suppliers: [Supplier]) -> List<Text> { suppliers.map(supplier => supplier.name) }

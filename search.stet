@@ -3,6 +3,7 @@
 
 import ./board { Board }
 import ./catalog { Catalog, Row, RowId }
+import ./forecast { Forecast, Gains, gains }
 import ./roster { Budget, Outcome, Roster, Supplier }
 import ./settings { Count, Settings }
 import ./trips { Code, Offer }
@@ -85,7 +86,13 @@ pub BadReport is Shown {
 pub type Search {
   request: Request,
   settings: Settings,
+
+  // These are in the order to ask them, as are the roster's seats.
+  forecasts: List<Forecast>,
   roster: Roster,
+
+  // The suppliers that have made an offer.
+  contributors: Set<Text> = Set(),
   catalog: Catalog,
   board: Board,
   now: Duration = 0s,
@@ -104,9 +111,9 @@ pub type Search {
   has_news: Bool = false,
 }
 
-pub fn Search.new(request: Request, settings: Settings, suppliers: [Supplier]) -> Search {
-  roster = Roster.new(suppliers, request.budget)
-  Search { request, settings, roster, catalog: Catalog.new(), board: Board.new() }
+pub fn Search.new(request: Request, settings: Settings, take forecasts: List<Forecast>) -> Search {
+  roster = Roster.new(forecasts.map(forecast => forecast.supplier), request.budget)
+  Search { request, settings, forecasts, roster, catalog: Catalog.new(), board: Board.new() }
 }
 
 // Reports an event that happened `elapsed` after the search started. Begin with a tick. A time
@@ -119,7 +126,7 @@ export fn Search.report(edit self, elapsed: Duration, event: Event) -> Step fail
   must_end = event is :stop or now >= @request.time_limit
   ask = if @is_over or must_end { [] } else { @ask_wave() }
 
-  is_ending = not @is_over and (must_end or not @roster.is_waiting())
+  is_ending = not @is_over and (must_end or @is_done())
   cancel = if is_ending { @roster.cancel_all(now) } else { [] }
   if is_ending { @is_over = true }
 
@@ -131,6 +138,7 @@ fn Search.record(edit self, event: Event, now: Duration) fails BadReport {
   match event {
     :answered(answer) => if end_question(edit @roster, answer.supplier, :answered, now) {
       for offer in answer.offers { @catalog.add(answer.supplier, offer) }
+      if not answer.offers.is_empty() { @contributors.add(answer.supplier) }
       @has_news = true
     }
     :failed(supplier) => _ = end_question(edit @roster, supplier, :failed, now)
@@ -158,13 +166,45 @@ fn Search.ask_wave(edit self) -> List<Supplier> {
   var wave = List<Supplier>()
   if @now < @next_wave_at and @roster.is_waiting() { return wave }
 
+  var wants_more = @wants_more_suppliers()
   for at in 0..@roster.seats.size {
     if wave.size >= @settings.wave_size { break }
-    if @roster.ask(at, @now) is some(supplier) { wave.push(supplier) }
+    if not wants_more and not @forecasts[at].is_probe { continue }
+    wave.push(@roster.ask(at, @now) else continue)
+    wants_more = @wants_more_suppliers()
   }
 
+  // Hopes fade as time passes, so it's worth looking again even if nobody was asked.
   @next_wave_at = @now + @settings.wave_gap
   wave
+}
+
+fn Search.gains_by(self, until: Duration) -> Gains {
+  gains(@forecasts, @roster, @contributors, @now, until)
+}
+
+// A slow favorite is good for the final page but not for the first, so both are considered.
+fn Search.wants_more_suppliers(self) -> Bool {
+  if @contributors.is_empty() and not @roster.is_waiting() { return true }
+  if @gains_by(@request.time_limit).by_asking > @settings.tolerance { return true }
+  @version == 0 and @gains_by(@first_page_due()).by_asking > @settings.tolerance
+}
+
+// Whether there's something to show, which is unlikely to improve before `until`.
+fn Search.is_settled(self, until: Duration) -> Bool {
+  Gains { by_waiting, by_asking } = @gains_by(until)
+  not @contributors.is_empty() and max(by_waiting, by_asking) <= @settings.tolerance
+}
+
+// This follows `ask_wave`, so if no question is open then none is worth asking.
+fn Search.is_done(self) -> Bool {
+  if not @roster.is_waiting() { return true }
+  for at, forecast in @forecasts {
+    is_open = @roster.seats[at].standing is :waiting(_) or @roster.can_ask(at)
+    if forecast.is_probe and is_open { return false }
+  }
+
+  @is_settled(@request.time_limit)
 }
 
 fn Search.first_page_due(self) -> Duration { @request.deadline - @settings.timer_margin }
@@ -172,7 +212,8 @@ fn Search.first_page_due(self) -> Duration { @request.deadline - @settings.timer
 // Returns the page to publish now, if there is one.
 fn Search.next_page(edit self, is_ending: Bool, wants_refresh: Bool) -> Page? {
   if @version == 0 {
-    if not is_ending and @now < @first_page_due() { return none }
+    due = @first_page_due()
+    if not is_ending and @now < due and not @is_settled(due) { return none }
     return @publish(@updated_rows())
   }
 

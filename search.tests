@@ -1,11 +1,13 @@
-import ./samples { answer, free_suppliers, names_of, request }
+import ./samples { answer, free_suppliers, names_of, request, usually }
 
+// Returns a search that knows nothing about its suppliers.
 fn new_search(
   names: [Str],
   settings: Settings = Settings {},
   wanted: Request = request(),
 ) -> Search {
-  Search.new(wanted, settings, free_suppliers(names))
+  forecasts = free_suppliers(names).map(supplier => Forecast { supplier, share: 1.0, timings: [] })
+  Search.new(wanted, settings, forecasts)
 }
 
 // Returns a search that has asked a, b and c, and published a's three flights at its deadline.
@@ -120,4 +122,60 @@ test "a report that can't be true is refused" {
   expect search.report(2s, :viewed(View { version: 2, row: 0 })) fails :not_published(_)
   expect search.report(2s, :viewed(View { version: 1, row: 3 })) fails :not_published(_)
   expect new_search(["a"]).report(0s, answer("a", [])) fails :not_asked("a")
+}
+
+fn informed_search(take forecasts: List<Forecast>) -> Search {
+  Search.new(request(), Settings {}, forecasts)
+}
+
+test "a supplier that rarely wins isn't asked, and isn't missing" {
+  var search = informed_search([usually("best", 0.98, 100ms), usually("poor", 0.02, 100ms)])
+  expect names_of(search.report(0s, :tick).ask) == ["best"]
+  step = search.report(100ms, answer("best", [(1, 100)]))
+  expect step.ask == [] and step.page().is_final and not step.page().is_incomplete
+}
+
+test "it is asked if the favorite fails or has nothing" {
+  var search = informed_search([usually("best", 0.98, 100ms), usually("poor", 0.02, 100ms)])
+  _ = search.report(0s, :tick)
+  step = search.report(100ms, each(Event.failed("best"), answer("best", [])))
+  expect names_of(step.ask) == ["poor"] and step.publish is none
+}
+
+test "the first page doesn't wait for a favorite that's never in time, but the search does" {
+  var search = informed_search([usually("slow", 0.98, 3s), usually("quick", 0.02, 100ms)])
+  expect names_of(search.report(0s, :tick).ask) == ["slow", "quick"]
+  first = search.report(100ms, answer("quick", [(1, 100)]))
+  expect first.page().missing == ["slow"] and first.cancel == []
+  expect search.report(3s, answer("slow", [(2, 50)])).flights() == [2, 1]
+}
+
+test "the first page waits for a favorite that's usually in time" {
+  var search = informed_search([usually("best", 0.7, 800ms), usually("quick", 0.3, 100ms)])
+  _ = search.report(0s, :tick)
+  expect search.report(100ms, answer("quick", [(1, 100)])).publish is none
+  expect search.report(800ms, answer("best", [(2, 50)])).flights() == [2, 1]
+}
+
+test "a straggler that's unlikely to matter is canceled, unless it's a probe" {
+  is_probe = each(false, true)
+  straggler = Forecast { ..usually("straggler", 0.02, 500ms), is_probe }
+  var search = informed_search([straggler, usually("best", 0.98, 100ms)])
+  _ = search.report(0s, :tick)
+  step = search.report(100ms, answer("best", [(1, 100)]))
+  expect step.page().missing == ["straggler"] and step.page().is_final == not is_probe
+  expect step.cancel.size == if is_probe { 0 } else { 1 }
+}
+
+test "a probe is asked however little is expected of it" {
+  probe = Forecast { ..usually("probe", 0.001, 100ms), is_probe: true }
+  var search = informed_search([usually("best", 0.98, 100ms), usually("poor", 0.01, 100ms), probe])
+  expect names_of(search.report(0s, :tick).ask) == ["best", "probe"]
+}
+
+test "while there's nothing to show, even a long shot is asked and waited for" {
+  var search = informed_search([usually("tardy", 0.5, 1h)])
+  expect names_of(search.report(0s, :tick).ask) == ["tardy"]
+  expect search.report(500ms, :tick).publish is none
+  expect not search.report(4s, :tick).page().is_final
 }

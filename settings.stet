@@ -14,6 +14,11 @@ pub data Settings {
 
   // How long before the deadline the first page is due, to allow for a timer that fires late.
   timer_margin: Duration = 20ms,
+
+  // The part of a page that isn't worth asking or waiting for. Higher rows are larger parts. At 0,
+  // a search asks everyone that it can afford, and waits for them all.
+  tolerance: F64 = 0.05,
 }
   where wave_gap > 0s, "the wave gap has to be positive",
-    update_gap >= 0s and timer_margin >= 0s, "a gap or a margin can't be negative"
+    update_gap >= 0s and timer_margin >= 0s, "a gap or a margin can't be negative",
+    0.0 <= tolerance <= 1.0, "the tolerance has to be from 0 to 1"

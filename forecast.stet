@@ -1,0 +1,64 @@
+// Estimates how much a page would gain from asking more suppliers, or from waiting for them.
+//
+// A *share* is the part of a page that a supplier wins, and a *gain* is the part that's expected to
+// change. These are only guesses, so no rule in NOTES.md depends on them.
+
+import ./roster { Roster, Supplier }
+
+// How long an earlier question took to be answered, or else to fail or time out.
+pub data Timing { is_answer: Bool, took: Duration }
+
+// What's expected of a supplier in one search.
+pub data Forecast {
+  supplier: Supplier,
+
+  // The share that it wins when it answers.
+  share: F64,
+  timings: List<Timing>,
+
+  // Whether to ask it and hear it out however little is expected, so as to learn about it.
+  is_probe: Bool = false,
+} where share > 0.0
+
+// Returns the chance that a question which has been open for `waited` is answered within `more`.
+pub fn Forecast.answer_chance(self, waited: Duration, more: Duration) -> F64 {
+  if more <= 0s { return 0.0 }
+  as_slow = @timings.count(timing => timing.took >= waited)
+  in_time = @timings.count(timing => timing.is_answer and waited <= timing.took <= waited + more)
+
+  // This is Laplace's rule, which gives even odds when there's nothing to go by.
+  (F64(in_time) + 1.0) / (F64(as_slow) + 2.0)
+}
+
+pub data Gains { by_waiting: F64, by_asking: F64 }
+
+// Estimates the gains between `now` and `until`. There's a forecast for each of the roster's seats,
+// and `contributors` are the suppliers that have made an offer.
+pub fn gains(
+  forecasts: [Forecast],
+  roster: Roster,
+  contributors: Set<Text>,
+  now: Duration,
+  until: Duration,
+) -> Gains {
+  // A supplier competes only with those that have offers, so when a favorite fails or has nothing,
+  // the others count for more.
+  held = forecasts.sum(each => if contributors.has(each.supplier.name) { each.share } else { 0.0 })
+
+  var by_waiting = 0.0, coming = 0.0
+  for at, forecast in forecasts {
+    :waiting(since) = roster.seats[at].standing else continue
+    chance = forecast.answer_chance(now - since, until - now)
+    by_waiting += chance * forecast.share / (held + forecast.share)
+    coming += chance * forecast.share
+  }
+
+  var by_asking = 0.0
+  for at, forecast in forecasts {
+    if not roster.can_ask(at) { continue }
+    chance = forecast.answer_chance(0s, until - now)
+    by_asking += chance * forecast.share / (held + coming + forecast.share)
+  }
+
+  Gains { by_waiting, by_asking }
+}
