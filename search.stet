@@ -4,6 +4,7 @@
 import ./board { Board }
 import ./catalog { Catalog, Row, RowId }
 import ./forecast { Forecast, Gains, gains }
+import ./lesson { Lesson, showings }
 import ./roster { Budget, Outcome, Roster, Supplier }
 import ./settings { Count, Settings }
 import ./trips { Code, Offer }
@@ -68,6 +69,9 @@ pub data Step {
 
   // When to report a tick, in place of any earlier timer. There's none once the search is over.
   wake_at: Duration?,
+
+  // What to pass to the planner. It's given once, as the search ends, unless that's by a stop.
+  lesson: Lesson?,
 }
 
 // A report that can't be true, which the search refuses without changing.
@@ -131,7 +135,10 @@ export fn Search.report(edit self, elapsed: Duration, event: Event) -> Step fail
   if is_ending { @is_over = true }
 
   publish = @next_page(is_ending, event is :refresh)
-  Step { ask, cancel, publish, wake_at: @wake_at() }
+
+  // A stop cuts off the slower suppliers, which would make the quick ones look too good.
+  lesson: Lesson? = if is_ending and event is not :stop { @lesson() } else { none }
+  Step { ask, cancel, publish, wake_at: @wake_at(), lesson }
 }
 
 fn Search.record(edit self, event: Event, now: Duration) fails BadReport {
@@ -250,6 +257,14 @@ fn Search.publish(edit self, take rows: List<Row>) -> Page {
     is_out_of_order: not rows.map(row => row.price).is_sorted(),
     is_final: @is_over,
     rows,
+  }
+}
+
+fn Search.lesson(self) -> Lesson {
+  Lesson {
+    origin: @request.origin,
+    destination: @request.destination,
+    showings: showings(@roster, @catalog, @request.page_size, @now >= @request.time_limit),
   }
 }
 

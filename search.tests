@@ -1,3 +1,5 @@
+import ./forecast { Timing }
+import ./lesson { Showing }
 import ./samples { answer, free_suppliers, names_of, request, usually }
 
 // Returns a search that knows nothing about its suppliers.
@@ -178,4 +180,35 @@ test "while there's nothing to show, even a long shot is asked and waited for" {
   expect names_of(search.report(0s, :tick).ask) == ["tardy"]
   expect search.report(500ms, :tick).publish is none
   expect not search.report(4s, :tick).page().is_final
+}
+
+fn Step.showings(self) -> List<Showing> { (@lesson else panic("there's no lesson")).showings }
+
+test "a lesson credits the cheapest offers, whatever order the page was in" {
+  var search = search_with_a_page()
+  _ = search.report(1s, :viewed(View { version: 1, row: 2 }))
+  expect search.report(2s, answer("b", [(4, 50), (1, 100)])).lesson is none
+
+  total = 1.0 + 1.0 / 2.0 + 1.0 / 3.0
+  expect search.report(5s, :tick).showings() == [
+    Showing {
+      supplier: "a",
+      timing: Timing { is_answer: true, took: 100ms },
+      share: (1.0 / 2.0 + 1.0 / 3.0) / total,
+    },
+    Showing { supplier: "b", timing: Timing { is_answer: true, took: 2s }, share: 1.0 / total },
+    Showing { supplier: "c", timing: Timing { is_answer: false, took: 5s }, share: 0.0 },
+  ]
+
+  expect search.report(6s, :refresh).lesson is none
+}
+
+test "nothing is learned from a question that was canceled early, or a search that was stopped" {
+  var search = informed_search([usually("straggler", 0.02, 500ms), usually("best", 0.98, 100ms)])
+  _ = search.report(0s, :tick)
+  expect search.report(100ms, answer("best", [(1, 100)])).showings().map(each => each.supplier)
+    == ["best"]
+
+  var stopped = search_with_a_page()
+  expect stopped.report(2s, :stop).lesson is none
 }

@@ -1,0 +1,37 @@
+// What a finished search has to teach about its suppliers.
+
+import ./catalog { Catalog }
+import ./forecast { Timing }
+import ./roster { Roster }
+import ./trips { Code }
+
+// The share is the part of the final ranking that the supplier won.
+pub data Showing { supplier: Text, timing: Timing, share: F64 }
+  where 0.0 <= share <= 1.0, "a share has to be from 0 to 1"
+
+pub data Lesson { origin: Code, destination: Code, showings: List<Showing> }
+
+// Says how each supplier did. One that was canceled early is left out, since nothing is known of
+// it, but one that was still silent at the time limit has failed.
+pub fn showings(
+  roster: Roster,
+  catalog: Catalog,
+  page_size: Size,
+  timed_out: Bool,
+) -> List<Showing> {
+  // Travelers look mostly at the top of a page, so row n counts for 1/n.
+  var total = 0.0, won = Map<Text, F64>()
+  for at, id in catalog.cheapest(page_size) {
+    weight = 1.0 / F64(at + 1)
+    total += weight
+    won.get_or_insert(catalog.row(id).supplier, 0.0) += weight
+  }
+
+  roster.seats.filter_map(seat => {
+    :ended(outcome, took) = seat.standing else return none
+    if outcome is :canceled and not timed_out { return none }
+    name = seat.supplier.name
+    share = if won.get(name) is some(weight) { weight / total } else { 0.0 }
+    Showing { supplier: name, timing: Timing { is_answer: outcome is :answered, took }, share }
+  })
+}
