@@ -1,0 +1,108 @@
+// Remembers how suppliers have done: what they win on each route, and how fast they answer on all.
+
+import lru { Lru }
+import ./forecast { Forecast, Timing }
+import ./lesson { Showing }
+import ./roster { Supplier }
+import ./settings { Count }
+import ./trips { Code, standard_code }
+
+// Roughly how many of a supplier's latest results count, so that the forecasts follow a change.
+const route_memory = 20.0
+const overall_memory = 200.0
+const timing_memory = 32
+
+// How many results a first guess counts for.
+const guess_weight = 0.5
+
+// A mean in which older values count for less.
+type Average { total: F64 = 0.0, weight: F64 = 0.0 }
+
+fn Average.add(edit self, value: F64, memory: F64) {
+  kept = 1.0 - 1.0 / memory
+  @total = @total * kept + value
+  @weight = @weight * kept + 1.0
+}
+
+// The guess never fades entirely, so no supplier's share reaches 0.
+fn Average.estimate(self, guess: F64) -> F64 {
+  (@total + guess * guess_weight) / (@weight + guess_weight)
+}
+
+// Each direction is a route of its own.
+pub data Route { origin: Code, destination: Code }
+
+pub fn Route.new(origin: Code, destination: Code) -> Route {
+  Route { origin: standard_code(origin), destination: standard_code(destination) }
+}
+
+type SupplierRecord { supplier: Supplier, share: Average = Average {}, timings: List<Timing> = [] }
+
+// `heard_in` is the number of the route's latest search that had a result from the supplier.
+type RouteResult { share: Average = Average {}, heard_in: Int? = none }
+
+// There's a result for each supplier, in the same order.
+type RouteRecord { searches: Int = 0, results: List<RouteResult> }
+
+pub type History { suppliers: List<SupplierRecord>, routes: Lru<Route, RouteRecord> }
+
+pub fn History.new(suppliers: [Supplier], max_routes: Count) -> History {
+  History {
+    suppliers: suppliers.map(supplier => SupplierRecord { supplier }),
+    routes: Lru.new(max_routes, max_routes),
+  }
+}
+
+pub data UnknownSupplier { name: Text }
+
+pub UnknownSupplier is Shown {
+  fn text(self) -> Text { "there's no supplier called {@name}" }
+}
+
+pub fn History.learn(edit self, route: Route, showings: [Showing]) fails UnknownSupplier {
+  positions = showings.map(showing => {
+    name = showing.supplier
+    @suppliers.find_where(each => each.supplier.name == name) else fail UnknownSupplier { name }
+  })
+
+  var record = @route_record(route)
+  record.searches += 1
+  for n, showing in showings {
+    edit overall = @suppliers[positions[n]]
+    overall.timings.push(showing.timing)
+    if overall.timings.size > timing_memory { _ = overall.timings.remove(0) }
+
+    edit result = record.results[positions[n]]
+    result.heard_in = record.searches
+
+    // A failure counts against the chance of an answer, so it mustn't lower the share as well.
+    if showing.timing.is_answer {
+      overall.share.add(showing.share, overall_memory)
+      result.share.add(showing.share, route_memory)
+    }
+  }
+
+  _ = @routes.put(route, record, 1)
+}
+
+fn History.route_record(self, route: Route) -> RouteRecord {
+  if @routes.peek_index(route) is some(at) { return @routes.value(at) }
+  RouteRecord { results: List.filled(@suppliers.size, RouteResult {}) }
+}
+
+// `unheard_for` counts the route's searches since the supplier's last result, if it has had one.
+pub data Candidate { forecast: Forecast, unheard_for: Int? }
+
+// Until a supplier has results on a route, it's expected to do there as it does elsewhere.
+pub fn History.candidates(self, route: Route) -> List<Candidate> {
+  record = @route_record(route)
+  List.filled_by(@suppliers.size, at => {
+    overall = @suppliers[at]
+    result = record.results[at]
+    share = result.share.estimate(overall.share.estimate(1.0 / F64(@suppliers.size)))
+    Candidate {
+      forecast: Forecast { supplier: overall.supplier, share, timings: overall.timings },
+      unheard_for: result.heard_in.map(search => record.searches - search),
+    }
+  })
+}

@@ -1,0 +1,61 @@
+import ./samples { free_suppliers }
+
+fn won(supplier: Str, share: F64) -> Showing {
+  Showing { supplier, timing: Timing { is_answer: true, took: 100ms }, share }
+}
+
+fn to(destination: Code) -> Route { Route.new("LHR", destination) }
+
+fn new_history(max_routes: Count = 10) -> History {
+  History.new(free_suppliers(["a", "b"]), max_routes)
+}
+
+fn History.shares(self, route: Route) -> List<F64> {
+  @candidates(route).map(each => each.forecast.share)
+}
+
+test "each route has its own winners, and a new one starts from the others" {
+  var history = new_history()
+  expect history.shares(to("JFK")) == [0.5, 0.5]
+  for _ in 0..30 { history.learn(to("JFK"), [won("a", 1.0), won("b", 0.0)]) }
+  for _ in 0..10 { history.learn(to("CDG"), [won("a", 0.0), won("b", 1.0)]) }
+
+  expect history.shares(Route.new("lhr", " jfk"))[0] > 0.95 and history.shares(to("JFK"))[1] < 0.05
+  expect history.shares(to("CDG"))[0] < 0.05 and history.shares(to("CDG"))[1] > 0.95
+  expect 0.7 < history.shares(to("SIN"))[0] < 0.8
+}
+
+test "a long record gives way to recent results" {
+  var history = new_history()
+  for _ in 0..1000 { history.learn(to("JFK"), [won("a", 1.0), won("b", 0.0)]) }
+  for _ in 0..20 { history.learn(to("JFK"), [won("a", 0.0), won("b", 1.0)]) }
+  expect history.shares(to("JFK"))[1] > history.shares(to("JFK"))[0]
+  expect history.candidates(to("JFK"))[0].forecast.timings.size == 32
+}
+
+test "a failure is a timing, and leaves the share alone" {
+  var history = new_history()
+  failure = Timing { is_answer: false, took: 1s }
+  history.learn(to("JFK"), [Showing { supplier: "a", timing: failure, share: 0.0 }])
+  history.learn(to("JFK"), [])
+
+  candidates = history.candidates(to("JFK"))
+  expect candidates[0].forecast.share == 0.5 and candidates[0].forecast.timings == [failure]
+  expect candidates[0].unheard_for == 1 and candidates[1].unheard_for is none
+}
+
+test "the route that was searched longest ago is forgotten first" {
+  var history = new_history(max_routes: 2)
+  for place in ["JFK", "CDG", "JFK", "SIN"] { history.learn(to(place), [won("a", 1.0)]) }
+  expect history.candidates(to("CDG"))[0].unheard_for is none
+  expect history.candidates(to("JFK"))[0].unheard_for == 0
+}
+
+test "a lesson about an unknown supplier teaches nothing" {
+  var history = new_history()
+  expect history.learn(to("JFK"), [won("a", 1.0), won("z", 0.0)]) fails UnknownSupplier {
+    name: "z",
+  }
+
+  expect history.shares(to("JFK")) == [0.5, 0.5]
+}
