@@ -1,6 +1,8 @@
 // Chooses which suppliers to ask for a trip, and when to publish a page of their offers.
 
-import ./forecast { Forecast }
+import ./history { History, Route, UnknownSupplier }
+import ./lesson { Lesson }
+import ./plan { plan }
 import ./roster { Supplier }
 import ./search { Request, Search }
 import ./settings { Settings }
@@ -11,8 +13,8 @@ pub DuplicateSupplier is Shown {
   fn text(self) -> Text { "supplier {@name} is listed twice" }
 }
 
-// Starts searches. A frontend needs only one.
-pub type Planner { suppliers: List<Supplier>, settings: Settings }
+// Starts searches, and learns from them. A frontend needs only one, which its goroutines can share.
+pub type Planner { history: History, settings: Settings }
 
 export fn Planner.new(suppliers: [Supplier], settings: Settings) -> Planner
     fails DuplicateSupplier {
@@ -22,11 +24,16 @@ export fn Planner.new(suppliers: [Supplier], settings: Settings) -> Planner
     names.add(supplier.name)
   }
 
-  Planner { suppliers, settings }
+  Planner { history: History.new(suppliers, settings.max_routes), settings }
 }
 
 // Plans a search. Report a tick to it at once, to get its first wave.
 export fn Planner.start(self, request: Request) -> Search {
-  forecasts = @suppliers.map(supplier => Forecast { supplier, share: 1.0, timings: [] })
-  Search.new(request, @settings, forecasts)
+  candidates = @history.candidates(Route.new(request.origin, request.destination))
+  Search.new(request, @settings, plan(candidates, request, @settings))
+}
+
+// Takes in the lesson of a search's step, for the sake of later searches.
+export fn Planner.learn(edit self, finished: Lesson) fails UnknownSupplier {
+  @history.learn(Route.new(finished.origin, finished.destination), finished.showings)
 }

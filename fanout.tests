@@ -1,7 +1,41 @@
-import ./samples { free_suppliers }
+import ./roster { Budget }
+import ./samples { answer, free_suppliers, names_of, request }
 
 test "a supplier can't be listed twice" {
   expect Planner.new(free_suppliers(["a", "b", "a"]), Settings {}) fails DuplicateSupplier {
     name: "a",
   }
+}
+
+// Runs a search in which everyone answers at once with the same flight, and one is the cheapest.
+// Returns who was asked.
+fn Planner.search_won_by(edit self, winner: Str, queries: Size) -> List<Text> {
+  var search = @start(Request { ..request(), budget: Budget { queries, fees: 0 } })
+  var step = search.report(0s, :tick), asked = names_of(step.ask), answered = 0
+  while step.lesson is none {
+    name = asked[answered]
+    step = search.report(10ms, answer(name, [(1, if name == winner { 100 } else { 200 })]))
+    asked.append(names_of(step.ask))
+    answered += 1
+  }
+
+  @learn(step.lesson else panic("the loop waits for a lesson"))
+  asked
+}
+
+const six: [Str; 6] = ["a", "b", "c", "d", "e", "f"]
+
+test "a planner comes to ask only the winner, even one that the budget first left out" {
+  var planner = Planner.new(free_suppliers(six), Settings {})
+  expect planner.search_won_by("f", 2) == ["a", "b"]
+  for _ in 0..150 { _ = planner.search_won_by("f", 2) }
+  expect planner.search_won_by("f", 2) == ["f"]
+}
+
+test "it finds out when a loser starts to win" {
+  var planner = Planner.new(free_suppliers(six), Settings {})
+  for _ in 0..300 { _ = planner.search_won_by("a", 6) }
+  for _ in 0..200 { _ = planner.search_won_by("d", 6) }
+  asked = List.filled_by(100, _ => planner.search_won_by("d", 6))
+  expect asked.all(names => names[0] == "d") and asked.sum(names => names.size) < 120
 }

@@ -16,8 +16,12 @@ pub data Forecast {
   share: F64,
   timings: List<Timing>,
 
-  // Whether to ask it and hear it out however little is expected, so as to learn about it.
+  // Whether to ask it however little is expected, so as to learn about it.
   is_probe: Bool = false,
+
+  // Whether to hear it out if it's asked. A canceled question teaches nothing, so without this an
+  // overrated supplier could be paid for and canceled in every search.
+  is_stale: Bool = false,
 } where share > 0.0
 
 // Returns the chance that a question which has been open for `waited` is answered within `more`.

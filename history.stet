@@ -12,6 +12,9 @@ const route_memory = 20.0
 const overall_memory = 200.0
 const timing_memory = 32
 
+// A supplier's record on a route is stale after this many searches there without a result from it.
+const stale_after = 3
+
 // How many results a first guess counts for.
 const guess_weight = 0.5
 
@@ -100,9 +103,9 @@ pub fn History.candidates(self, route: Route) -> List<Candidate> {
     overall = @suppliers[at]
     result = record.results[at]
     share = result.share.estimate(overall.share.estimate(1.0 / F64(@suppliers.size)))
-    Candidate {
-      forecast: Forecast { supplier: overall.supplier, share, timings: overall.timings },
-      unheard_for: result.heard_in.map(search => record.searches - search),
-    }
+    unheard_for = result.heard_in.map(search => record.searches - search)
+    is_stale = not (unheard_for is some(searches) and searches < stale_after)
+    forecast = Forecast { supplier: overall.supplier, share, timings: overall.timings, is_stale }
+    Candidate { forecast, unheard_for }
   })
 }

@@ -25,6 +25,10 @@ pub data Request {
   time_limit: Duration,
 } where 0s < deadline <= time_limit, "the deadline has to be positive and within the time limit"
 
+pub fn first_page_due(request: Request, settings: Settings) -> Duration {
+  request.deadline - settings.timer_margin
+}
+
 // All of a supplier's offers, which may be none.
 pub data Answer { supplier: Text, offers: List<Offer> }
 
@@ -194,7 +198,7 @@ fn Search.gains_by(self, until: Duration) -> Gains {
 fn Search.wants_more_suppliers(self) -> Bool {
   if @contributors.is_empty() and not @roster.is_waiting() { return true }
   if @gains_by(@request.time_limit).by_asking > @settings.tolerance { return true }
-  @version == 0 and @gains_by(@first_page_due()).by_asking > @settings.tolerance
+  @version == 0 and @gains_by(first_page_due(@request, @settings)).by_asking > @settings.tolerance
 }
 
 // Whether there's something to show, which is unlikely to improve before `until`.
@@ -207,19 +211,18 @@ fn Search.is_settled(self, until: Duration) -> Bool {
 fn Search.is_done(self) -> Bool {
   if not @roster.is_waiting() { return true }
   for at, forecast in @forecasts {
-    is_open = @roster.seats[at].standing is :waiting(_) or @roster.can_ask(at)
-    if forecast.is_probe and is_open { return false }
+    if forecast.is_probe and @roster.can_ask(at) { return false }
+    is_waiting = @roster.seats[at].standing is :waiting(_)
+    if is_waiting and (forecast.is_probe or forecast.is_stale) { return false }
   }
 
   @is_settled(@request.time_limit)
 }
 
-fn Search.first_page_due(self) -> Duration { @request.deadline - @settings.timer_margin }
-
 // Returns the page to publish now, if there is one.
 fn Search.next_page(edit self, is_ending: Bool, wants_refresh: Bool) -> Page? {
   if @version == 0 {
-    due = @first_page_due()
+    due = first_page_due(@request, @settings)
     if not is_ending and @now < due and not @is_settled(due) { return none }
     return @publish(@updated_rows())
   }
@@ -271,6 +274,6 @@ fn Search.lesson(self) -> Lesson {
 fn Search.wake_at(self) -> Duration? {
   if @is_over { return none }
   wake_at = min(@next_wave_at, @request.time_limit)
-  if @version == 0 { return min(wake_at, @first_page_due()) }
+  if @version == 0 { return min(wake_at, first_page_due(@request, @settings)) }
   if @has_news { min(wake_at, @next_update_at) } else { wake_at }
 }

@@ -159,14 +159,15 @@ test "the first page waits for a favorite that's usually in time" {
   expect search.report(800ms, answer("best", [(2, 50)])).flights() == [2, 1]
 }
 
-test "a straggler that's unlikely to matter is canceled, unless it's a probe" {
-  is_probe = each(false, true)
-  straggler = Forecast { ..usually("straggler", 0.02, 500ms), is_probe }
+test "a straggler that's unlikely to matter is canceled, unless there's something to learn" {
+  (is_probe, is_stale) = (each(false, true), each(false, true))
+  is_heard_out = is_probe or is_stale
+  straggler = Forecast { ..usually("straggler", 0.02, 500ms), is_probe, is_stale }
   var search = informed_search([straggler, usually("best", 0.98, 100ms)])
   _ = search.report(0s, :tick)
   step = search.report(100ms, answer("best", [(1, 100)]))
-  expect step.page().missing == ["straggler"] and step.page().is_final == not is_probe
-  expect step.cancel.size == if is_probe { 0 } else { 1 }
+  expect step.page().missing == ["straggler"] and step.page().is_final == not is_heard_out
+  expect step.cancel.size == if is_heard_out { 0 } else { 1 }
 }
 
 test "a probe is asked however little is expected of it" {

@@ -18,6 +18,12 @@ pub data Settings {
   // The part of a page that isn't worth asking or waiting for. Higher rows are larger parts. At 0,
   // a search asks everyone that it can afford, and waits for them all.
   tolerance: F64 = 0.05,
+
+  // After how many searches on a route without a result from it a supplier gets another chance.
+  probe_after: Count = 100,
+
+  // How many routes to remember. The one that was searched longest ago is forgotten first.
+  max_routes: Count = 10_000,
 }
   where wave_gap > 0s, "the wave gap has to be positive",
     update_gap >= 0s and timer_margin >= 0s, "a gap or a margin can't be negative",

@@ -54,6 +54,11 @@ func (f *Frontend) Search(ctx context.Context, request fanout.Request, traveler 
 		if step.Publish != nil {
 			publish(*step.Publish)
 		}
+		if step.Lesson != nil {
+			if err := f.Planner.Learn(*step.Lesson); err != nil {
+				return err
+			}
+		}
 
 		var timer <-chan time.Time
 		if step.WakeAt != nil {

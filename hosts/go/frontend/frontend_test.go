@@ -7,6 +7,7 @@ import (
 	"errors"
 	"maps"
 	"slices"
+	"sync"
 	"testing"
 	"testing/synctest"
 	"time"
@@ -156,5 +157,33 @@ func TestASearchEndsWhenTheTravelerLeaves(t *testing.T) {
 			t.Fatal(pages, err)
 		}
 		pages[0].expect(t, 300*ms, nil, "hung")
+	})
+}
+
+func TestSearchesAtTheSameTimeTeachOnePlanner(t *testing.T) {
+	synctest.Test(t, func(t *testing.T) {
+		f := newFrontend(t, map[string]fake{
+			"cheap": replies(50*ms, offer(1, 100)),
+			"dear":  replies(700*ms, offer(1, 200)),
+		})
+		var travelers sync.WaitGroup
+		for range 16 {
+			travelers.Go(func() {
+				for range 4 {
+					pages, err := run(t.Context(), f, nil)
+					if err != nil || len(pages) == 0 || pages[0].Rows[0].Price != 100 {
+						t.Error(pages, err)
+					}
+				}
+			})
+		}
+		travelers.Wait()
+
+		// By now the planner knows that there's no need to ask the dear supplier.
+		pages, err := run(t.Context(), f, nil)
+		if err != nil || len(pages) != 1 {
+			t.Fatal(pages, err)
+		}
+		pages[0].expect(t, 50*ms, []int{1})
 	})
 }

@@ -1,0 +1,55 @@
+// Puts a search's suppliers in the order to ask them. The budget may run out anywhere in it.
+
+import ./forecast { Forecast }
+import ./history { Candidate }
+import ./search { Request, first_page_due }
+import ./settings { Settings }
+
+// The most promising come first, with two exceptions. The best that's likely to make the deadline
+// leads, so that slow favorites can't use up the budget and leave the first page empty. And one
+// supplier that hasn't been heard from lately moves up as a probe, or else an early loser would
+// never get another chance.
+pub fn plan(candidates: [Candidate], request: Request, settings: Settings) -> List<Forecast> {
+  var queue = candidates.sorted_by(each => {
+    forecast = each.forecast
+    (-forecast.share * forecast.answer_chance(0s, request.time_limit), forecast.supplier.fee)
+  })
+
+  due = first_page_due(request, settings)
+  fees = request.budget.fees
+  opener = queue.find_where(each => {
+    each.forecast.supplier.fee <= fees and each.forecast.answer_chance(0s, due) >= 0.5
+  })
+
+  if opener is some(at) { move_up(edit queue, at, 0) }
+
+  // A probe never takes the place or the fee of the opener or the favorite.
+  var leaders = 0, fees_left = fees
+  while leaders < queue.size and leaders < if (opener else 0) > 0 { 2 } else { 1 } {
+    fee = queue[leaders].forecast.supplier.fee
+    if fee <= fees_left { fees_left -= fee }
+    leaders += 1
+  }
+
+  if most_overdue(queue[leaders..], fees_left, settings.probe_after) is some(at) {
+    move_up(edit queue, leaders + at, leaders)
+    queue[leaders].forecast.is_probe = true
+  }
+
+  queue.map(each => each.forecast)
+}
+
+fn move_up(edit queue: List<Candidate>, from: Size, to: Size) {
+  queue.insert(to, queue.remove(from))
+}
+
+fn most_overdue(candidates: [Candidate], max_fee: Int, probe_after: Int) -> Size? {
+  var found: Size? = none, longest = probe_after - 1
+  for at, each in candidates {
+    if each.forecast.supplier.fee > max_fee { continue }
+    unheard_for = each.unheard_for else return at
+    if unheard_for > longest { (found, longest) = (at, unheard_for) }
+  }
+
+  found
+}

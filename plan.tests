@@ -1,0 +1,66 @@
+import ./roster { Supplier }
+import ./samples { request, usually }
+
+fn candidate(
+  name: Str,
+  share: F64,
+  took: Duration = 100ms,
+  fee: Int = 0,
+  unheard_for: Int? = 0,
+) -> Candidate {
+  Candidate {
+    forecast: Forecast { ..usually(name, share, took), supplier: Supplier { name, fee } },
+    unheard_for,
+  }
+}
+
+// Returns the names in order, with a question mark after a probe's.
+fn planned(candidates: [Candidate]) -> Text {
+  plan(candidates, request(), Settings {})
+    .map(each => each.supplier.name + if each.is_probe { "?" } else { "" })
+    .join(" ")
+}
+
+test "likely winners come first, and the cheaper of equal ones" {
+  expect planned([]) == ""
+  expect planned([
+    candidate("poor", 0.1),
+    candidate("dear", 0.3, fee: 5),
+    candidate("free", 0.3),
+    candidate("hung", 0.9, took: 1h),
+  ]) == "free dear poor hung"
+}
+
+test "the best that can make the deadline, and the budget, goes ahead of slow favorites" {
+  expect planned([
+    candidate("slow", 0.5, took: 3s),
+    candidate("slower", 0.3, took: 4s),
+    candidate("dear", 0.2, fee: 101),
+    candidate("quick", 0.1),
+    candidate("forgotten", 0.01, unheard_for: 100),
+  ]) == "quick slow forgotten? slower dear"
+}
+
+test "the supplier that has gone unheard longest is probed, once it's overdue" {
+  best = candidate("best", 0.7)
+  good = candidate("good", 0.2)
+  expect planned([best, good, candidate("a", 0.1, unheard_for: 99)]) == "best good a"
+
+  overdue = [
+    best,
+    good,
+    candidate("a", 0.1, unheard_for: 100),
+    candidate("b", 0.05, unheard_for: 500),
+  ]
+  expect planned(overdue) == "best b? good a"
+  expect planned([overdue[0], overdue[3], candidate("new", 0.01, unheard_for: none)])
+    == "best new? b"
+}
+
+test "a supplier that's too dear to probe doesn't keep the others from their turn" {
+  expect planned([
+    candidate("best", 0.7, fee: 60),
+    candidate("dear", 0.2, fee: 41, unheard_for: none),
+    candidate("cheap", 0.1, fee: 40, unheard_for: 100),
+  ]) == "best cheap? dear"
+}
