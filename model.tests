@@ -1,0 +1,163 @@
+// Runs whole searches on generated events, and checks the rules in NOTES.md from the outside, with
+// only what a frontend can see.
+
+import ./fanout { Planner }
+import ./roster { Budget, Supplier }
+import ./samples { leg, request }
+import ./search { Answer, Event, Page, Request, Step, View }
+import ./settings { Settings }
+import ./trips { Leg, Offer }
+
+// Small numbers make the events overlap.
+type Few = Int where 0 <= it <= 5
+type Fare { flight: Few, price: Few, is_sloppy: Bool }
+type Pause = Int where 0 <= it <= 400
+
+// The first number of a reply picks one of the suppliers that have been asked.
+type Action = sleep | answer(Few, List<Fare>) | break_down(Few) | view(Few, Few) | refresh | stop
+
+type Frontend {
+  wanted: Request,
+  asked: List<Supplier> = [],
+  replied: Set<Text> = Set(),
+  answered: Set<Text> = Set(),
+  canceled: Set<Text> = Set(),
+  best_prices: Map<Int, Int> = Map(),
+
+  // The pages since the latest refresh, and how many rows of them have been seen.
+  pages: List<Page> = [],
+  seen: Int = 0,
+  wake_at: Duration? = 0s,
+}
+
+fn flights(page: Page) -> List<Int> { page.rows.map(row => Int(row.legs[0].number)) }
+
+// Returns the event for an action, or a tick if the action isn't possible now.
+fn Frontend.act(edit self, action: Action) -> Event {
+  match action {
+    :sleep => :tick
+    :answer(pick, fares) => {
+      supplier = @take_reply(pick) else return :tick
+      if not @canceled.has(supplier) {
+        @answered.add(supplier)
+        for fare in fares {
+          @best_prices[fare.flight] = min(@best_prices.get(fare.flight) else 9, fare.price)
+        }
+      }
+
+      offers = fares.map(fare => {
+        carrier = if fare.is_sloppy { "ba " } else { "BA" }
+        Offer { legs: [Leg { ..leg(fare.flight), carrier }], price: fare.price, reference: "" }
+      })
+
+      :answered(Answer { supplier, offers })
+    }
+    :break_down(pick) => :failed(@take_reply(pick) else return :tick)
+    :view(age, at) => {
+      // The report may be about a page that has since been replaced.
+      latest = @pages.last() else return :tick
+      page = @pages[@pages.size - 1 - age % @pages.size]
+      row = page.rows.get(at) else return :tick
+      position = latest.rows.find_where(each => each.id == row.id) else panic("a row has gone")
+      @seen = max(@seen, position + 1)
+      :viewed(View { version: page.version, row: row.id })
+    }
+    :refresh => :refresh
+    :stop => :stop
+  }
+}
+
+fn Frontend.take_reply(edit self, pick: Int) -> Text? {
+  open = @asked.filter(each => not @replied.has(each.name))
+  if open.is_empty() { return none }
+  name = open[pick % open.size].name
+  @replied.add(name)
+  name
+}
+
+fn Frontend.check_step(edit self, now: Duration, event: Event, step: Step) {
+  for supplier in step.ask {
+    expect not @asked.has(supplier)
+    @asked.push(supplier)
+  }
+
+  expect @asked.size <= @wanted.budget.queries
+  expect @asked.sum(each => each.fee) <= @wanted.budget.fees
+
+  for supplier in step.cancel {
+    expect @asked.has(supplier) and not @replied.has(supplier.name)
+    expect not @canceled.has(supplier.name)
+    @canceled.add(supplier.name)
+  }
+
+  if event is :refresh and not @pages.is_empty() { (@pages, @seen) = ([], 0) }
+  if step.publish is some(page) { @check_page(page) }
+  if @pages.is_empty() { expect step.wake_at is some(at) and at <= @wanted.deadline }
+
+  @wake_at = step.wake_at
+  if step.wake_at is some(at) {
+    expect now < at <= @wanted.time_limit
+  } else {
+    // No connection is left open, and the last page is up to date.
+    expect @asked.all(each => @replied.has(each.name) or @canceled.has(each.name))
+    expect @pages.last() is some(page) and page.is_final
+  }
+}
+
+fn Frontend.check_page(edit self, page: Page) {
+  missing = @asked.map(each => each.name).filter(name => not @answered.has(name))
+  expect page.missing.sorted() == missing.sorted()
+  if not missing.is_empty() { expect page.is_incomplete }
+  if missing.is_empty() and not page.rows.is_empty() { expect not page.is_incomplete }
+
+  shown = flights(page)
+  expect Set.of(shown).size == shown.size
+  prices = page.rows.map(row => Int(row.price))
+  expect prices == shown.map(flight => @best_prices[flight])
+
+  cheapest = @best_prices.values().sorted()
+  expect prices.sorted().first_items(@wanted.page_size) == cheapest.first_items(@wanted.page_size)
+
+  if @pages.last() is some(previous) {
+    before = flights(previous)
+    expect shown.filter(flight => before.has(flight)) == before
+    expect shown[..@seen] == before[..@seen]
+    expect page.version == previous.version + 1
+  } else {
+    expect prices == cheapest.first_items(@wanted.page_size)
+  }
+
+  @pages.push(page)
+}
+
+type Setup { fees: [Few; 6], queries: Few, max_fees: Few, page_size: Few, wave_size: Few }
+
+fn run_search(edit planner: Planner, wanted: Request, actions: [(Pause, Action)]) {
+  var search = planner.start(wanted), frontend = Frontend { wanted }, now = 0s, done = 0
+  while done < actions.size or frontend.wake_at is not none {
+    (pause, action) = actions.get(done) else (400, Action.sleep)
+
+    // The timer fires on time, even if that's ahead of the next action.
+    var event = Event.tick
+    if frontend.wake_at is some(at) and at <= now + pause * 1ms / 2 {
+      now = at
+    } else {
+      now += pause * 1ms / 2
+      event = frontend.act(action)
+      done += 1
+    }
+
+    step = search.report(now, event)
+    frontend.check_step(now, event, step)
+    if step.lesson is some(lesson) { planner.learn(lesson) }
+  }
+}
+
+test "every search keeps the rules" (setup: Setup, searches: List<List<(Pause, Action)>>) {
+  suppliers = List.filled_by(6, at => Supplier { name: "s{at}", fee: setup.fees[at] })
+  settings = Settings { wave_size: setup.wave_size + 1, update_gap: 100ms, probe_after: 2 }
+  var planner = Planner.new(suppliers, settings)
+  budget = Budget { queries: setup.queries + 1, fees: setup.max_fees * 5 }
+  wanted = Request { ..request(), budget, page_size: setup.page_size + 1, deadline: 300ms }
+  for actions in searches { run_search(edit planner, wanted, actions) }
+}
