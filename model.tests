@@ -1,6 +1,7 @@
 // Runs whole searches on generated events, and checks the rules in NOTES.md from the outside, with
 // only what a frontend can see.
 
+import random
 import ./fanout { Planner }
 import ./roster { Budget, Supplier }
 import ./samples { leg, request }
@@ -153,11 +154,41 @@ fn run_search(edit planner: Planner, wanted: Request, actions: [(Pause, Action)]
   }
 }
 
-test "every search keeps the rules" (setup: Setup, searches: List<List<(Pause, Action)>>) {
+fn run_searches(setup: Setup, searches: [List<(Pause, Action)>]) {
   suppliers = List.filled_by(6, at => Supplier { name: "s{at}", fee: setup.fees[at] })
   settings = Settings { wave_size: setup.wave_size + 1, update_gap: 100ms, probe_after: 2 }
   var planner = Planner.new(suppliers, settings)
   budget = Budget { queries: setup.queries + 1, fees: setup.max_fees * 5 }
   wanted = Request { ..request(), budget, page_size: setup.page_size + 1, deadline: 300ms }
   for actions in searches { run_search(edit planner, wanted, actions) }
+}
+
+test "every search keeps the rules" (setup: Setup, searches: List<List<(Pause, Action)>>) {
+  run_searches(setup, searches)
+}
+
+fn busy_action(edit rng: random.Rng) -> Action {
+  match rng.below(16) {
+    0..=6 => :answer(
+      rng.below(6),
+      List.filled_by(rng.below(4), _ => {
+        Fare { flight: rng.below(6), price: rng.below(6), is_sloppy: rng.chance(0.5) }
+      }),
+    )
+    7..=12 => :view(rng.below(6), rng.below(3))
+    13 => :break_down(rng.below(6))
+    14 => :refresh
+    else => :sleep
+  }
+}
+
+// Generated searches seldom get as far as a view and then a cheaper answer, and these often do.
+test "so does every busy search" (seed: u32, page_size: Few, wave_size: Few) {
+  var rng = random.new(seed)
+  searches =
+    List.filled_by(8, _ => List.filled_by(20, _ => (Pause(rng.below(400)), busy_action(edit rng))))
+  run_searches(
+    Setup { fees: [0, 1, 2, 3, 4, 5], queries: 5, max_fees: 3, page_size, wave_size },
+    searches,
+  )
 }
