@@ -29,6 +29,8 @@ export fn Planner.new(suppliers: [Supplier], settings: Settings) -> Planner
 
 // Plans a search. Report a tick to it at once, to get its first wave.
 export fn Planner.start(self, request: Request) -> Search {
+  claim result.is_new(request)
+
   candidates = @history.candidates(Route.new(request.origin, request.destination))
   Search.new(request, @settings, plan(candidates, request, @settings))
 }

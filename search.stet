@@ -118,8 +118,21 @@ pub type Search {
   // Whether an answer has arrived that the page hasn't been checked against.
   has_news: Bool = false,
 }
+  // **Budget.** The roster's own claim keeps what's spent within this.
+  claim @roster.budget == @request.budget
+  claim every method { @request == old @request }
+
+  // **Deadline.** A search can't end without a page.
+  claim if @is_over { @version > 0 }
+
+// Whether a search is for this request, and has spent and published nothing yet.
+pub spec fn Search.is_new(self, request: Request) -> Bool {
+  @request == request and @roster.spent == Budget { queries: 0, fees: 0 } and @version == 0
+}
 
 pub fn Search.new(request: Request, settings: Settings, take forecasts: List<Forecast>) -> Search {
+  claim result.is_new(request)
+
   roster = Roster.new(forecasts.map(forecast => forecast.supplier), request.budget)
   Search { request, settings, forecasts, roster, catalog: Catalog.new(), board: Board.new() }
 }
@@ -127,6 +140,27 @@ pub fn Search.new(request: Request, settings: Settings, take forecasts: List<For
 // Reports an event that happened `elapsed` after the search started. Begin with a tick. A time
 // that's before an earlier report's counts as that one, since goroutines can overtake each other.
 export fn Search.report(edit self, elapsed: Duration, event: Event) -> Step fails BadReport {
+  claim if fails { identical(self, old self) }
+  claim if event is :tick | :refresh | :stop { succeeds }
+
+  // **Budget.** Every question that goes out is paid for.
+  claim if succeeds {
+    @roster.spent.queries == old @roster.spent.queries + result.ask.size
+      and @roster.spent.fees == old @roster.spent.fees + result.ask.sum(supplier => supplier.fee)
+  }
+
+  claim @roster.spent.queries <= @request.budget.queries
+  claim @roster.spent.fees <= @request.budget.fees
+
+  // **Deadline.** Until the first page is out, the timer is set for the deadline or earlier, and a
+  // report at that point publishes it.
+  claim if succeeds {
+    @version == old @version + if result.publish is none { 0 } else { 1 }
+  }
+
+  claim if succeeds and @version == 0 { result.wake_at is some(at) and at <= @request.deadline }
+  claim if succeeds and elapsed >= @request.deadline { @version > 0 }
+
   now = max(@now, elapsed)
   @record(event, now)
   @now = now
@@ -136,8 +170,6 @@ export fn Search.report(edit self, elapsed: Duration, event: Event) -> Step fail
 
   is_ending = not @is_over and (must_end or @is_done())
   cancel = if is_ending { @roster.cancel_all(now) } else { [] }
-  if is_ending { @is_over = true }
-
   publish = @next_page(is_ending, event is :refresh)
 
   // A stop cuts off the slower suppliers, which would make the quick ones look too good.
@@ -224,42 +256,45 @@ fn Search.next_page(edit self, is_ending: Bool, wants_refresh: Bool) -> Page? {
   if @version == 0 {
     due = first_page_due(@request, @settings)
     if not is_ending and @now < due and not @is_settled(due) { return none }
-    return @publish(@updated_rows())
+    _ = @update_rows(false)
+    return @publish(is_ending)
   }
 
-  if wants_refresh {
+  must_publish = is_ending or wants_refresh
+  if not must_publish and (not @has_news or @now < @next_update_at) { return none }
+  has_changed = @update_rows(wants_refresh)
+  if must_publish or has_changed { @publish(is_ending) } else { none }
+}
+
+// Returns whether they changed.
+fn Search.update_rows(edit self, is_refresh: Bool) -> Bool {
+  if is_refresh {
     @board = Board.new()
     @refreshed_version = @version + 1
   }
 
-  if is_ending or wants_refresh { return @publish(@updated_rows()) }
-  if not @has_news or @now < @next_update_at { return none }
-  rows = @updated_rows()
-  if rows == @rows { none } else { @publish(rows) }
-}
-
-fn Search.updated_rows(edit self) -> List<Row> {
   @has_news = false
   @board.admit(@catalog, @request.page_size)
-  @board.order.map(id => @catalog.row(id))
+  before = replace(edit @rows, @board.order.map(id => @catalog.row(id)))
+  @rows != before
 }
 
-fn Search.publish(edit self, take rows: List<Row>) -> Page {
+fn Search.publish(edit self, is_ending: Bool) -> Page {
   @version += 1
-  @rows = rows
+  if is_ending { @is_over = true }
 
   // An empty page has nothing that could jump, so its update needn't wait.
-  @next_update_at = if rows.is_empty() { @now } else { @now + @settings.update_gap }
+  @next_update_at = if @rows.is_empty() { @now } else { @now + @settings.update_gap }
 
   missing = @roster.seats.filter(seat => seat.is_missing()).map(seat => seat.supplier.name)
   has_unasked = @roster.seats.any(seat => seat.standing is :unasked)
   Page {
     version: @version,
-    is_incomplete: not missing.is_empty() or (rows.is_empty() and has_unasked),
+    is_incomplete: not missing.is_empty() or (@rows.is_empty() and has_unasked),
     missing,
-    is_out_of_order: not rows.map(row => row.price).is_sorted(),
+    is_out_of_order: not @rows.map(row => row.price).is_sorted(),
     is_final: @is_over,
-    rows,
+    rows: @rows,
   }
 }
 
