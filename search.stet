@@ -161,6 +161,24 @@ export fn Search.report(edit self, elapsed: Duration, event: Event) -> Step fail
   claim if succeeds and @version == 0 { result.wake_at is some(at) and at <= @request.deadline }
   claim if succeeds and elapsed >= @request.deadline { @version > 0 }
 
+  // **Incomplete.** A page with rows is complete exactly when everyone who was asked has answered,
+  // and an empty one when all the suppliers have.
+  claim if succeeds and result.publish is some(page) {
+    page.is_incomplete == any seat in @roster.seats {
+      seat.standing is not :ended(:answered, _)
+        and (seat.standing is not :unasked or page.rows.is_empty())
+    }
+  }
+
+  // A supplier only counts as having answered once its answer is reported.
+  claim @roster.seats.size == old @roster.seats.size
+  claim every at, seat in @roster.seats {
+    if seat.standing is :ended(:answered, _) {
+      (old @roster.seats)[at].standing is :ended(:answered, _)
+        or (event is :answered(answer) and answer.supplier == seat.supplier.name)
+    }
+  }
+
   now = max(@now, elapsed)
   @record(event, now)
   @now = now
