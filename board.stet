@@ -9,11 +9,15 @@ import ./catalog { Catalog, RowId }
 // The traveler has scrolled through the first `seen` rows.
 pub type Board { pub readonly order: List<RowId> = [], pub readonly seen: Size = 0 }
   claim @seen <= @order.size
+  claim @order.all_distinct(id => id)
 
 pub fn Board.new() -> Board { Board {} }
 
 // Records that the traveler has got as far as a row. Returns false if it isn't on the board.
 pub fn Board.mark_seen(edit self, id: RowId) -> Bool {
+  claim @order == old @order and @seen >= old @seen
+  claim result == @order[..@seen].has(id)
+
   at = @order.find(id) else return false
   @seen = max(@seen, at + 1)
   true
@@ -22,9 +26,22 @@ pub fn Board.mark_seen(edit self, id: RowId) -> Bool {
 // Adds those of the `count` cheapest itineraries that aren't here yet. Each goes above the first
 // dearer row that hasn't been seen.
 pub fn Board.admit(edit self, catalog: Catalog, count: Size) {
+  claim @seen == old @seen and @order[..@seen] == (old @order)[..@seen]
+  claim @order.filter(id => (old @order).has(id)) == old @order
+  claim every id in @order { (old @order).has(id) or id < catalog.quotes.size }
+  claim every id in catalog.cheapest(count) { @order.has(id) }
+
   present = Set.of(@order)
+  cheapest = catalog.cheapest(count)
   var at = @seen
-  for id in catalog.cheapest(count) {
+  for done, id in cheapest {
+    invariant @seen == old @seen and @seen <= at <= @order.size
+    invariant @order[..@seen] == (old @order)[..@seen]
+    invariant @order.filter(each => (old @order).has(each)) == old @order
+    invariant every each in @order { (old @order).has(each) or cheapest[..done].has(each) }
+    invariant every each in cheapest[..done] { @order.has(each) }
+    invariant @order.all_distinct(each => each)
+
     if present.has(id) { continue }
     while at < @order.size and catalog.price(@order[at]) <= catalog.price(id) { at += 1 }
     @order.insert(at, id)

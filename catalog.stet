@@ -17,6 +17,10 @@ pub fn Catalog.new() -> Catalog { Catalog {} }
 
 // On a tie the earlier offer stays, so that a row doesn't change its supplier for nothing.
 pub fn Catalog.add(edit self, supplier: Str, offer: Offer) {
+  // An id keeps its meaning.
+  claim @quotes.size >= old @quotes.size
+  claim every id in 0..old @quotes.size { @quotes.key_at(id) == (old @quotes).key_at(id) }
+
   legs = standard_legs(offer.legs)
   if @quotes.get(legs) is some(best) and best.price <= offer.price { return }
   @quotes[legs] = Quote { price: offer.price, supplier, reference: offer.reference }
@@ -31,6 +35,9 @@ pub fn Catalog.row(self, id: RowId) -> Row {
 
 // Returns up to `count` itineraries, cheapest first. Equal prices are in the order they were found.
 pub fn Catalog.cheapest(self, count: Size) -> List<RowId> {
+  claim result.all_distinct(id => id)
+  claim every id in result { id < @quotes.size }
+
   var ids: List<RowId> = List.filled_by(@quotes.size, id => id)
   ids.sort_by_int(id => @price(id))
   ids.truncate(count)

@@ -125,6 +125,12 @@ pub type Search {
   // **Deadline.** A search can't end without a page.
   claim if @is_over { @version > 0 }
 
+  // **Order.** The rows are the board's, and each is the itinerary that its id names.
+  claim @rows.map(row => row.id) == @board.order
+  claim every row in @rows {
+    row.id < @catalog.quotes.size and row.legs == @catalog.quotes.key_at(row.id)
+  }
+
 // Whether a search is for this request, and has spent and published nothing yet.
 pub spec fn Search.is_new(self, request: Request) -> Bool {
   @request == request and @roster.spent == Budget { queries: 0, fees: 0 } and @version == 0
@@ -178,6 +184,27 @@ export fn Search.report(edit self, elapsed: Duration, event: Event) -> Step fail
         or (event is :answered(answer) and answer.supplier == seat.supplier.name)
     }
   }
+
+  // **Order.** `rows` is what the traveler has. Without a refresh, its rows all stay, in the same
+  // order, and nothing comes above or between those that have been seen.
+  claim if succeeds {
+    @rows == if result.publish is some(page) { page.rows } else { old @rows }
+  }
+
+  claim if event is not :refresh {
+    @board.order.filter(id => (old @board.order).has(id)) == old @board.order
+      and old @board.seen <= @board.seen <= old @rows.size
+      and @board.order[..@board.seen] == (old @board.order)[..@board.seen]
+  }
+
+  claim if succeeds and event is :viewed(view) and view.version >= old @refreshed_version {
+    @board.order[..@board.seen].has(view.row)
+  }
+
+  claim every row in old @rows { row.legs == @catalog.quotes.key_at(row.id) }
+
+  // **Once.** No two rows have the same legs.
+  claim @rows.all_distinct(row => row.legs)
 
   now = max(@now, elapsed)
   @record(event, now)
