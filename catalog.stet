@@ -21,6 +21,15 @@ pub fn Catalog.add(edit self, supplier: Str, offer: Offer) {
   claim @quotes.size >= old @quotes.size
   claim every id in 0..old @quotes.size { @quotes.key_at(id) == (old @quotes).key_at(id) }
 
+  // **Price.** This itinerary gets the lower of its two prices, and the others keep theirs.
+  spec key = standard_legs(offer.legs)
+  claim @quotes.get(key) is some(quote)
+    and quote.price == min(offer.price, (old @quotes).get(key)?.price else offer.price)
+
+  claim every other: List<Leg> {
+    other == key or @quotes.get(other) == (old @quotes).get(other)
+  }
+
   legs = standard_legs(offer.legs)
   if @quotes.get(legs) is some(best) and best.price <= offer.price { return }
   @quotes[legs] = Quote { price: offer.price, supplier, reference: offer.reference }

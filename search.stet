@@ -206,6 +206,11 @@ export fn Search.report(edit self, elapsed: Duration, event: Event) -> Step fail
   // **Once.** No two rows have the same legs.
   claim @rows.all_distinct(row => row.legs)
 
+  // **Price.** No page goes out with a price that has since been bettered.
+  claim if succeeds and result.publish is some(page) {
+    every row in page.rows { @catalog.quotes.get(row.legs)?.price == row.price }
+  }
+
   now = max(@now, elapsed)
   @record(event, now)
   @now = now
