@@ -1,6 +1,6 @@
 // What a frontend can tune.
 
-pub type Count = Int where it >= 1
+pub type Count = Size where it >= 1
 
 pub data Settings {
   // The most suppliers that are asked at once.
