@@ -14,3 +14,16 @@
 4. Rows that I've seen keep their order until I refresh.
 5. I never see the same itinerary twice on a page.
 6. Each row shows the lowest price that any supplier has offered for it.
+
+## Other rules
+- A supplier is asked at most once in a search, and its fee isn't refunded if it fails or is canceled.
+- A reply to a canceled question is ignored. A reply from a supplier that wasn't asked, or a second one, is refused.
+- One malformed offer gets its whole answer refused, and the frontend should then report a failure.
+- Of equal prices for an itinerary, the first to arrive keeps the row and the credit for it.
+- The final page is always published, even if no row has changed, and even after a stop.
+- A refresh sorts the offers that are known and cuts the page back to its size. It asks nobody, still works after the search is over, and does nothing before the first page.
+- A view of a page from before the latest refresh is ignored.
+- The best supplier that's likely to make the deadline is asked first, even if slower ones win more.
+- A search probes at most one supplier that's new to the route or long unheard from, and only if its budget reaches past that first supplier and the favorite. Searches that run at the same time may probe the same one.
+- A question that no longer matters is canceled, unless it's a probe or the route's last three searches had no result from its supplier.
+- A search that's stopped teaches nothing, so let searches run to their end where you can.
