@@ -50,19 +50,23 @@ pub fn gains(
   held = forecasts.sum(each => if contributors.has(each.supplier.name) { each.share } else { 0.0 })
 
   var by_waiting = 0.0, coming = 0.0
+  var risk_of_empty_page = if contributors.is_empty() { 1.0 } else { 0.0 }
   for at, forecast in forecasts {
     :waiting(since) = roster.seats[at].standing else continue
     chance = forecast.answer_chance(now - since, until - now)
     by_waiting += chance * forecast.share / (held + forecast.share)
     coming += chance * forecast.share
+    risk_of_empty_page *= 1.0 - chance
   }
 
-  var by_asking = 0.0
+  var by_asking = 0.0, best_chance = 0.0
   for at, forecast in forecasts {
     if not roster.can_ask(at) { continue }
     chance = forecast.answer_chance(0s, until - now)
     by_asking += chance * forecast.share / (held + coming + forecast.share)
+    best_chance = max(best_chance, chance)
   }
 
-  Gains { by_waiting, by_asking }
+  // If nobody else answers, even the poorest supplier wins the whole page.
+  Gains { by_waiting, by_asking: max(by_asking, risk_of_empty_page * best_chance) }
 }

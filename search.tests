@@ -213,3 +213,11 @@ test "nothing is learned from a question that was canceled early, or a search th
   var stopped = search_with_a_page()
   expect stopped.report(2s, :stop).lesson is none
 }
+
+test "a favorite that hangs gets a backup, however poor, in time for the first page" {
+  var search = informed_search([usually("best", 0.99, 100ms), usually("poor", 0.001, 100ms)])
+  expect names_of(search.report(0s, :tick).ask) == ["best"]
+  expect names_of(search.report(150ms, :tick).ask) == ["poor"]
+  _ = search.report(250ms, answer("poor", [(1, 100)]))
+  expect search.report(980ms, :tick).flights() == [1]
+}
