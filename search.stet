@@ -120,7 +120,6 @@ pub type Search {
 }
   // **Budget.** The roster's own claim keeps what's spent within this.
   claim @roster.budget == @request.budget
-  claim every method { @request == old @request }
 
   // **Deadline.** A search can't end without a page.
   claim if @is_over { @version > 0 }
@@ -148,6 +147,9 @@ pub fn Search.new(request: Request, settings: Settings, take forecasts: List<For
 export fn Search.report(edit self, elapsed: Duration, event: Event) -> Step fails BadReport {
   claim if fails { identical(self, old self) }
   claim if event is :tick | :refresh | :stop { succeeds }
+
+  // The budget and the deadline are always the ones that the search started with.
+  claim @request == old @request
 
   // **Budget.** Every question that goes out is paid for.
   claim if succeeds {
