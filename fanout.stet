@@ -15,11 +15,23 @@ pub DuplicateSupplier is Shown {
 
 // Starts searches, and learns from them. A frontend needs only one, which its goroutines can share.
 pub type Planner { history: History, settings: Settings }
+  claim @history.listed().all_distinct(supplier => supplier.name)
+
+pub spec fn Planner.suppliers(self) -> [Supplier] { @history.listed() }
 
 export fn Planner.new(suppliers: [Supplier], settings: Settings) -> Planner
     fails DuplicateSupplier {
+  claim succeeds == suppliers.all_distinct(supplier => supplier.name)
+  claim if succeeds { result.suppliers() == suppliers }
+
   var names = Set<Text>()
-  for supplier in suppliers {
+  for done, supplier in suppliers {
+    invariant every name in names {
+      any each in suppliers[..done] { each.name == name }
+    }
+
+    invariant every each in suppliers[..done] { names.has(each.name) }
+
     if names.has(supplier.name) { fail DuplicateSupplier { name: supplier.name } }
     names.add(supplier.name)
   }
@@ -31,11 +43,16 @@ export fn Planner.new(suppliers: [Supplier], settings: Settings) -> Planner
 export fn Planner.start(self, request: Request) -> Search {
   claim result.is_new(request)
 
+  // The search has each of the planner's suppliers once, at the fee that the planner was given.
+  claim is_permutation(result.suppliers(), @suppliers())
+
   candidates = @history.candidates(Route.new(request.origin, request.destination))
   Search.new(request, @settings, plan(candidates, request, @settings))
 }
 
 // Takes in the lesson of a search's step, for the sake of later searches.
 export fn Planner.learn(edit self, finished: Lesson) fails UnknownSupplier {
+  claim @suppliers() == (old self).suppliers()
+
   @history.learn(Route.new(finished.origin, finished.destination), finished.showings)
 }

@@ -39,3 +39,23 @@ test "it finds out when a loser starts to win" {
   asked = List.filled_by(100, _ => planner.search_won_by("d", 6))
   expect asked.all(names => names[0] == "d") and asked.sum(names => names.size) < 120
 }
+
+// Fails every question until the search is over, and returns whom it asked.
+fn Planner.asked_in_vain(self, budget: Budget) -> List<Supplier> {
+  var search = @start(Request { ..request(), budget })
+  var asked = search.report(0s, :tick).ask, failed = 0
+  while failed < asked.size {
+    asked.append(search.report(10ms, :failed(asked[failed].name)).ask)
+    failed += 1
+  }
+
+  asked
+}
+
+test "a search can ask all of a large market, and pays the fees that the planner was given" {
+  market = List.filled_by(100, at => Supplier { name: "s{at}", fee: (at + 1) * 1000 })
+  planner = Planner.new(market, Settings {})
+  expect planner.asked_in_vain(Budget { queries: 100, fees: 5_050_000 }) == market
+  expect planner.asked_in_vain(Budget { queries: 100, fees: 5_049_999 }) == market[..99]
+  expect planner.asked_in_vain(Budget { queries: 40, fees: 5_050_000 }) == market[..40]
+}

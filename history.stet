@@ -49,7 +49,11 @@ type RouteRecord { searches: Int = 0, results: List<RouteResult> }
 
 pub type History { suppliers: List<SupplierRecord>, routes: Lru<Route, RouteRecord> }
 
+pub spec fn History.listed(self) -> [Supplier] { @suppliers.map(record => record.supplier) }
+
 pub fn History.new(suppliers: [Supplier], max_routes: Count) -> History {
+  claim result.listed() == suppliers
+
   History {
     suppliers: suppliers.map(supplier => SupplierRecord { supplier }),
     routes: Lru.new(max_routes, max_routes),
@@ -63,6 +67,8 @@ pub UnknownSupplier is Shown {
 }
 
 pub fn History.learn(edit self, route: Route, showings: [Showing]) fails UnknownSupplier {
+  claim @listed() == (old self).listed()
+
   positions = showings.map(showing => {
     name = showing.supplier
     @suppliers.find_where(each => each.supplier.name == name) else fail UnknownSupplier { name }
@@ -98,6 +104,8 @@ pub data Candidate { forecast: Forecast, unheard_for: Int? }
 
 // Until a supplier has results on a route, it's expected to do there as it does elsewhere.
 pub fn History.candidates(self, route: Route) -> List<Candidate> {
+  claim result.map(each => each.forecast.supplier) == @listed()
+
   record = @route_record(route)
   List.filled_by(@suppliers.size, at => {
     overall = @suppliers[at]

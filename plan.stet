@@ -2,6 +2,7 @@
 
 import ./forecast { Forecast }
 import ./history { Candidate }
+import ./roster { Supplier }
 import ./search { Request, first_page_due }
 import ./settings { Settings }
 
@@ -10,6 +11,8 @@ import ./settings { Settings }
 // supplier that hasn't been heard from lately moves up as a probe, or else an early loser would
 // never get another chance.
 pub fn plan(candidates: [Candidate], request: Request, settings: Settings) -> List<Forecast> {
+  claim is_permutation(result.map(each => each.supplier), suppliers_of(candidates))
+
   var queue = candidates.sorted_by(each => {
     forecast = each.forecast
     (-forecast.share * forecast.answer_chance(0s, request.time_limit), forecast.supplier.fee)
@@ -31,15 +34,27 @@ pub fn plan(candidates: [Candidate], request: Request, settings: Settings) -> Li
     leaders += 1
   }
 
+  prove is_permutation(queue, candidates)
+  proof permutation_map(queue, candidates, each => each.forecast.supplier)
   if most_overdue(queue[leaders..], fees_left, settings.probe_after) is some(at) {
     move_up(edit queue, leaders + at, leaders)
+    prove is_permutation(queue, candidates)
+    spec moved = queue
     queue[leaders].forecast.is_probe = true
+    prove suppliers_of(queue) == suppliers_of(moved)
   }
 
+  prove queue.map(each => each.forecast).map(each => each.supplier) == suppliers_of(queue)
   queue.map(each => each.forecast)
 }
 
+spec fn suppliers_of(candidates: [Candidate]) -> [Supplier] {
+  candidates.map(each => each.forecast.supplier)
+}
+
 fn move_up(edit queue: List<Candidate>, from: Size, to: Size) {
+  claim is_permutation(queue, old queue)
+
   queue.insert(to, queue.remove(from))
 }
 

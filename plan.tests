@@ -1,4 +1,3 @@
-import ./roster { Supplier }
 import ./samples { request, usually }
 
 fn candidate(

@@ -29,6 +29,8 @@ pub type Roster {
   // Each question that's paid for is to a supplier of its own, which never again counts as unasked.
   claim @spent.queries == @seats.count(seat => seat.standing is not :unasked)
 
+pub spec fn Roster.suppliers(self) -> [Supplier] { @seats.map(seat => seat.supplier) }
+
 pub fn Roster.new(suppliers: [Supplier], budget: Budget) -> Roster {
   seats = suppliers.map(supplier => Seat { supplier, standing: :unasked })
   Roster { budget, spent: Budget { queries: 0, fees: 0 }, seats }

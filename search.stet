@@ -135,8 +135,11 @@ pub spec fn Search.is_new(self, request: Request) -> Bool {
   @request == request and @roster.spent == Budget { queries: 0, fees: 0 } and @version == 0
 }
 
+pub spec fn Search.suppliers(self) -> [Supplier] { @roster.suppliers() }
+
 pub fn Search.new(request: Request, settings: Settings, take forecasts: List<Forecast>) -> Search {
   claim result.is_new(request)
+  claim result.suppliers() == forecasts.map(forecast => forecast.supplier)
 
   roster = Roster.new(forecasts.map(forecast => forecast.supplier), request.budget)
   Search { request, settings, forecasts, roster, catalog: Catalog.new(), board: Board.new() }
@@ -148,8 +151,8 @@ export fn Search.report(edit self, elapsed: Duration, event: Event) -> Step fail
   claim if fails { identical(self, old self) }
   claim if event is :tick | :refresh | :stop { succeeds }
 
-  // The budget and the deadline are always the ones that the search started with.
-  claim @request == old @request
+  // The budget, the deadline and the suppliers are always the ones that the search started with.
+  claim @request == old @request and @suppliers() == (old self).suppliers()
 
   // **Budget.** Every question that goes out is paid for.
   claim if succeeds {
