@@ -163,6 +163,9 @@ export fn Search.report(edit self, elapsed: Duration, event: Event) -> Step fail
   claim @roster.spent.queries <= @request.budget.queries
   claim @roster.spent.fees <= @request.budget.fees
 
+  // No fee is thrown away on a question that the same step cancels.
+  claim if succeeds { result.ask.is_empty() or result.cancel.is_empty() }
+
   // **Deadline.** Until the first page is out, the timer is set for the deadline or earlier, and a
   // report at that point publishes it.
   claim if succeeds {
@@ -223,7 +226,7 @@ export fn Search.report(edit self, elapsed: Duration, event: Event) -> Step fail
   must_end = event is :stop or now >= @request.time_limit
   ask = if @is_over or must_end { [] } else { @ask_wave() }
 
-  is_ending = not @is_over and (must_end or @is_done())
+  is_ending = not @is_over and (must_end or (ask.is_empty() and @is_done()))
   cancel = if is_ending { @roster.cancel_all(now) } else { [] }
   publish = @next_page(is_ending, event is :refresh)
 

@@ -221,3 +221,20 @@ test "a favorite that hangs gets a backup, however poor, in time for the first p
   _ = search.report(250ms, answer("poor", [(1, 100)]))
   expect search.report(980ms, :tick).flights() == [1]
 }
+
+test "a backup isn't paid for and canceled in one step" {
+  var search = informed_search([
+    usually("best", 0.5, 100ms),
+    usually("good", 0.46, 100ms),
+    usually("backup", 0.02, 100ms),
+    usually("spare", 0.02, 100ms),
+  ])
+
+  expect names_of(search.report(0s, :tick).ask) == ["best", "good"]
+  _ = search.report(90ms, answer("best", [(1, 100)]))
+
+  // Together the last two are worth asking, though neither is by itself.
+  step = search.report(100ms, :failed("good"))
+  expect names_of(step.ask) == ["backup"] and step.cancel == []
+  expect search.report(200ms, answer("backup", [(1, 50)])).page().rows[0].supplier == "backup"
+}
