@@ -30,8 +30,6 @@ export fn Planner.new(suppliers: [Supplier], settings: Settings) -> Planner
       any each in suppliers[..done] { each.name == name }
     }
 
-    invariant every each in suppliers[..done] { names.has(each.name) }
-
     if names.has(supplier.name) { fail DuplicateSupplier { name: supplier.name } }
     names.add(supplier.name)
   }

@@ -16,6 +16,19 @@ pub type Standing = unasked | waiting(Duration) | ended(Outcome, Duration)
 
 pub data Seat { supplier: Supplier, standing: Standing }
 
+// A standing without its time.
+pub spec type Stage = unasked | waiting | answered | failed | canceled
+
+pub spec fn Seat.stage(self) -> Stage {
+  match @standing {
+    :unasked => :unasked
+    :waiting(_) => :waiting
+    :ended(:answered, _) => :answered
+    :ended(:failed, _) => :failed
+    :ended(:canceled, _) => :canceled
+  }
+}
+
 // Whether the supplier was asked and hasn't given an answer.
 pub fn Seat.is_missing(self) -> Bool { @standing is :waiting(_) | :ended(:failed | :canceled, _) }
 
@@ -29,9 +42,14 @@ pub type Roster {
   // Each question that's paid for is to a supplier of its own, which never again counts as unasked.
   claim @spent.queries == @seats.count(seat => seat.standing is not :unasked)
 
+  // A reply names its supplier, so it can't be taken for another's.
+  claim @seats.all_distinct(seat => seat.supplier.name)
+
 pub spec fn Roster.suppliers(self) -> [Supplier] { @seats.map(seat => seat.supplier) }
 
 pub fn Roster.new(suppliers: [Supplier], budget: Budget) -> Roster {
+  proved require suppliers.all_distinct(supplier => supplier.name)
+
   seats = suppliers.map(supplier => Seat { supplier, standing: :unasked })
   Roster { budget, spent: Budget { queries: 0, fees: 0 }, seats }
 }
@@ -67,6 +85,12 @@ pub fn Roster.end(edit self, at: Size, outcome: Outcome, now: Duration) -> Bool 
 
 // Cancels every open question, and returns their suppliers.
 pub fn Roster.cancel_all(edit self, now: Duration) -> List<Supplier> {
+  claim @suppliers() == (old self).suppliers()
+  claim result == (old @seats).filter(seat => seat.stage() is :waiting).map(seat => seat.supplier)
+  claim every at, seat in old @seats {
+    @seats[at].stage() == if seat.stage() is :waiting { :canceled } else { seat.stage() }
+  }
+
   var canceled = List<Supplier>()
   for at in 0..@seats.size {
     if @end(at, :canceled, now) { canceled.push(@seats[at].supplier) }

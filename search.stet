@@ -5,7 +5,7 @@ import ./board { Board }
 import ./catalog { Catalog, Row, RowId }
 import ./forecast { Forecast, Gains, gains }
 import ./lesson { Lesson, showings }
-import ./roster { Budget, Outcome, Roster, Supplier }
+import ./roster { Budget, Outcome, Roster, Stage, Supplier }
 import ./settings { Count, Settings }
 import ./trips { Code, Offer }
 
@@ -130,19 +130,37 @@ pub type Search {
     row.id < @catalog.quotes.size and row.legs == @catalog.quotes.key_at(row.id)
   }
 
-// Whether a search is for this request, and has spent and published nothing yet.
+// Whether a search is for this request, and has asked nobody and published nothing yet.
 pub spec fn Search.is_new(self, request: Request) -> Bool {
-  @request == request and @roster.spent == Budget { queries: 0, fees: 0 } and @version == 0
+  @request == request
+    and @roster.spent == Budget { queries: 0, fees: 0 }
+    and @version == 0
+    and @roster.seats.all(seat => seat.standing is :unasked)
 }
 
 pub spec fn Search.suppliers(self) -> [Supplier] { @roster.suppliers() }
 
 pub fn Search.new(request: Request, settings: Settings, take forecasts: List<Forecast>) -> Search {
+  proved require forecasts.all_distinct(forecast => forecast.supplier.name)
   claim result.is_new(request)
   claim result.suppliers() == forecasts.map(forecast => forecast.supplier)
 
   roster = Roster.new(forecasts.map(forecast => forecast.supplier), request.budget)
   Search { request, settings, forecasts, roster, catalog: Catalog.new(), board: Board.new() }
+}
+
+// Where a supplier stands after a report, going only by what the frontend said and was told.
+spec fn next_stage(before: Stage, supplier: Supplier, event: Event, step: Step) -> Stage {
+  if step.ask.has(supplier) { return :waiting }
+  if step.cancel.has(supplier) { :canceled } else { stage_after_reply(before, supplier, event) }
+}
+
+spec fn stage_after_reply(before: Stage, supplier: Supplier, event: Event) -> Stage {
+  match event {
+    :answered(answer) if before is :waiting and answer.supplier == supplier.name => :answered
+    :failed(name) if before is :waiting and name == supplier.name => :failed
+    else => before
+  }
 }
 
 // Reports an event that happened `elapsed` after the search started. Begin with a tick. A time
@@ -184,8 +202,29 @@ export fn Search.report(edit self, elapsed: Duration, event: Event) -> Step fail
     }
   }
 
-  // A supplier only counts as having answered once its answer is reported.
+  claim if succeeds and result.publish is some(page) {
+    page.missing == @roster.seats
+      .filter(seat => seat.stage() is not :unasked | :answered)
+      .map(seat => seat.supplier.name)
+  }
+
+  // Those who count as asked or canceled are the ones that the steps have named, and those who
+  // count as having replied are the ones that were reported.
   claim @roster.seats.size == old @roster.seats.size
+  claim if succeeds {
+    every at, seat in old @roster.seats {
+      @roster.seats[at].stage() == next_stage(seat.stage(), seat.supplier, event, result)
+    }
+  }
+
+  // A step only asks the search's own suppliers, and asks none of them twice.
+  claim if succeeds {
+    result.ask.all_distinct(supplier => supplier.name) and every supplier in result.ask {
+      any seat in old @roster.seats { seat.supplier == supplier and seat.standing is :unasked }
+    }
+  }
+
+  // A supplier only counts as having answered once its answer is reported.
   claim every at, seat in @roster.seats {
     if seat.standing is :ended(:answered, _) {
       (old @roster.seats)[at].standing is :ended(:answered, _)
@@ -236,6 +275,13 @@ export fn Search.report(edit self, elapsed: Duration, event: Event) -> Step fail
 }
 
 fn Search.record(edit self, event: Event, now: Duration) fails BadReport {
+  claim @suppliers() == (old self).suppliers()
+  claim if succeeds {
+    every at, seat in old @roster.seats {
+      @roster.seats[at].stage() == stage_after_reply(seat.stage(), seat.supplier, event)
+    }
+  }
+
   match event {
     :answered(answer) => if end_question(edit @roster, answer.supplier, :answered, now) {
       for offer in answer.offers { @catalog.add(answer.supplier, offer) }
@@ -262,13 +308,33 @@ fn end_question(edit roster: Roster, name: Str, outcome: Outcome, now: Duration)
   }
 }
 
+// Whether all that has changed in a roster is that these suppliers were asked, each for the first
+// time.
+spec fn is_wave(wave: [Supplier], before: Roster, after: Roster) -> Bool {
+  after.suppliers() == before.suppliers()
+    and after.spent.queries == before.spent.queries + wave.size
+    and after.spent.fees == before.spent.fees + wave.sum(supplier => supplier.fee)
+    and wave.all_distinct(supplier => supplier.name)
+    and every supplier in wave {
+      any seat in before.seats { seat.supplier == supplier and seat.standing is :unasked }
+    }
+    and every at, seat in before.seats {
+      after.seats[at].stage() == if wave.has(seat.supplier) { :waiting } else { seat.stage() }
+    }
+}
+
 // Asks more suppliers, once the earlier ones have replied or had their time.
 fn Search.ask_wave(edit self) -> List<Supplier> {
+  claim is_wave(result, old @roster, @roster)
+
   var wave = List<Supplier>()
   if @now < @next_wave_at and @roster.is_waiting() { return wave }
 
   var wants_more = @wants_more_suppliers()
   for at in 0..@roster.seats.size {
+    invariant is_wave(wave, old @roster, @roster)
+    invariant @roster.seats[at..] == (old @roster.seats)[at..]
+
     if wave.size >= @settings.wave_size { break }
     if not wants_more and not @forecasts[at].is_probe { continue }
     wave.push(@roster.ask(at, @now) else continue)
