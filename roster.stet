@@ -47,6 +47,13 @@ pub type Roster {
 
 pub spec fn Roster.suppliers(self) -> [Supplier] { @seats.map(seat => seat.supplier) }
 
+// A reply can cross with a cancellation, so a canceled supplier may still send one.
+pub spec fn Roster.may_reply(self, name: Str) -> Bool {
+  any seat in @seats {
+    seat.supplier.name == name and seat.stage() is :waiting | :canceled
+  }
+}
+
 pub fn Roster.new(suppliers: [Supplier], budget: Budget) -> Roster {
   proved require suppliers.all_distinct(supplier => supplier.name)
 

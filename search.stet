@@ -135,6 +135,8 @@ pub spec fn Search.is_new(self, request: Request) -> Bool {
   @request == request
     and @roster.spent == Budget { queries: 0, fees: 0 }
     and @version == 0
+    and @refreshed_version == 0
+    and @rows.is_empty()
     and @roster.seats.all(seat => seat.standing is :unasked)
 }
 
@@ -168,6 +170,17 @@ spec fn stage_after_reply(before: Stage, supplier: Supplier, event: Event) -> St
 export fn Search.report(edit self, elapsed: Duration, event: Event) -> Step fails BadReport {
   claim if fails { identical(self, old self) }
   claim if event is :tick | :refresh | :stop { succeeds }
+
+  // A reply is accepted exactly when its question is open or was canceled.
+  claim if event is :answered(answer) { succeeds == (old @roster).may_reply(answer.supplier) }
+  claim if event is :failed(name) { succeeds == (old @roster).may_reply(name) }
+
+  // A view is only refused if its page is yet to come, or is current and doesn't have the row.
+  claim if event is :viewed(view) {
+    succeeds
+      == (view.version < old @refreshed_version
+        or (view.version <= old @version and (old @board.order).has(view.row)))
+  }
 
   // The budget, the deadline and the suppliers are always the ones that the search started with.
   claim @request == old @request and @suppliers() == (old self).suppliers()
@@ -244,6 +257,16 @@ export fn Search.report(edit self, elapsed: Duration, event: Event) -> Step fail
       and @board.order[..@board.seen] == (old @board.order)[..@board.seen]
   }
 
+  // A view counts unless a refresh has replaced its page.
+  claim @refreshed_version
+    == if event is :refresh and old @version > 0 {
+      old @version + 1
+    } else {
+      old @refreshed_version
+    }
+
+  claim if event is :refresh and old @version > 0 { succeeds and result.publish is not none }
+  claim if succeeds and result.publish is some(page) { page.version == @version }
   claim if succeeds and event is :viewed(view) and view.version >= old @refreshed_version {
     @board.order[..@board.seen].has(view.row)
   }

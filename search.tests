@@ -111,6 +111,13 @@ test "seen rows stay put until a refresh" {
   expect search.report(3s, answer("c", [(5, 10)])).flights() == [5, 4, 2, 1]
 }
 
+test "a view of the page that a refresh brings counts" {
+  var search = search_with_a_page()
+  refreshed = search.report(1s, :refresh).page()
+  _ = search.report(1100ms, :viewed(View { version: refreshed.version, row: 1 }))
+  expect search.report(2s, answer("b", [(4, 50)])).flights() == [1, 2, 4, 3]
+}
+
 test "a refresh doesn't hurry the first page" {
   var search = new_search(["a"])
   _ = search.report(0s, :tick)
