@@ -206,6 +206,30 @@ export fn Search.report(edit self, elapsed: Duration, event: Event) -> Step fail
   claim if succeeds and @version == 0 { result.wake_at is some(at) and at <= @request.deadline }
   claim if succeeds and elapsed >= @request.deadline { @version > 0 }
 
+  // A search ends by its time limit or a stop, with a final page, and from then on it asks nobody.
+  claim if succeeds { (result.wake_at is none) == @is_over }
+  claim if succeeds and result.wake_at is some(at) { at <= @request.time_limit }
+  claim if succeeds and (old @is_over or event is :stop or elapsed >= @request.time_limit) {
+    @is_over and result.ask.is_empty()
+  }
+
+  claim if succeeds {
+    if result.publish is some(page) { page.is_final == @is_over } else { @is_over == old @is_over }
+  }
+
+  // It leaves no question open, and only cancels those that are.
+  claim if succeeds and @is_over and not old @is_over {
+    every seat in @roster.seats { seat.stage() is not :waiting }
+  }
+
+  claim if succeeds {
+    every supplier in result.cancel {
+      any seat in old @roster.seats {
+        seat.supplier == supplier and stage_after_reply(seat.stage(), supplier, event) is :waiting
+      }
+    }
+  }
+
   // **Incomplete.** A page with rows is complete exactly when everyone who was asked has answered,
   // and an empty one when all the suppliers have.
   claim if succeeds and result.publish is some(page) {
