@@ -13,10 +13,38 @@ pub data Leg { carrier: Code, number: Size, origin: Code, destination: Code, dep
 pub data Offer { legs: List<Leg>, price: Money, reference: Text }
   where not legs.is_empty(), "an offer needs at least one leg"
 
-pub fn standard_code(code: Code) -> Code { code.trim().upper_ascii() }
+// Whether these legs are the offer's: the same carriers, numbers, places and departure times, in
+// the same order, with each code in capitals and without spaces around it.
+pub spec fn Offer.is_for(self, legs: [Leg]) -> Bool { spells(legs, @legs) }
+
+spec fn spells(standard: [Leg], legs: [Leg]) -> Bool {
+  opaque
+  standard.size == legs.size and every at, leg in legs {
+    standard[at].carrier == in_capitals(leg.carrier)
+      and standard[at].number == leg.number
+      and standard[at].origin == in_capitals(leg.origin)
+      and standard[at].destination == in_capitals(leg.destination)
+      and standard[at].departs == leg.departs
+  }
+}
+
+spec fn in_capitals(code: [u8]) -> [u8] { code.trim().map(byte => byte.upper_ascii()) }
+
+// An offer is for just one itinerary.
+pub proof fn one_spelling(offer: Offer, a: [Leg], b: [Leg]) {
+  claim if offer.is_for(a) and offer.is_for(b) { a == b }
+}
+
+pub fn standard_code(code: Code) -> Code {
+  claim result == in_capitals(code)
+
+  code.trim().upper_ascii()
+}
 
 // Spells an itinerary in one standard way, so that identical ones are equal.
 pub fn standard_legs(legs: [Leg]) -> List<Leg> {
+  claim spells(result, legs)
+
   legs.map(leg => Leg {
     ..leg,
     carrier: standard_code(leg.carrier),
