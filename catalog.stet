@@ -15,6 +15,38 @@ pub type Catalog { pub readonly quotes: Map<List<Leg>, Quote> = Map() }
 
 pub fn Catalog.new() -> Catalog { Catalog {} }
 
+// Whether the catalog has the offer's itinerary, at its price or lower.
+pub spec fn Catalog.covers(self, offer: Offer) -> Bool {
+  any legs, quote in @quotes { offer.is_for(legs) and quote.price <= offer.price }
+}
+
+pub spec fn Quote.is_from(self, supplier: Str, offer: Offer) -> Bool {
+  @price == offer.price and @supplier == supplier and @reference == offer.reference
+}
+
+// Whether the catalog is `before` with these offers recorded. None is left out, nothing is made up,
+// and a quote only gives way to a cheaper one.
+pub spec fn Catalog.has_added(self, before: Catalog, supplier: Str, offers: [Offer]) -> Bool {
+  every offer in offers { @covers(offer) }
+    and every legs, quote in @quotes {
+      before.quotes.get(legs) == quote
+        or any offer in offers { offer.is_for(legs) and quote.is_from(supplier, offer) }
+    }
+    and every legs, was in before.quotes {
+      @quotes.get(legs) is some(quote) and (quote == was or quote.price < was.price)
+    }
+}
+
+pub fn Catalog.add_all(edit self, supplier: Str, offers: [Offer]) {
+  claim @has_added(old self, supplier, offers)
+
+  for done, offer in offers {
+    invariant @has_added(old self, supplier, offers[..done])
+
+    @add(supplier, offer)
+  }
+}
+
 // On a tie the earlier offer stays, so that a row doesn't change its supplier for nothing.
 pub fn Catalog.add(edit self, supplier: Str, offer: Offer) {
   // An id keeps its meaning.
@@ -29,6 +61,8 @@ pub fn Catalog.add(edit self, supplier: Str, offer: Offer) {
   claim every other: List<Leg> {
     other == key or @quotes.get(other) == (old @quotes).get(other)
   }
+
+  claim @has_added(old self, supplier, [offer])
 
   legs = standard_legs(offer.legs)
   if @quotes.get(legs) is some(best) and best.price <= offer.price { return }

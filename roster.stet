@@ -47,6 +47,10 @@ pub type Roster {
 
 pub spec fn Roster.suppliers(self) -> [Supplier] { @seats.map(seat => seat.supplier) }
 
+pub spec fn Roster.is_waiting_for(self, name: Str) -> Bool {
+  any seat in @seats { seat.supplier.name == name and seat.stage() is :waiting }
+}
+
 // A reply can cross with a cancellation, so a canceled supplier may still send one.
 pub spec fn Roster.may_reply(self, name: Str) -> Bool {
   any seat in @seats {

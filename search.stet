@@ -2,7 +2,7 @@
 // frontend reports each event, and carries out the step that comes back.
 
 import ./board { Board }
-import ./catalog { Catalog, Row, RowId }
+import ./catalog { Catalog, Quote, Row, RowId }
 import ./forecast { Forecast, Gains, gains }
 import ./lesson { Lesson, showings }
 import ./roster { Budget, Outcome, Roster, Stage, Supplier }
@@ -137,6 +137,7 @@ pub spec fn Search.is_new(self, request: Request) -> Bool {
     and @version == 0
     and @refreshed_version == 0
     and @rows.is_empty()
+    and @catalog.quotes.is_empty()
     and @roster.seats.all(seat => seat.standing is :unasked)
 }
 
@@ -300,9 +301,22 @@ export fn Search.report(edit self, elapsed: Duration, event: Event) -> Step fail
   // **Once.** No two rows have the same legs.
   claim @rows.all_distinct(row => row.legs)
 
-  // **Price.** No page goes out with a price that has since been bettered.
+  // **Price.** All the offers in an answer to an open question are recorded, and nothing else is.
+  claim if succeeds
+      and event is :answered(answer)
+      and (old @roster).is_waiting_for(answer.supplier) {
+    @catalog.has_added(old @catalog, answer.supplier, answer.offers)
+  } else {
+    identical(@catalog, old @catalog)
+  }
+
+  // No page goes out with a price that has since been bettered, and each row has the supplier and
+  // the reference that came with its price.
   claim if succeeds and result.publish is some(page) {
-    every row in page.rows { @catalog.quotes.get(row.legs)?.price == row.price }
+    every row in page.rows {
+      @catalog.quotes.get(row.legs)
+        == Quote { price: row.price, supplier: row.supplier, reference: row.reference }
+    }
   }
 
   now = max(@now, elapsed)
@@ -329,9 +343,17 @@ fn Search.record(edit self, event: Event, now: Duration) fails BadReport {
     }
   }
 
+  claim if succeeds
+      and event is :answered(answer)
+      and (old @roster).is_waiting_for(answer.supplier) {
+    @catalog.has_added(old @catalog, answer.supplier, answer.offers)
+  } else {
+    identical(@catalog, old @catalog)
+  }
+
   match event {
     :answered(answer) => if end_question(edit @roster, answer.supplier, :answered, now) {
-      for offer in answer.offers { @catalog.add(answer.supplier, offer) }
+      @catalog.add_all(answer.supplier, answer.offers)
       if not answer.offers.is_empty() { @contributors.add(answer.supplier) }
       @has_news = true
     }

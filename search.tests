@@ -56,6 +56,16 @@ test "the first page goes out just before the deadline, and names who is missing
   expect search.report(990ms, answer("b", [(1, 100)])).flights() == [1]
 }
 
+test "the last offers of a large answer count as much as the first" {
+  var search = new_search(["a", "b"])
+  _ = search.report(0s, :tick)
+  _ = search.report(10ms, answer("a", List.filled_by(3000, n => (n, 9000 - n))))
+  one_bargain = List.filled_by(3000, n => (n, if n == 2998 { 50 } else { 9999 }))
+  rows = search.report(20ms, answer("b", one_bargain)).page().rows
+  expect rows.map(row => "{row.supplier}: {row.reference}")
+    == ["b: BA2998 at 50", "a: BA2999 at 6001", "a: BA2997 at 6003"]
+}
+
 test "an empty page is only complete if every supplier had nothing" {
   var penniless =
     new_search(["a"], wanted: Request { ..request(), budget: Budget { queries: 0, fees: 0 } })
