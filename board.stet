@@ -30,6 +30,7 @@ pub fn Board.admit(edit self, catalog: Catalog, count: Size) {
   claim @order.filter(id => (old @order).has(id)) == old @order
   claim every id in @order { (old @order).has(id) or id < catalog.quotes.size }
   claim every id in catalog.cheapest(count) { @order.has(id) }
+  claim if (old @order).is_empty() { @order == catalog.cheapest(count) }
 
   present = Set.of(@order)
   cheapest = catalog.cheapest(count)
@@ -41,6 +42,7 @@ pub fn Board.admit(edit self, catalog: Catalog, count: Size) {
     invariant every each in @order { (old @order).has(each) or cheapest[..done].has(each) }
     invariant every each in cheapest[..done] { @order.has(each) }
     invariant @order.all_distinct(each => each)
+    invariant if (old @order).is_empty() { @order == cheapest[..done] and at == done }
 
     if present.has(id) { continue }
     while at < @order.size and catalog.price(@order[at]) <= catalog.price(id) { at += 1 }

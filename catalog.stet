@@ -80,6 +80,12 @@ pub fn Catalog.row(self, id: RowId) -> Row {
 pub fn Catalog.cheapest(self, count: Size) -> List<RowId> {
   claim result.all_distinct(id => id)
   claim every id in result { id < @quotes.size }
+  claim result.size == min(count, @quotes.size)
+  claim every at in 1..result.size { @price(result[at - 1]) <= @price(result[at]) }
+  claim every other in 0..@quotes.size {
+    result.has(other)
+      or (result.size == count and every id in result { @price(id) <= @price(other) })
+  }
 
   var ids: List<RowId> = List.filled_by(@quotes.size, id => id)
   ids.sort_by_int(id => @price(id))

@@ -319,6 +319,18 @@ export fn Search.report(edit self, elapsed: Duration, event: Event) -> Step fail
     }
   }
 
+  // Every page has the cheapest itineraries. The first has just those, in order, as does a
+  // refresh's.
+  claim if succeeds and result.publish is not none {
+    every id in @catalog.cheapest(@request.page_size) { @board.order.has(id) }
+  }
+
+  claim if succeeds
+      and result.publish is not none
+      and ((old @rows).is_empty() or (event is :refresh and old @version > 0)) {
+    @board.order == @catalog.cheapest(@request.page_size)
+  }
+
   now = max(@now, elapsed)
   @record(event, now)
   @now = now
