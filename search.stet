@@ -1,6 +1,8 @@
 // One search, from its first question to its last page. It has no clock and no connections: the
 // frontend reports each event, and carries out the step that comes back.
 
+part proofs/search
+
 import ./board { Board }
 import ./catalog { Catalog, Quote, Row, RowId }
 import ./forecast { Forecast, Gains, gains }

@@ -1,0 +1,75 @@
+// Proves that a search keeps the rules in rules.stet, from its start and whatever is reported to
+// it. A `Watched` makes the same calls that a frontend does, and keeps a transcript of them.
+
+part of search
+
+import /fanout { Planner }
+import /roster { Seat }
+import /rules { Transcript }
+
+pub type Watched { search: Search, transcript: ProofOnly<Transcript> }
+  claim @search.request == @transcript.request
+  claim roster_agrees(@search.roster, @transcript)
+  claim (@search.version == 0) == @transcript.pages.is_empty()
+
+pub fn Watched.start(planner: Planner, request: Request) -> Watched {
+  claim result.transcript == Transcript { suppliers: planner.suppliers(), request }
+
+  search = planner.start(request)
+  Watched { search, transcript: proof_only(Transcript { suppliers: planner.suppliers(), request }) }
+}
+
+pub fn Watched.report(edit self, elapsed: Duration, event: Event) -> Step fails BadReport {
+  claim if (old @transcript).allows(event) { succeeds }
+  claim @transcript
+    == if succeeds { (old @transcript).after(event, result) } else { old @transcript }
+
+  claim @transcript.keeps_budget()
+  claim if succeeds { @transcript.keeps_deadline(elapsed, result) }
+  claim if succeeds and result.publish is some(page) {
+    @transcript.is_marked_truly(page) and @transcript.names_the_missing(page)
+  }
+
+  step = @search.report(elapsed, event)
+  @transcript = proof_only(@transcript.after(event, step))
+  prove roster_agrees(@search.roster, @transcript)
+  proof if step.publish is some(page) { page_agrees(@search.roster, @transcript, page) }
+  step
+}
+
+spec fn roster_agrees(roster: Roster, transcript: Transcript) -> Bool {
+  roster.spent.queries == transcript.asked.size
+    and roster.spent.fees == transcript.asked.sum(supplier => supplier.fee)
+    and transcript.asked.all_distinct(supplier => supplier.name)
+    and every supplier in transcript.suppliers {
+      any seat in roster.seats { seat.supplier == supplier }
+    }
+    and every supplier in transcript.asked {
+      any seat in roster.seats { seat.supplier == supplier }
+    }
+    and every seat in roster.seats {
+      transcript.suppliers.has(seat.supplier) and seat_agrees(seat, transcript)
+    }
+}
+
+spec fn seat_agrees(seat: Seat, transcript: Transcript) -> Bool {
+  name = seat.supplier.name
+  transcript.was_asked(name) == (seat.stage() is not :unasked)
+    and transcript.has_answered(name) == (seat.stage() is :answered)
+    and transcript.has_failed(name) == (seat.stage() is :failed)
+    and transcript.was_canceled(name) == (seat.stage() is :canceled)
+}
+
+proof fn page_agrees(roster: Roster, transcript: Transcript, page: Page) {
+  require roster_agrees(roster, transcript)
+  require page.is_incomplete == any seat in roster.seats {
+    seat.standing is not :ended(:answered, _)
+      and (seat.standing is not :unasked or page.rows.is_empty())
+  }
+
+  require page.missing == roster.seats
+    .filter(seat => seat.stage() is not :unasked | :answered)
+    .map(seat => seat.supplier.name)
+  claim transcript.is_marked_truly(page)
+  claim transcript.names_the_missing(page)
+}

@@ -1,0 +1,108 @@
+// The rules in NOTES.md, as a frontend would check them. This module can't see inside a search, so
+// no rule here can rest on a search's own accounts. proofs/search.stet proves them, and none of
+// this is built.
+
+import ./roster { Supplier }
+import ./search { Answer, Event, Page, Request, Step }
+
+// What a frontend has said to a search, and what it has been told.
+pub spec data Transcript {
+  // What the planner was made with, and what the search was started with.
+  suppliers: List<Supplier>,
+  request: Request,
+
+  asked: List<Supplier> = [],
+  canceled: List<Supplier> = [],
+
+  // The replies that came while their questions were open.
+  answers: List<Answer> = [],
+  failures: List<Text> = [],
+
+  // The pages from the latest refresh on.
+  pages: List<Page> = [],
+}
+
+// Adds a report that was accepted, and the step that it brought.
+pub spec fn Transcript.after(self, event: Event, step: Step) -> Transcript {
+  Transcript {
+    ..self,
+    asked: @asked + step.ask,
+    canceled: @canceled + step.cancel,
+    answers: if event is :answered(answer) and @is_open(answer.supplier) {
+      @answers + [answer]
+    } else {
+      @answers
+    },
+    failures: if event is :failed(name) and @is_open(name) {
+      @failures + [name]
+    } else {
+      @failures
+    },
+    pages: (if event is :refresh { [] } else { @pages })
+      + if step.publish is some(page) { [page] } else { [] },
+  }
+}
+
+pub spec fn Transcript.was_asked(self, name: Str) -> Bool {
+  any each in @asked { each.name == name }
+}
+
+pub spec fn Transcript.was_canceled(self, name: Str) -> Bool {
+  any each in @canceled { each.name == name }
+}
+
+pub spec fn Transcript.has_answered(self, name: Str) -> Bool {
+  any answer in @answers { answer.supplier == name }
+}
+
+pub spec fn Transcript.has_failed(self, name: Str) -> Bool {
+  any each in @failures { each == name }
+}
+
+pub spec fn Transcript.owes_reply(self, name: Str) -> Bool {
+  @was_asked(name) and not @has_answered(name) and not @has_failed(name)
+}
+
+pub spec fn Transcript.is_open(self, name: Str) -> Bool {
+  @owes_reply(name) and not @was_canceled(name)
+}
+
+// Whether a report could be true, so that a search has to accept it.
+pub spec fn Transcript.allows(self, event: Event) -> Bool {
+  match event {
+    :answered(answer) => @owes_reply(answer.supplier)
+    :failed(name) => @owes_reply(name)
+    :viewed(_) => false
+    :tick | :refresh | :stop => true
+  }
+}
+
+// Rule 1. Until the first page is out, the timer is set for the deadline or earlier.
+pub spec fn Transcript.keeps_deadline(self, elapsed: Duration, step: Step) -> Bool {
+  if @pages.is_empty() {
+    elapsed < @request.deadline and step.wake_at is some(at) and at <= @request.deadline
+  } else {
+    true
+  }
+}
+
+// Rule 2. An empty page also counts those that weren't asked, since they might have had something.
+pub spec fn Transcript.is_marked_truly(self, page: Page) -> Bool {
+  owed = if page.rows.is_empty() { @suppliers } else { @asked }
+  page.is_incomplete == any supplier in owed { not @has_answered(supplier.name) }
+}
+
+pub spec fn Transcript.names_the_missing(self, page: Page) -> Bool {
+  every name in page.missing { @was_asked(name) and not @has_answered(name) }
+    and every supplier in @asked {
+      @has_answered(supplier.name) or page.missing.has(supplier.name)
+    }
+}
+
+// Rule 3, at the fees that the planner was given. Nobody is asked twice.
+pub spec fn Transcript.keeps_budget(self) -> Bool {
+  @asked.size <= @request.budget.queries
+    and @asked.sum(supplier => supplier.fee) <= @request.budget.fees
+    and @asked.all(supplier => @suppliers.has(supplier))
+    and @asked.all_distinct(supplier => supplier.name)
+}
