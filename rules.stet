@@ -2,8 +2,9 @@
 // no rule here can rest on a search's own accounts. proofs/search.stet proves them, and none of
 // this is built.
 
+import ./catalog { RowId }
 import ./roster { Supplier }
-import ./search { Answer, Event, Page, Request, Step }
+import ./search { Answer, Event, Page, Request, Step, View }
 
 // What a frontend has said to a search, and what it has been told.
 pub spec data Transcript {
@@ -18,8 +19,9 @@ pub spec data Transcript {
   answers: List<Answer> = [],
   failures: List<Text> = [],
 
-  // The pages from the latest refresh on.
+  // The pages from the latest refresh on, and the rows of them that were reported as seen.
   pages: List<Page> = [],
+  seen: List<RowId> = [],
 }
 
 // Adds a report that was accepted, and the step that it brought.
@@ -40,6 +42,11 @@ pub spec fn Transcript.after(self, event: Event, step: Step) -> Transcript {
     },
     pages: (if event is :refresh { [] } else { @pages })
       + if step.publish is some(page) { [page] } else { [] },
+    seen: match event {
+      :viewed(view) if @has_shown(view) => @seen + [view.row]
+      :refresh => []
+      else => @seen
+    },
   }
 }
 
@@ -67,12 +74,19 @@ pub spec fn Transcript.is_open(self, name: Str) -> Bool {
   @owes_reply(name) and not @was_canceled(name)
 }
 
+pub spec fn ids(page: Page) -> [RowId] { page.rows.map(row => row.id) }
+
+pub spec fn Transcript.has_shown(self, view: View) -> Bool {
+  any page in @pages { page.version == view.version and ids(page).has(view.row) }
+}
+
 // Whether a report could be true, so that a search has to accept it.
 pub spec fn Transcript.allows(self, event: Event) -> Bool {
   match event {
     :answered(answer) => @owes_reply(answer.supplier)
     :failed(name) => @owes_reply(name)
-    :viewed(_) => false
+    :viewed(view) =>
+      @has_shown(view) or (@pages.first() is some(page) and view.version < page.version)
     :tick | :refresh | :stop => true
   }
 }
@@ -105,4 +119,17 @@ pub spec fn Transcript.keeps_budget(self) -> Bool {
     and @asked.sum(supplier => supplier.fee) <= @request.budget.fees
     and @asked.all(supplier => @suppliers.has(supplier))
     and @asked.all_distinct(supplier => supplier.name)
+}
+
+// Rule 4, for the page that comes next. Each row stays, for the same itinerary and in the same
+// order, and nothing comes in above one that has been seen.
+pub spec fn Transcript.keeps_order(self, next: Page) -> Bool {
+  shown = @pages.last() else return true
+  ids(next).filter(id => ids(shown).has(id)) == ids(shown)
+    and every row in shown.rows {
+      any each in next.rows { each.id == row.id and each.legs == row.legs }
+    }
+    and every at, id in ids(shown) {
+      if @seen.has(id) { ids(shown)[..at + 1].is_prefix_of(ids(next)) }
+    }
 }

@@ -5,12 +5,12 @@ part of search
 
 import /fanout { Planner }
 import /roster { Seat }
-import /rules { Transcript }
+import /rules { Transcript, ids }
 
 pub type Watched { search: Search, transcript: ProofOnly<Transcript> }
   claim @search.request == @transcript.request
   claim roster_agrees(@search.roster, @transcript)
-  claim (@search.version == 0) == @transcript.pages.is_empty()
+  claim pages_agree(@search, @transcript)
 
 pub fn Watched.start(planner: Planner, request: Request) -> Watched {
   claim result.transcript == Transcript { suppliers: planner.suppliers(), request }
@@ -28,6 +28,10 @@ pub fn Watched.report(edit self, elapsed: Duration, event: Event) -> Step fails 
   claim if succeeds { @transcript.keeps_deadline(elapsed, result) }
   claim if succeeds and result.publish is some(page) {
     @transcript.is_marked_truly(page) and @transcript.names_the_missing(page)
+  }
+
+  claim if succeeds and result.publish is some(page) and event is not :refresh {
+    (old @transcript).keeps_order(page)
   }
 
   step = @search.report(elapsed, event)
@@ -58,6 +62,23 @@ spec fn seat_agrees(seat: Seat, transcript: Transcript) -> Bool {
     and transcript.has_answered(name) == (seat.stage() is :answered)
     and transcript.has_failed(name) == (seat.stage() is :failed)
     and transcript.was_canceled(name) == (seat.stage() is :canceled)
+}
+
+spec fn pages_agree(search: Search, transcript: Transcript) -> Bool {
+  pages = transcript.pages
+  board = search.board
+  (search.version == 0) == pages.is_empty()
+    and search.rows == (if pages.last() is some(page) { page.rows } else { [] })
+    and if pages.first() is some(page) {
+      page.version <= max(search.refreshed_version, 1)
+    } else {
+      search.refreshed_version == 0
+    }
+    and every page in pages {
+      search.refreshed_version <= page.version <= search.version
+        and every id in ids(page) { board.order.has(id) }
+    }
+    and every id in transcript.seen { board.order[..board.seen].has(id) }
 }
 
 proof fn page_agrees(roster: Roster, transcript: Transcript, page: Page) {
