@@ -5,6 +5,7 @@
 import ./catalog { RowId }
 import ./roster { Supplier }
 import ./search { Answer, Event, Page, Request, Step, View }
+import ./trips { Leg }
 
 // What a frontend has said to a search, and what it has been told.
 pub spec data Transcript {
@@ -132,4 +133,44 @@ pub spec fn Transcript.keeps_order(self, next: Page) -> Bool {
     and every at, id in ids(shown) {
       if @seen.has(id) { ids(shown)[..at + 1].is_prefix_of(ids(next)) }
     }
+}
+
+// Rule 5. By rule 6 a row's legs are in the standard spelling, so this covers any other spelling
+// too.
+pub spec fn has_no_repeats(page: Page) -> Bool { page.rows.all_distinct(row => row.legs) }
+
+// Rule 6. Each row is an offer that its supplier really made, and nobody has offered less.
+pub spec fn Transcript.has_lowest_prices(self, page: Page) -> Bool {
+  every row in page.rows {
+    @was_offered(row.legs, row.price, row.supplier, row.reference) and every answer in @answers {
+      every offer in answer.offers {
+        if offer.is_for(row.legs) { row.price <= offer.price }
+      }
+    }
+  }
+}
+
+pub spec fn Transcript.was_offered(
+  self,
+  legs: [Leg],
+  price: Int,
+  supplier: Str,
+  reference: Str,
+) -> Bool {
+  any answer in @answers {
+    answer.supplier == supplier and any offer in answer.offers {
+      offer.is_for(legs) and offer.price == price and offer.reference == reference
+    }
+  }
+}
+
+// An empty page would keep all of those rules. So an itinerary is only left off a page that's full
+// of rows that cost no more.
+pub spec fn Transcript.hides_no_bargain(self, page: Page) -> Bool {
+  every answer in @answers {
+    every offer in answer.offers {
+      page.rows.any(row => offer.is_for(row.legs))
+        or page.rows.count(row => row.price <= offer.price) >= @request.page_size
+    }
+  }
 }

@@ -32,6 +32,7 @@ spec fn in_capitals(code: [u8]) -> [u8] { code.trim().map(byte => byte.upper_asc
 
 // An offer is for just one itinerary.
 pub proof fn one_spelling(offer: Offer, a: [Leg], b: [Leg]) {
+  about spells(a, offer.legs), spells(b, offer.legs)
   claim if offer.is_for(a) and offer.is_for(b) { a == b }
 }
 

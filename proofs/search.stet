@@ -5,12 +5,14 @@ part of search
 
 import /fanout { Planner }
 import /roster { Seat }
-import /rules { Transcript, ids }
+import /rules { Transcript, has_no_repeats, ids }
+import /trips { Leg, one_spelling }
 
 pub type Watched { search: Search, transcript: ProofOnly<Transcript> }
   claim @search.request == @transcript.request
   claim roster_agrees(@search.roster, @transcript)
   claim pages_agree(@search, @transcript)
+  claim catalog_agrees(@search.catalog, @transcript)
 
 pub fn Watched.start(planner: Planner, request: Request) -> Watched {
   claim result.transcript == Transcript { suppliers: planner.suppliers(), request }
@@ -34,10 +36,23 @@ pub fn Watched.report(edit self, elapsed: Duration, event: Event) -> Step fails 
     (old @transcript).keeps_order(page)
   }
 
+  claim if succeeds and result.publish is some(page) {
+    has_no_repeats(page)
+      and @transcript.has_lowest_prices(page)
+      and @transcript.hides_no_bargain(page)
+  }
+
   step = @search.report(elapsed, event)
   @transcript = proof_only(@transcript.after(event, step))
   prove roster_agrees(@search.roster, @transcript)
-  proof if step.publish is some(page) { page_agrees(@search.roster, @transcript, page) }
+  prove catalog_agrees(@search.catalog, @transcript)
+  proof if step.publish is some(page) {
+    page_agrees(@search.roster, @transcript, page)
+    prices_agree(@search.catalog, @transcript, page)
+    cheapest_are_shown(@search, @search.catalog.cheapest(@search.request.page_size))
+    bargains_agree(@search.catalog, @transcript, page)
+  }
+
   step
 }
 
@@ -81,6 +96,15 @@ spec fn pages_agree(search: Search, transcript: Transcript) -> Bool {
     and every id in transcript.seen { board.order[..board.seen].has(id) }
 }
 
+spec fn catalog_agrees(catalog: Catalog, transcript: Transcript) -> Bool {
+  every answer in transcript.answers {
+    every offer in answer.offers { catalog.covers(offer) }
+  }
+    and every legs, quote in catalog.quotes {
+      transcript.was_offered(legs, quote.price, quote.supplier, quote.reference)
+    }
+}
+
 proof fn page_agrees(roster: Roster, transcript: Transcript, page: Page) {
   require roster_agrees(roster, transcript)
   require page.is_incomplete == any seat in roster.seats {
@@ -93,4 +117,66 @@ proof fn page_agrees(roster: Roster, transcript: Transcript, page: Page) {
     .map(seat => seat.supplier.name)
   claim transcript.is_marked_truly(page)
   claim transcript.names_the_missing(page)
+}
+
+proof fn prices_agree(catalog: Catalog, transcript: Transcript, page: Page) {
+  require catalog_agrees(catalog, transcript)
+  require every row in page.rows {
+    catalog.quotes.get(row.legs)
+      == Quote { price: row.price, supplier: row.supplier, reference: row.reference }
+  }
+
+  claim transcript.has_lowest_prices(page)
+}
+
+spec fn has_or_beats(rows: [Row], legs: [Leg], price: Int, count: Int) -> Bool {
+  rows.any(row => row.legs == legs) or rows.count(row => row.price <= price) >= count
+}
+
+proof fn cheapest_are_shown(search: Search, best: [RowId]) {
+  spec quotes = search.catalog.quotes
+
+  require best.all_distinct(id => id),
+    every id in best { search.board.order.has(id) and id < quotes.size }
+  require every row in search.rows { quotes.get(row.legs)?.price == row.price }
+  require every other in 0..quotes.size {
+    best.has(other)
+      or (best.size == search.request.page_size
+        and every id in best { quotes.value_at(id).price <= quotes.value_at(other).price })
+  }
+
+  claim every legs, quote in quotes {
+    has_or_beats(search.rows, legs, quote.price, search.request.page_size)
+  }
+
+  prove every id in 0..quotes.size {
+    has_or_beats(
+      search.rows,
+      quotes.key_at(id),
+      quotes.value_at(id).price,
+      search.request.page_size,
+    )
+  } by {
+    if not best.has(id) { enough_rows(search.rows, best, quotes.value_at(id).price) }
+  }
+}
+
+proof fn enough_rows(rows: [Row], best: [RowId], price: Int) {
+  require best.all_distinct(id => id)
+  require every id in best {
+    any row in rows { row.id == id and row.price <= price }
+  }
+
+  claim rows.count(row => row.price <= price) >= best.size
+
+  pigeonhole(best, id => id, rows.filter(row => row.price <= price).map(row => row.id))
+}
+
+proof fn bargains_agree(catalog: Catalog, transcript: Transcript, page: Page) {
+  require catalog_agrees(catalog, transcript)
+  require every legs, quote in catalog.quotes {
+    has_or_beats(page.rows, legs, quote.price, transcript.request.page_size)
+  }
+
+  claim transcript.hides_no_bargain(page)
 }
