@@ -9,7 +9,7 @@ import ./forecast { Forecast, Gains, gains }
 import ./lesson { Lesson, showings }
 import ./roster { Budget, Outcome, Roster, Stage, Supplier }
 import ./settings { Count, Settings }
-import ./trips { Code, Offer }
+import ./trips { Code, Offer, standard_code }
 
 // What a traveler is looking for. Both times are measured from the start of the search.
 pub data Request {
@@ -120,6 +120,9 @@ pub type Search {
   // Whether an answer has arrived that the page hasn't been checked against.
   has_news: Bool = false,
 }
+  // There's a forecast for each seat, in the same order.
+  claim @forecasts.map(forecast => forecast.supplier) == @roster.suppliers()
+
   // **Budget.** The roster's own claim keeps what's spent within this.
   claim @roster.budget == @request.budget
 
@@ -171,6 +174,11 @@ spec fn stage_after_reply(before: Stage, supplier: Supplier, event: Event) -> St
 // Reports an event that happened `elapsed` after the search started. Begin with a tick. A time
 // that's before an earlier report's counts as that one, since goroutines can overtake each other.
 export fn Search.report(edit self, elapsed: Duration, event: Event) -> Step fails BadReport {
+  // A panic would cost the traveler their page. These three checks are left to run time: that a
+  // share is from 0 to 1, that a code's standard spelling isn't blank, and that a version fits in a
+  // Size.
+  claim never panics except [showings, standard_code, next_version]
+
   claim if fails { identical(self, old self) }
   claim if event is :tick | :refresh | :stop { succeeds }
 
@@ -477,7 +485,7 @@ fn Search.next_page(edit self, is_ending: Bool, wants_refresh: Bool) -> Page? {
 fn Search.update_rows(edit self, is_refresh: Bool) -> Bool {
   if is_refresh {
     @board = Board.new()
-    @refreshed_version = @version + 1
+    @refreshed_version = next_version(@version)
   }
 
   @has_news = false
@@ -486,8 +494,10 @@ fn Search.update_rows(edit self, is_refresh: Bool) -> Bool {
   @rows != before
 }
 
+fn next_version(version: Size) -> Size { version + 1 }
+
 fn Search.publish(edit self, is_ending: Bool) -> Page {
-  @version += 1
+  @version = next_version(@version)
   if is_ending { @is_over = true }
 
   // An empty page has nothing that could jump, so its update needn't wait.
