@@ -17,11 +17,12 @@
 
 ## Other rules
 - A supplier is asked at most once in a search, and its fee isn't refunded if it fails or is canceled.
-- A reply to a canceled question is ignored. A reply from a supplier that wasn't asked, or a second one, is refused.
+- Any reply to a canceled question is ignored. A reply from a supplier that wasn't asked, or has already answered or failed, is refused.
 - One malformed offer gets its whole answer refused, and the frontend should then report a failure.
 - Of equal prices for an itinerary, the first to arrive keeps the row and the credit for it.
 - The final page is always published, even if no row has changed, and even after a stop.
 - A refresh sorts the offers that are known and cuts the page back to its size. It asks nobody, still works after the search is over, and does nothing before the first page.
+- Every report, even a refresh, also does what a tick would have done at that time, such as sending a wave that's due.
 - A view of a page from before the latest refresh is ignored.
 - The best supplier that's likely to make the deadline is asked first, even if slower ones win more.
 - A search probes at most one supplier that's new to the route or long unheard from, and only if its budget reaches past that first supplier and the favorite. Searches that run at the same time may probe the same one.

@@ -17,13 +17,16 @@ type Pause = Int where 0 <= it <= 400
 // The first number of a reply picks one of the suppliers that have been asked.
 type Action = sleep | answer(Few, List<Fare>) | break_down(Few) | view(Few, Few) | refresh | stop
 
+type Bid { price: Int, supplier: Text, reference: Text }
+
 type Frontend {
+  suppliers: List<Supplier>,
   wanted: Request,
   asked: List<Supplier> = [],
   replied: Set<Text> = Set(),
   answered: Set<Text> = Set(),
   canceled: Set<Text> = Set(),
-  best_prices: Map<Int, Int> = Map(),
+  best_offers: Map<Int, Bid> = Map(),
 
   // The pages since the latest refresh, and how many rows of them have been seen.
   pages: List<Page> = [],
@@ -41,14 +44,24 @@ fn Frontend.act(edit self, action: Action) -> Event {
       supplier = @take_reply(pick) else return :tick
       if not @canceled.has(supplier) {
         @answered.add(supplier)
-        for fare in fares {
-          @best_prices[fare.flight] = min(@best_prices.get(fare.flight) else 9, fare.price)
+        for at, fare in fares {
+          if @best_offers.get(fare.flight) is some(best) and best.price <= fare.price { continue }
+          @best_offers[fare.flight] = Bid {
+            price: fare.price,
+            supplier,
+            reference: "{supplier}/{at}",
+          }
         }
       }
 
-      offers = fares.map(fare => {
+      offers = List.filled_by(fares.size, at => {
+        fare = fares[at]
         carrier = if fare.is_sloppy { "ba " } else { "BA" }
-        Offer { legs: [Leg { ..leg(fare.flight), carrier }], price: fare.price, reference: "" }
+        Offer {
+          legs: [Leg { ..leg(fare.flight), carrier }],
+          price: fare.price,
+          reference: "{supplier}/{at}",
+        }
       })
 
       :answered(Answer { supplier, offers })
@@ -78,7 +91,7 @@ fn Frontend.take_reply(edit self, pick: Int) -> Text? {
 
 fn Frontend.check_step(edit self, now: Duration, event: Event, step: Step) {
   for supplier in step.ask {
-    expect not @asked.has(supplier)
+    expect @suppliers.has(supplier) and not @asked.has(supplier)
     @asked.push(supplier)
   }
 
@@ -86,6 +99,7 @@ fn Frontend.check_step(edit self, now: Duration, event: Event, step: Step) {
   expect @asked.sum(each => each.fee) <= @wanted.budget.fees
 
   for supplier in step.cancel {
+    expect not step.ask.has(supplier)
     expect @asked.has(supplier) and not @replied.has(supplier.name)
     expect not @canceled.has(supplier.name)
     @canceled.add(supplier.name)
@@ -110,13 +124,19 @@ fn Frontend.check_page(edit self, page: Page) {
   expect page.missing.sorted() == missing.sorted()
   if not missing.is_empty() { expect page.is_incomplete }
   if missing.is_empty() and not page.rows.is_empty() { expect not page.is_incomplete }
+  if page.rows.is_empty() {
+    expect page.is_incomplete == (@answered.size < @suppliers.size)
+  }
 
   shown = flights(page)
   expect Set.of(shown).size == shown.size
   prices = page.rows.map(row => Int(row.price))
-  expect prices == shown.map(flight => @best_prices[flight])
+  bids =
+    page.rows.map(row => Bid { price: row.price, supplier: row.supplier, reference: row.reference })
+  expect bids == shown.map(flight => @best_offers[flight])
+  expect page.is_out_of_order == (prices != prices.sorted())
 
-  cheapest = @best_prices.values().sorted()
+  cheapest = @best_offers.values().map(bid => bid.price).sorted()
   expect prices.sorted().first_items(@wanted.page_size) == cheapest.first_items(@wanted.page_size)
 
   if @pages.last() is some(previous) {
@@ -133,8 +153,13 @@ fn Frontend.check_page(edit self, page: Page) {
 
 type Setup { fees: [Few; 6], queries: Few, max_fees: Few, page_size: Few, wave_size: Few }
 
-fn run_search(edit planner: Planner, wanted: Request, actions: [(Pause, Action)]) {
-  var search = planner.start(wanted), frontend = Frontend { wanted }, now = 0s, done = 0
+fn run_search(
+  edit planner: Planner,
+  suppliers: [Supplier],
+  wanted: Request,
+  actions: [(Pause, Action)],
+) {
+  var search = planner.start(wanted), frontend = Frontend { suppliers, wanted }, now = 0s, done = 0
   while done < actions.size or frontend.wake_at is not none {
     (pause, action) = actions.get(done) else (400, Action.sleep)
 
@@ -146,6 +171,12 @@ fn run_search(edit planner: Planner, wanted: Request, actions: [(Pause, Action)]
       now += pause * 1ms / 2
       event = frontend.act(action)
       done += 1
+    }
+
+    // A refresh asks nobody, though a wave that's due goes out with any report.
+    if event is :refresh {
+      var ticked = copy search, refreshed = copy search
+      expect refreshed.report(now, :refresh).ask == ticked.report(now, :tick).ask
     }
 
     step = search.report(now, event)
@@ -160,7 +191,7 @@ fn run_searches(setup: Setup, searches: [List<(Pause, Action)>]) {
   var planner = Planner.new(suppliers, settings)
   budget = Budget { queries: setup.queries + 1, fees: setup.max_fees * 5 }
   wanted = Request { ..request(), budget, page_size: setup.page_size + 1, deadline: 300ms }
-  for actions in searches { run_search(edit planner, wanted, actions) }
+  for actions in searches { run_search(edit planner, suppliers, wanted, actions) }
 }
 
 test "every search keeps the rules" (setup: Setup, searches: List<List<(Pause, Action)>>) {

@@ -8,6 +8,8 @@ fn new_search(
   settings: Settings = Settings {},
   wanted: Request = request(),
 ) -> Search {
+  require Set.of(names).size == names.size
+
   forecasts = free_suppliers(names).map(supplier => Forecast { supplier, share: 1.0, timings: [] })
   Search.new(wanted, settings, forecasts)
 }
@@ -144,6 +146,8 @@ test "a report that can't be true is refused" {
 }
 
 fn informed_search(take forecasts: List<Forecast>) -> Search {
+  require Set.of(forecasts.map(forecast => forecast.supplier.name)).size == forecasts.size
+
   Search.new(request(), Settings {}, forecasts)
 }
 
