@@ -70,16 +70,34 @@ The planner learns how much of the page each supplier wins on each route, with t
 [settings.stet](settings.stet) has what you can tune, and [NOTES.md](NOTES.md) has the finer rules. What's learned is kept only in memory.
 
 ## What's proved
-These hold for any reports, in any order:
-- **Budget.** The questions that a search gives out, and their fees, never add up to more than its budget.
-- **Deadline.** Until the first page is out, the timer is set for the deadline or earlier. After any accepted report at or past the deadline, the first page is out. A tick is always accepted, but sending it on time is the frontend's job.
-- **Incomplete.** A page with rows is marked incomplete exactly when a supplier that was asked hasn't answered. An empty page is marked unless every supplier has answered.
-- **Order.** Until a refresh, every published row stays, in the same order, and no row comes in above one that was reported as seen.
-- **Once.** No two rows of a page have the same legs. That codes are first put in one spelling is only tested.
-- **Price.** Recording an offer leaves its itinerary with the lower of the two prices, and a page is published with the recorded prices. That every offer in an answer gets recorded is only tested.
-- A report that's refused changes nothing.
+These hold for any suppliers, settings and lessons, and for any reports in any order. [rules.stet](rules.stet) states them in terms of what a frontend says and is told, so they don't rest on a search's own accounts.
+- **Deadline.** Until the first page is out, the timer is set for the deadline or earlier. After any accepted report at or past the deadline, the first page is out. Sending the tick on time is the frontend's job.
+- **Incomplete.** A page with rows is marked incomplete exactly when a supplier that a step asked hasn't answered, and it names just those suppliers. An empty page is marked unless all of the planner's suppliers have answered.
+- **Budget.** The questions that a search gives out never add up to more than its budget, in number or in the fees that the planner was given. Each goes to one of the planner's suppliers, and nobody is asked twice.
+- **Order.** Until a refresh, every published row stays, in the same order, and no row comes in above one that was reported as seen. That goes for a view of any page from the latest refresh on.
+- **Once.** No two rows of a page are the same itinerary, even if suppliers write its codes in another case or with spaces around them. That only covers ASCII letters and spaces.
+- **Price.** A row's price, supplier and reference all come from one offer that the supplier made for that itinerary. When the page is published, no offer for it is lower.
+- **No hidden bargains.** An itinerary that has been offered is only left off a page that has a full page's worth of rows that cost no more.
+- **True reports are accepted.** That's any tick, refresh or stop, the first reply from a supplier that was asked, and a view of a row that was published.
+
+An answer that comes after its question was canceled is accepted and ignored, so it doesn't count for any of these.
+
+These are proved of each call of `Search.report`, in [search.stet](search.stet):
+- A report that's refused changes nothing. A reply from a supplier that wasn't asked, or has already answered or failed, is refused.
+- The first page, and the one that a refresh brings, have just the cheapest itineraries, in order of price.
+- A stop, or an accepted report at or past the time limit, ends the search. However it ends, it publishes a final page, leaves no question open and asks nobody afterward.
+- A step only cancels open questions, and never both asks and cancels.
+- A report doesn't panic, apart from three checks that are made at run time: that a lesson's share is from 0 to 1, that a code isn't blank once it's trimmed, and that there are no more than 2^56 pages.
+
+## Where the proofs stop
+They're about the Stet source, and about calls that return. They assume that memory doesn't run out, and that Stet's own library does what it claims. Stet's Go output, with its locks, is marked experimental and is covered only by the Go tests. Its documentation shows the claims as proved after `stet release`, but not after `stet build`, which skips the proofs.
+
+Arguments' ranges are checked at run time, as are the planner's own indexes and arithmetic.
 
 ## What's only tested
-Whom to ask, how long to wait, what's learned, that the cheapest itineraries are the ones on the page, the names of the missing suppliers, and the Go caller. The tests include generated searches that are checked against the rules from the outside, searches that share a planner under Go's race detector, and 40 answers of 2,000 offers each.
+- Whom to ask, how long to wait and what's learned. A search that asked nobody would keep every rule above.
+- How soon an update brings a late answer to the page, and where among the unseen rows a new one goes.
+- Which of two equal offers keeps a row, and the `IsOutOfOrder` flag.
+- The Go caller.
 
-Arguments' ranges, and the library's own indexes and arithmetic, are checked at run time. The proofs are about the Stet source, and about calls that return. Stet's Go output is marked experimental, and is covered only by the Go tests.
+The tests include generated searches that are checked against the rules from the outside, and 40 answers of 2,000 offers each. Under Go's race detector, several searches share a planner, and many goroutines report to one search while the rules are checked again.

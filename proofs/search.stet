@@ -8,6 +8,7 @@ import /roster { Seat }
 import /rules { Transcript, has_no_repeats, ids }
 import /trips { Leg, one_spelling }
 
+// The claims tie each of the search's own accounts to the transcript.
 pub type Watched { search: Search, transcript: ProofOnly<Transcript> }
   claim @search.request == @transcript.request
   claim roster_agrees(@search.roster, @transcript)
@@ -21,6 +22,7 @@ pub fn Watched.start(planner: Planner, request: Request) -> Watched {
   Watched { search, transcript: proof_only(Transcript { suppliers: planner.suppliers(), request }) }
 }
 
+// No search calls this. Its claims are the rules, and it only exists to have them proved.
 pub fn Watched.report(edit self, elapsed: Duration, event: Event) -> Step fails BadReport {
   claim if (old @transcript).allows(event) { succeeds }
   claim @transcript
@@ -79,6 +81,7 @@ spec fn seat_agrees(seat: Seat, transcript: Transcript) -> Bool {
     and transcript.was_canceled(name) == (seat.stage() is :canceled)
 }
 
+// The transcript's pages are just those whose views still count, and the latest is the board's.
 spec fn pages_agree(search: Search, transcript: Transcript) -> Bool {
   pages = transcript.pages
   board = search.board
@@ -96,6 +99,7 @@ spec fn pages_agree(search: Search, transcript: Transcript) -> Bool {
     and every id in transcript.seen { board.order[..board.seen].has(id) }
 }
 
+// Every offer has been recorded, and every quote comes from one.
 spec fn catalog_agrees(catalog: Catalog, transcript: Transcript) -> Bool {
   every answer in transcript.answers {
     every offer in answer.offers { catalog.covers(offer) }
@@ -129,10 +133,12 @@ proof fn prices_agree(catalog: Catalog, transcript: Transcript, page: Page) {
   claim transcript.has_lowest_prices(page)
 }
 
+// Whether the rows have an itinerary, or else `count` others that cost no more.
 spec fn has_or_beats(rows: [Row], legs: [Leg], price: Int, count: Int) -> Bool {
   rows.any(row => row.legs == legs) or rows.count(row => row.price <= price) >= count
 }
 
+// `best` is what `Catalog.cheapest` returns, and is required to be as that claims.
 proof fn cheapest_are_shown(search: Search, best: [RowId]) {
   spec quotes = search.catalog.quotes
 
