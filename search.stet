@@ -373,6 +373,11 @@ fn Search.record(edit self, event: Event, now: Duration) fails BadReport {
     identical(@catalog, old @catalog)
   }
 
+  claim @board.order == old @board.order
+  claim if succeeds and event is :viewed(view) and view.version >= old @refreshed_version {
+    @board.order[..@board.seen].has(view.row)
+  }
+
   match event {
     :answered(answer) => if end_question(edit @roster, answer.supplier, :answered, now) {
       @catalog.add_all(answer.supplier, answer.offers)
@@ -468,6 +473,10 @@ fn Search.is_done(self) -> Bool {
 
 // Returns the page to publish now, if there is one.
 fn Search.next_page(edit self, is_ending: Bool, wants_refresh: Bool) -> Page? {
+  claim if not wants_refresh {
+    @board.order[..@board.seen] == (old @board.order)[..old @board.seen]
+  }
+
   if @version == 0 {
     due = first_page_due(@request, @settings)
     if not is_ending and @now < due and not @is_settled(due) { return none }
