@@ -9,8 +9,13 @@ test "a supplier can't be listed twice" {
 
 // Runs a search in which everyone answers at once with the same flight, and one is the cheapest.
 // Returns who was asked.
-fn Planner.search_won_by(edit self, winner: Str, queries: Size) -> List<Text> {
-  var search = @start(Request { ..request(), budget: Budget { queries, fees: 0 } })
+fn Planner.search_won_by(
+  edit self,
+  winner: Str,
+  queries: Size,
+  destination: Str = "JFK",
+) -> List<Text> {
+  var search = @start(Request { ..request(), destination, budget: Budget { queries, fees: 0 } })
   var step = search.report(0s, :tick), asked = names_of(step.ask), answered = 0
   while step.lesson is none {
     name = asked[answered]
@@ -38,6 +43,20 @@ test "it finds out when a loser starts to win" {
   for _ in 0..200 { _ = planner.search_won_by("d", 6) }
   asked = List.filled_by(100, _ => planner.search_won_by("d", 6))
   expect asked.all(names => names[0] == "d") and asked.sum(names => names.size) < 120
+}
+
+test "it stops asking a route's losers, even if each of them wins on another route" {
+  market = List.filled_by(20, at => Supplier { name: "s{at}", fee: 0 })
+  var planner = Planner.new(market, Settings {})
+  for _ in 0..40 {
+    for winner in market {
+      _ = planner.search_won_by(winner.name, 16, "home of {winner.name}")
+    }
+  }
+
+  for winner in market {
+    expect planner.search_won_by(winner.name, 16, "home of {winner.name}") == [winner.name]
+  }
 }
 
 // Fails every question until the search is over, and returns whom it asked.
