@@ -59,3 +59,33 @@ test "a lesson about an unknown supplier teaches nothing" {
 
   expect history.shares(to("JFK")) == [0.5, 0.5]
 }
+
+type Percent = Int where 0 <= it <= 100
+type Place = Int where 0 <= it <= 39
+
+test "a route's own results settle its forecasts, whatever was learned on other routes" (
+  elsewhere: List<(Place, Percent)>,
+  rivals: Place,
+  winner: Place,
+) {
+  names = List.filled_by(rivals + 1, at => "s{at}")
+  var history = History.new(free_suppliers(names), 10)
+  for (at, percent) in elsewhere {
+    history.learn(to("CDG"), [won(names[at % names.size], F64(percent) / 100.0)])
+  }
+
+  truth = List.filled_by(names.size, at => if at == winner % names.size { 1.0 } else { 0.0 })
+  results = List.filled_by(names.size, at => won(names[at], truth[at]))
+  for _ in 0..30 { history.learn(to("JFK"), results) }
+
+  // A search adds up what it expects of everyone, so it's the sum of the errors that has to be
+  // small.
+  shares = history.shares(to("JFK"))
+  expect List.filled_by(names.size, at => (shares[at] - truth[at]).abs()).sum() < 0.01
+}
+
+test "no run of losses rules a supplier out" {
+  var history = new_history()
+  for _ in 0..20_000 { history.learn(to("JFK"), [won("a", 1.0), won("b", 0.0)]) }
+  expect history.shares(to("JFK"))[1] > 0.0
+}
