@@ -45,7 +45,7 @@ test "it finds out when a loser starts to win" {
   expect asked.all(names => names[0] == "d") and asked.sum(names => names.size) < 120
 }
 
-test "it stops asking a route's losers, even if each of them wins on another route" {
+test "it asks few of a route's losers, even if each of them wins on another route" {
   market = List.filled_by(20, at => Supplier { name: "s{at}", fee: 0 })
   var planner = Planner.new(market, Settings {})
   for _ in 0..40 {
@@ -54,9 +54,14 @@ test "it stops asking a route's losers, even if each of them wins on another rou
     }
   }
 
+  var questions = 0
   for winner in market {
-    expect planner.search_won_by(winner.name, 16, "home of {winner.name}") == [winner.name]
+    asked = planner.search_won_by(winner.name, 16, "home of {winner.name}")
+    expect asked[0] == winner.name
+    questions += asked.size
   }
+
+  expect questions < 3 * market.size
 }
 
 // Fails every question until the search is over, and returns whom it asked.

@@ -18,6 +18,9 @@ const stale_after = 3
 // How many results a first guess counts for.
 const guess_weight = 0.5
 
+// How much of that weight a route's guess keeps with each result there.
+const guess_kept = 0.7
+
 // A mean in which older values count for less.
 type Average { total: F64 = 0.0, weight: F64 = 0.0 }
 
@@ -27,9 +30,8 @@ fn Average.add(edit self, value: F64, memory: F64) {
   @weight = @weight * kept + 1.0
 }
 
-// The guess never fades entirely, so no supplier's share reaches 0.
-fn Average.estimate(self, guess: F64) -> F64 {
-  (@total + guess * guess_weight) / (@weight + guess_weight)
+fn Average.estimate(self, guess: F64, counts_for: F64) -> F64 {
+  (@total + guess * counts_for) / (@weight + counts_for)
 }
 
 // Each direction is a route of its own.
@@ -43,6 +45,13 @@ type SupplierRecord { supplier: Supplier, share: Average = Average {}, timings: 
 
 // `heard_in` is the number of the route's latest search that had a result from the supplier.
 type RouteResult { share: Average = Average {}, heard_in: Int? = none }
+
+// A supplier is mostly asked where it wins, so its overall share flatters it, and has to give way
+// quickly to the route's own results. It never fades entirely, since their weight is at most
+// `route_memory`, and so no share reaches 0.
+fn RouteResult.expected_share(self, overall_share: F64) -> F64 {
+  @share.estimate(overall_share, guess_weight * guess_kept.pow(@share.weight))
+}
 
 // There's a result for each supplier, in the same order.
 type RouteRecord { searches: Int = 0, results: List<RouteResult> }
@@ -110,7 +119,7 @@ pub fn History.candidates(self, route: Route) -> List<Candidate> {
   List.filled_by(@suppliers.size, at => {
     overall = @suppliers[at]
     result = record.results[at]
-    share = result.share.estimate(overall.share.estimate(1.0 / F64(@suppliers.size)))
+    share = result.expected_share(overall.share.estimate(1.0 / F64(@suppliers.size), guess_weight))
     unheard_for = result.heard_in.map(search => record.searches - search)
     is_stale = not (unheard_for is some(searches) and searches < stale_after)
     forecast = Forecast { supplier: overall.supplier, share, timings: overall.timings, is_stale }
