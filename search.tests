@@ -259,3 +259,21 @@ test "a backup isn't paid for and canceled in one step" {
   expect names_of(step.ask) == ["backup"] and step.cancel == []
   expect search.report(200ms, answer("backup", [(1, 50)])).page().rows[0].supplier == "backup"
 }
+
+test "a backup isn't canceled by a report that brings no offers" {
+  var search = informed_search([
+    usually("best", 0.5, 100ms),
+    usually("good", 0.46, 100ms),
+    usually("backup", 0.02, 200ms),
+    usually("spare", 0.02, 200ms),
+  ])
+
+  _ = search.report(0s, :tick)
+  _ = search.report(90ms, answer("best", [(1, 100)]))
+  expect names_of(search.report(100ms, :failed("good")).ask) == ["backup"]
+
+  event = each(Event.viewed(View { version: 1, row: 0 }), Event.refresh, Event.tick)
+  expect search.report(101ms, event).cancel == []
+  expect search.report(250ms, :tick).cancel == []
+  expect search.report(300ms, answer("backup", [(1, 50)])).page().rows[0].supplier == "backup"
+}
