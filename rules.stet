@@ -16,6 +16,9 @@ pub spec data Transcript {
   asked: List<Supplier> = [],
   canceled: List<Supplier> = [],
 
+  // Those that were asked after the latest offers came in.
+  asked_since_offers: List<Supplier> = [],
+
   // The replies that came while their questions were open.
   answers: List<Answer> = [],
   failures: List<Text> = [],
@@ -31,6 +34,7 @@ pub spec fn Transcript.after(self, event: Event, step: Step) -> Transcript {
     ..self,
     asked: @asked + step.ask,
     canceled: @canceled + step.cancel,
+    asked_since_offers: (if @brings_offers(event) { [] } else { @asked_since_offers }) + step.ask,
     answers: if event is :answered(answer) and @is_open(answer.supplier) {
       @answers + [answer]
     } else {
@@ -73,6 +77,10 @@ pub spec fn Transcript.owes_reply(self, name: Str) -> Bool {
 
 pub spec fn Transcript.is_open(self, name: Str) -> Bool {
   @owes_reply(name) and not @was_canceled(name)
+}
+
+pub spec fn Transcript.brings_offers(self, event: Event) -> Bool {
+  event is :answered(answer) and @is_open(answer.supplier) and not answer.offers.is_empty()
 }
 
 pub spec fn ids(page: Page) -> [RowId] { page.rows.map(row => row.id) }
@@ -120,6 +128,17 @@ pub spec fn Transcript.keeps_budget(self) -> Bool {
     and @asked.sum(supplier => supplier.fee) <= @request.budget.fees
     and @asked.all(supplier => @suppliers.has(supplier))
     and @asked.all_distinct(supplier => supplier.name)
+}
+
+// Whether a report ends the search, whatever is still to come.
+pub spec fn Transcript.is_cut_short(self, elapsed: Duration, event: Event) -> Bool {
+  event is :stop or elapsed >= @request.time_limit
+}
+
+// Unless a search is cut short, a question that was worth its fee stays so until more offers come
+// in.
+pub spec fn Transcript.wastes_no_fee(self, step: Step) -> Bool {
+  every supplier in step.cancel { not @asked_since_offers.has(supplier) }
 }
 
 // Rule 4, for the page that comes next. Each row stays, for the same itinerary and in the same

@@ -29,6 +29,10 @@ pub fn Watched.report(edit self, elapsed: Duration, event: Event) -> Step fails 
     == if succeeds { (old @transcript).after(event, result) } else { old @transcript }
 
   claim @transcript.keeps_budget()
+  claim if succeeds and not @transcript.is_cut_short(elapsed, event) {
+    @transcript.wastes_no_fee(result)
+  }
+
   claim if succeeds { @transcript.keeps_deadline(elapsed, result) }
   claim if succeeds and result.publish is some(page) {
     @transcript.is_marked_truly(page) and @transcript.names_the_missing(page)
