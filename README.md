@@ -74,6 +74,7 @@ These hold for any suppliers, settings and lessons, and for any reports in any o
 - **Deadline.** Until the first page is out, the timer is set for the deadline or earlier. After any accepted report at or past the deadline, the first page is out. Sending the tick on time is the frontend's job.
 - **Incomplete.** A page with rows is marked incomplete exactly when a supplier that a step asked hasn't answered, and it names just those suppliers. An empty page is marked unless all of the planner's suppliers have answered.
 - **Budget.** The questions that a search gives out never add up to more than its budget, in number or in the fees that the planner was given. Each goes to one of the planner's suppliers, and nobody is asked twice.
+- **No hasty cancels.** A question is only canceled by a stop, by the time limit, or after more offers have come in since it was asked.
 - **Order.** Until a refresh, every published row stays, in the same order, and no row comes in above one that was reported as seen. That goes for a view of any page from the latest refresh on.
 - **Once.** No two rows of a page are the same itinerary, even if suppliers write its codes in another case or with spaces around them. That only covers ASCII letters and spaces.
 - **Price.** A row's price, supplier and reference all come from one offer that the supplier made for that itinerary. When the page is published, no offer for it is lower.

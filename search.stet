@@ -103,6 +103,9 @@ pub type Search {
 
   // The suppliers that have made an offer.
   contributors: Set<Text> = Set(),
+
+  // Those that were asked after the latest offers came in. They're still worth their fees.
+  asked_since_offers: List<Supplier> = [],
   catalog: Catalog,
   board: Board,
   now: Duration = 0s,
@@ -139,6 +142,8 @@ pub type Search {
 pub spec fn Search.is_new(self, request: Request) -> Bool {
   @request == request
     and @roster.spent == Budget { queries: 0, fees: 0 }
+    and @asked_since_offers.is_empty()
+    and @now == 0s
     and @version == 0
     and @refreshed_version == 0
     and @rows.is_empty()
@@ -169,6 +174,12 @@ spec fn stage_after_reply(before: Stage, supplier: Supplier, event: Event) -> St
     :failed(name) if before is :waiting and name == supplier.name => :failed
     else => before
   }
+}
+
+spec fn brings_offers(event: Event, before: Roster) -> Bool {
+  event is :answered(answer)
+    and before.is_waiting_for(answer.supplier)
+    and not answer.offers.is_empty()
 }
 
 // Reports an event that happened `elapsed` after the search started. Begin with a tick. A time
@@ -205,8 +216,17 @@ export fn Search.report(edit self, elapsed: Duration, event: Event) -> Step fail
   claim @roster.spent.queries <= @request.budget.queries
   claim @roster.spent.fees <= @request.budget.fees
 
-  // No fee is thrown away on a question that the same step cancels.
+  // No fee is thrown away on a question that's canceled in the same step, or before more offers
+  // have come in, unless that's by a stop or the time limit.
   claim if succeeds { result.ask.is_empty() or result.cancel.is_empty() }
+  claim if succeeds {
+    @asked_since_offers
+      == (if brings_offers(event, old @roster) { [] } else { old @asked_since_offers }) + result.ask
+  }
+
+  claim if succeeds and event is not :stop and @now < @request.time_limit {
+    every supplier in result.cancel { not @asked_since_offers.has(supplier) }
+  }
 
   // **Deadline.** Until the first page is out, the timer is set for the deadline or earlier, and a
   // report at that point publishes it.
@@ -219,6 +239,10 @@ export fn Search.report(edit self, elapsed: Duration, event: Event) -> Step fail
 
   // A search ends by its time limit or a stop, with a final page, and from then on it asks nobody.
   claim if succeeds { (result.wake_at is none) == @is_over }
+  claim if succeeds {
+    @now == max(old @now, elapsed) and (@is_over or @now < @request.time_limit)
+  }
+
   claim if succeeds and result.wake_at is some(at) { at <= @request.time_limit }
   claim if succeeds and (old @is_over or event is :stop or elapsed >= @request.time_limit) {
     @is_over and result.ask.is_empty()
@@ -288,7 +312,10 @@ export fn Search.report(edit self, elapsed: Duration, event: Event) -> Step fail
 
   claim if event is not :refresh {
     @board.order.filter(id => (old @board.order).has(id)) == old @board.order
-      and old @board.seen <= @board.seen <= old @rows.size
+  }
+
+  claim if event is not :refresh {
+    old @board.seen <= @board.seen <= old @rows.size
       and @board.order[..@board.seen] == (old @board.order)[..@board.seen]
   }
 
@@ -347,8 +374,9 @@ export fn Search.report(edit self, elapsed: Duration, event: Event) -> Step fail
 
   must_end = event is :stop or now >= @request.time_limit
   ask = if @is_over or must_end { [] } else { @ask_wave() }
+  @asked_since_offers.extend(ask)
 
-  is_ending = not @is_over and (must_end or (ask.is_empty() and @is_done()))
+  is_ending = not @is_over and (must_end or @is_done())
   cancel = if is_ending { @roster.cancel_all(now) } else { [] }
   publish = @next_page(is_ending, event is :refresh)
 
@@ -373,7 +401,12 @@ fn Search.record(edit self, event: Event, now: Duration) fails BadReport {
     identical(@catalog, old @catalog)
   }
 
-  claim @board.order == old @board.order
+  claim if succeeds {
+    @asked_since_offers
+      == if brings_offers(event, old @roster) { [] } else { old @asked_since_offers }
+  }
+
+  claim @board.order == old @board.order and @board.seen >= old @board.seen
   claim if succeeds and event is :viewed(view) and view.version >= old @refreshed_version {
     @board.order[..@board.seen].has(view.row)
   }
@@ -381,8 +414,11 @@ fn Search.record(edit self, event: Event, now: Duration) fails BadReport {
   match event {
     :answered(answer) => if end_question(edit @roster, answer.supplier, :answered, now) {
       @catalog.add_all(answer.supplier, answer.offers)
-      if not answer.offers.is_empty() { @contributors.add(answer.supplier) }
       @has_news = true
+      if not answer.offers.is_empty() {
+        @contributors.add(answer.supplier)
+        @asked_since_offers.clear()
+      }
     }
     :failed(supplier) => _ = end_question(edit @roster, supplier, :failed, now)
     :viewed(view) => {
@@ -461,11 +497,20 @@ fn Search.is_settled(self, until: Duration) -> Bool {
 
 // This follows `ask_wave`, so if no question is open then none is worth asking.
 fn Search.is_done(self) -> Bool {
+  claim if result {
+    every seat in @roster.seats {
+      if seat.stage() is :waiting { not @asked_since_offers.has(seat.supplier) }
+    }
+  }
+
   if not @roster.is_waiting() { return true }
   for at, forecast in @forecasts {
     if forecast.is_probe and @roster.can_ask(at) { return false }
-    is_waiting = @roster.seats[at].standing is :waiting(_)
-    if is_waiting and (forecast.is_probe or forecast.is_stale) { return false }
+    seat = @roster.seats[at]
+    if seat.standing is not :waiting(_) { continue }
+    if forecast.is_probe or forecast.is_stale or @asked_since_offers.has(seat.supplier) {
+      return false
+    }
   }
 
   @is_settled(@request.time_limit)
@@ -474,7 +519,12 @@ fn Search.is_done(self) -> Bool {
 // Returns the page to publish now, if there is one.
 fn Search.next_page(edit self, is_ending: Bool, wants_refresh: Bool) -> Page? {
   claim if not wants_refresh {
-    @board.order[..@board.seen] == (old @board.order)[..old @board.seen]
+    @board.order.filter(id => (old @board.order).has(id)) == old @board.order
+  }
+
+  claim if not wants_refresh {
+    @board.seen == old @board.seen
+      and @board.order[..@board.seen] == (old @board.order)[..@board.seen]
   }
 
   if @version == 0 {

@@ -11,6 +11,8 @@ import /trips { Leg, one_spelling }
 // The claims tie each of the search's own accounts to the transcript.
 pub type Watched { search: Search, transcript: ProofOnly<Transcript> }
   claim @search.request == @transcript.request
+  claim @search.asked_since_offers == @transcript.asked_since_offers
+  claim @search.is_over or @search.now < @search.request.time_limit
   claim roster_agrees(@search.roster, @transcript)
   claim pages_agree(@search, @transcript)
   claim catalog_agrees(@search.catalog, @transcript)
