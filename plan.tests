@@ -63,3 +63,13 @@ test "a supplier that's too dear to probe doesn't keep the others from their tur
     candidate("cheap", 0.1, fee: 40, unheard_for: 100),
   ]) == "best cheap? dear"
 }
+
+test "a supplier that can't be paid for doesn't count as the favorite" {
+  // The first is over the budget, or else over what the opener leaves.
+  expect planned([
+    candidate("dear", 0.5, took: 3s, fee: each(101, 100)),
+    candidate("slow", 0.3, took: 3s),
+    candidate("quick", 0.1, fee: 1),
+    candidate("forgotten", 0.01, unheard_for: 100),
+  ]) == "quick slow forgotten? dear"
+}
