@@ -1,3 +1,4 @@
+import ./roster { Budget, Roster }
 import ./samples { request, usually }
 
 fn candidate(
@@ -72,4 +73,38 @@ test "a supplier that can't be paid for doesn't count as the favorite" {
     candidate("quick", 0.1, fee: 1),
     candidate("forgotten", 0.01, unheard_for: 100),
   ]) == "quick slow forgotten? dear"
+}
+
+type Few = Int where 0 <= it <= 5
+type Rival { share: Few, fee: Few, is_slow: Bool, is_overdue: Bool }
+
+// Returns those that a search can pay for, if it asks all that it can in the order of its plan.
+fn paid_for(rivals: [Rival], budget: Budget, may_probe: Bool) -> List<Forecast> {
+  candidates = List.filled_by(rivals.size, at => {
+    Rival { share, fee, is_slow, is_overdue } = rivals[at]
+    unheard_for = if may_probe and is_overdue { 100 } else { 0 }
+    candidate("s{at}", F64(share + 1) / 10.0, if is_slow { 3s } else { 100ms }, fee, unheard_for)
+  })
+
+  forecasts = plan(candidates, Request { ..request(), budget }, Settings {})
+  var roster = Roster.new(forecasts.map(each => each.supplier), budget), paid = List<Forecast>()
+  for at, forecast in forecasts {
+    if roster.ask(at, 0s) is not none { paid.push(forecast) }
+  }
+
+  paid
+}
+
+test "a probe never costs a search its first supplier, or its best" (
+  rivals: [Rival; 6],
+  queries: Few,
+  fees: Few,
+) {
+  budget = Budget { queries, fees }
+  plain = paid_for(rivals, budget, false)
+  probing = paid_for(rivals, budget, true)
+  expect probing.first() == plain.first()
+  if plain.max_by(each => each.share) is some(best) {
+    expect probing.any(each => each.share >= best.share)
+  }
 }
