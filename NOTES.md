@@ -25,6 +25,6 @@
 - Every report, even a refresh, also does what a tick would have done at that time, such as sending a wave that's due.
 - A view of a page from before the latest refresh is ignored.
 - The best supplier that's likely to make the deadline is asked first, even if slower ones win more.
-- A search probes at most one supplier that's new to the route or long unheard from, and only if its budget reaches past that first supplier and the favorite. Searches that run at the same time may probe the same one.
+- A search probes at most one supplier that's new to the route or long unheard from, and only if its budget reaches past that first supplier and the best one that it can still pay for. Searches that run at the same time may probe the same one.
 - A question that no longer matters is canceled, unless it's a probe, no offers have come in since it was asked, or the route's last three searches had no result from its supplier. A step that asks never cancels or ends the search.
 - A search that's stopped teaches nothing, so let searches run to their end where you can.

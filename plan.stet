@@ -24,13 +24,19 @@ pub fn plan(candidates: [Candidate], request: Request, settings: Settings) -> Li
     each.forecast.supplier.fee <= fees and each.forecast.answer_chance(0s, due) >= 0.5
   })
 
-  if opener is some(at) { move_up(edit queue, at, 0) }
+  // A probe never takes the place or the fee of the opener or the favorite. The favorite is the
+  // best that can still be paid for, unless the opener is better.
+  var leaders = 0, fees_left = fees, rivals_end = queue.size
+  if opener is some(at) {
+    move_up(edit queue, at, 0)
+    fees_left -= queue[0].forecast.supplier.fee
+    (leaders, rivals_end) = (1, at + 1)
+  }
 
-  // A probe never takes the place or the fee of the opener or the favorite.
-  var leaders = 0, fees_left = fees
-  while leaders < queue.size and leaders < if (opener else 0) > 0 { 2 } else { 1 } {
-    fee = queue[leaders].forecast.supplier.fee
-    if fee <= fees_left { fees_left -= fee }
+  favorite = queue[leaders..rivals_end].find_where(each => each.forecast.supplier.fee <= fees_left)
+  if favorite is some(at) {
+    move_up(edit queue, leaders + at, leaders)
+    fees_left -= queue[leaders].forecast.supplier.fee
     leaders += 1
   }
 
