@@ -87,6 +87,8 @@ These are proved of each call of `Search.report`, in [search.stet](search.stet):
 - A report that's refused changes nothing. A reply from a supplier that wasn't asked, or has already answered or failed, is refused.
 - The first page, and the one that a refresh brings, have just the cheapest itineraries, in order of price.
 - A stop, or an accepted report at or past the time limit, ends the search. However it ends, it publishes a final page, leaves no question open and asks nobody afterward.
+- Unless it's stopped or reaches the time limit, a search only ends with an empty page once every question has had its reply, and what's left of the budget can't pay for another.
+- A search only goes on while a question is open, so every page but a final one is marked incomplete.
 - A step only cancels open questions, and never both asks and cancels.
 - A report doesn't panic, apart from three checks that are made at run time: that a lesson's share is from 0 to 1, that a code isn't blank once it's trimmed, and that there are no more than 2^56 pages.
 
@@ -96,7 +98,7 @@ They're about the Stet source, and about calls that return. They assume that mem
 Arguments' ranges are checked at run time, as are the planner's own indexes and arithmetic.
 
 ## What's only tested
-- Whom to ask, how long to wait and what's learned. A search that asked nobody would keep every rule above.
+- Whom to ask, how long to wait and what's learned. A search that ended at its first offer would keep every rule above, and so would one that always spent its whole budget.
 - How soon an update brings a late answer to the page, and where among the unseen rows a new one goes.
 - Which of two equal offers keeps a row, and the `IsOutOfOrder` flag.
 - The Go caller.

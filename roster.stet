@@ -58,6 +58,17 @@ pub spec fn Roster.may_reply(self, name: Str) -> Bool {
   }
 }
 
+// Whether a supplier has been asked already, or asking it would go over the budget.
+pub spec fn Roster.is_out_of_reach(self, seat: Seat) -> Bool {
+  seat.stage() is not :unasked
+    or @spent.queries + 1 > @budget.queries
+    or @spent.fees + seat.supplier.fee > @budget.fees
+}
+
+pub spec fn Roster.is_exhausted(self) -> Bool {
+  every seat in @seats { @is_out_of_reach(seat) }
+}
+
 pub fn Roster.new(suppliers: [Supplier], budget: Budget) -> Roster {
   proved require suppliers.all_distinct(supplier => supplier.name)
 

@@ -129,6 +129,9 @@ pub type Search {
   // **Budget.** The roster's own claim keeps what's spent within this.
   claim @roster.budget == @request.budget
 
+  // There's something to show exactly when a supplier has made an offer.
+  claim @contributors.is_empty() == @catalog.quotes.is_empty()
+
   // **Deadline.** A search can't end without a page.
   claim if @is_over { @version > 0 }
 
@@ -265,7 +268,21 @@ export fn Search.report(edit self, elapsed: Duration, event: Event) -> Step fail
     }
   }
 
-  // **Incomplete.** A page with rows is complete exactly when everyone who was asked has answered,
+  // A search only goes on while a question is open. It doesn't give up on an empty page until it
+  // has heard from everyone that it can afford.
+  claim if succeeds and not @is_over { @roster.is_waiting() }
+  claim if succeeds
+      and result.publish is some(page)
+      and page.is_final
+      and page.rows.is_empty()
+      and not (old @is_over or event is :stop or @now >= @request.time_limit) {
+    result.cancel.is_empty() and @roster.is_exhausted()
+  }
+
+  // **Incomplete.** Only a final page can be unmarked, so no later question can make that untrue.
+  claim if succeeds and result.publish is some(page) { page.is_final or page.is_incomplete }
+
+  // A page with rows is complete exactly when everyone who was asked has answered,
   // and an empty one when all the suppliers have.
   claim if succeeds and result.publish is some(page) {
     page.is_incomplete == any seat in @roster.seats {
@@ -458,6 +475,7 @@ spec fn is_wave(wave: [Supplier], before: Roster, after: Roster) -> Bool {
 // Asks more suppliers, once the earlier ones have replied or had their time.
 fn Search.ask_wave(edit self) -> List<Supplier> {
   claim is_wave(result, old @roster, @roster)
+  claim if @contributors.is_empty() and not @roster.is_waiting() { @roster.is_exhausted() }
 
   var wave = List<Supplier>()
   if @now < @next_wave_at and @roster.is_waiting() { return wave }
@@ -466,6 +484,11 @@ fn Search.ask_wave(edit self) -> List<Supplier> {
   for at in 0..@roster.seats.size {
     invariant is_wave(wave, old @roster, @roster)
     invariant @roster.seats[at..] == (old @roster.seats)[at..]
+    invariant if @contributors.is_empty() and not @roster.is_waiting() {
+      wave.is_empty()
+        and wants_more
+        and every seat in @roster.seats[..at] { @roster.is_out_of_reach(seat) }
+    }
 
     if wave.size >= @settings.wave_size { break }
     if not wants_more and not @forecasts[at].is_probe { continue }
@@ -497,6 +520,7 @@ fn Search.is_settled(self, until: Duration) -> Bool {
 
 // This follows `ask_wave`, so if no question is open then none is worth asking.
 fn Search.is_done(self) -> Bool {
+  claim if @roster.is_waiting() { not (result and @contributors.is_empty()) } else { result }
   claim if result {
     every seat in @roster.seats {
       if seat.stage() is :waiting { not @asked_since_offers.has(seat.supplier) }
