@@ -32,6 +32,12 @@ pub fn showings(
     if outcome is :canceled and not timed_out { return none }
     name = seat.supplier.name
     share = if won.get(name) is some(weight) { weight / total } else { 0.0 }
-    Showing { supplier: name, timing: Timing { is_answer: outcome is :answered, took }, share }
+    showing(name, Timing { is_answer: outcome is :answered, took }, share)
   })
+}
+
+// The share's range isn't proved. This is apart so that `Search.report` can let off just that
+// check.
+pub fn showing(supplier: Str, timing: Timing, share: F64) -> Showing {
+  Showing { supplier, timing, share }
 }

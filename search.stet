@@ -6,7 +6,7 @@ part proofs/search
 import ./board { Board }
 import ./catalog { Catalog, Quote, Row, RowId }
 import ./forecast { Forecast, Gains, gains }
-import ./lesson { Lesson, showings }
+import ./lesson { Lesson, showing, showings }
 import ./roster { Budget, Outcome, Roster, Stage, Supplier }
 import ./settings { Count, Settings }
 import ./trips { Code, Offer, standard_code }
@@ -191,7 +191,7 @@ export fn Search.report(edit self, elapsed: Duration, event: Event) -> Step fail
   // A panic would cost the traveler their page. These three checks are left to run time: that a
   // share is from 0 to 1, that a code's standard spelling isn't blank, and that a version fits in a
   // Size.
-  claim never panics except [showings, standard_code, next_version]
+  claim never panics except [showing, standard_code, next_version]
 
   claim if fails { identical(self, old self) }
   claim if event is :tick | :refresh | :stop { succeeds }
