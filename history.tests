@@ -25,6 +25,13 @@ test "each route has its own winners, and a new one starts from the others" {
   expect 0.7 < history.shares(to("SIN"))[0] < 0.8
 }
 
+test "a route is told from another by its origin and by its direction" {
+  var history = new_history()
+  history.learn(Route.new("LHR", "JFK"), [won("a", 1.0)])
+  other = each(Route.new("CDG", "JFK"), Route.new("JFK", "LHR"))
+  expect history.candidates(other)[0].unheard_for is none
+}
+
 test "a long record gives way to recent results" {
   var history = new_history()
   for _ in 0..1000 { history.learn(to("JFK"), [won("a", 1.0), won("b", 0.0)]) }

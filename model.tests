@@ -21,6 +21,7 @@ type Bid { price: Int, supplier: Text, reference: Text }
 
 type Frontend {
   suppliers: List<Supplier>,
+  settings: Settings,
   wanted: Request,
   asked: List<Supplier> = [],
   replied: Set<Text> = Set(),
@@ -31,6 +32,7 @@ type Frontend {
   // The pages since the latest refresh, and how many rows of them have been seen.
   pages: List<Page> = [],
   seen: Int = 0,
+  published_at: Duration = 0s,
   wake_at: Duration? = 0s,
 }
 
@@ -95,6 +97,7 @@ fn Frontend.check_step(edit self, now: Duration, event: Event, step: Step) {
     @asked.push(supplier)
   }
 
+  expect step.ask.size <= @settings.wave_size
   expect @asked.size <= @wanted.budget.queries
   expect @asked.sum(each => each.fee) <= @wanted.budget.fees
 
@@ -106,7 +109,17 @@ fn Frontend.check_step(edit self, now: Duration, event: Event, step: Step) {
   }
 
   if event is :refresh and not @pages.is_empty() { (@pages, @seen) = ([], 0) }
-  if step.publish is some(page) { @check_page(page) }
+  if step.publish is some(page) {
+    if not page.is_final and @update_due() is some(due) { expect now >= due }
+    @check_page(page)
+    @published_at = now
+  }
+
+  // A better offer only waits for the gap between updates.
+  if @pages.last() is some(page) and not @is_up_to_date(page) {
+    expect step.wake_at is some(at) and @update_due() is some(due) and at <= due
+  }
+
   if @pages.is_empty() { expect step.wake_at is some(at) and at <= @wanted.deadline }
 
   @wake_at = step.wake_at
@@ -117,6 +130,22 @@ fn Frontend.check_step(edit self, now: Duration, event: Event, step: Step) {
     expect @asked.all(each => @replied.has(each.name) or @canceled.has(each.name))
     expect @pages.last() is some(page) and page.is_final
   }
+}
+
+// Returns the earliest time for an update, if there are rows for it to disturb.
+fn Frontend.update_due(self) -> Duration? {
+  page = try @pages.last()
+  if page.rows.is_empty() { none } else { @published_at + @settings.update_gap }
+}
+
+// Whether a page has the cheapest flights, and the best offer for each of its rows.
+fn Frontend.is_up_to_date(self, page: Page) -> Bool {
+  bids =
+    page.rows.map(row => Bid { price: row.price, supplier: row.supplier, reference: row.reference })
+  prices = bids.map(bid => bid.price).sorted()
+  cheapest = @best_offers.values().map(bid => bid.price).sorted()
+  bids == flights(page).map(flight => @best_offers[flight])
+    and prices.first_items(@wanted.page_size) == cheapest.first_items(@wanted.page_size)
 }
 
 fn Frontend.check_page(edit self, page: Page) {
@@ -130,14 +159,9 @@ fn Frontend.check_page(edit self, page: Page) {
 
   shown = flights(page)
   expect Set.of(shown).size == shown.size
+  expect @is_up_to_date(page)
   prices = page.rows.map(row => Int(row.price))
-  bids =
-    page.rows.map(row => Bid { price: row.price, supplier: row.supplier, reference: row.reference })
-  expect bids == shown.map(flight => @best_offers[flight])
   expect page.is_out_of_order == (prices != prices.sorted())
-
-  cheapest = @best_offers.values().map(bid => bid.price).sorted()
-  expect prices.sorted().first_items(@wanted.page_size) == cheapest.first_items(@wanted.page_size)
 
   if @pages.last() is some(previous) {
     before = flights(previous)
@@ -145,7 +169,7 @@ fn Frontend.check_page(edit self, page: Page) {
     expect shown[..@seen] == before[..@seen]
     expect page.version == previous.version + 1
   } else {
-    expect prices == cheapest.first_items(@wanted.page_size)
+    expect prices.is_sorted() and prices.size <= @wanted.page_size
   }
 
   @pages.push(page)
@@ -153,13 +177,8 @@ fn Frontend.check_page(edit self, page: Page) {
 
 type Setup { fees: [Few; 6], queries: Few, max_fees: Few, page_size: Few, wave_size: Few }
 
-fn run_search(
-  edit planner: Planner,
-  suppliers: [Supplier],
-  wanted: Request,
-  actions: [(Pause, Action)],
-) {
-  var search = planner.start(wanted), frontend = Frontend { suppliers, wanted }, now = 0s, done = 0
+fn run_search(edit planner: Planner, take frontend: Frontend, actions: [(Pause, Action)]) {
+  var search = planner.start(frontend.wanted), now = 0s, done = 0
   while done < actions.size or frontend.wake_at is not none {
     (pause, action) = actions.get(done) else (400, Action.sleep)
 
@@ -191,7 +210,9 @@ fn run_searches(setup: Setup, searches: [List<(Pause, Action)>]) {
   var planner = Planner.new(suppliers, settings)
   budget = Budget { queries: setup.queries + 1, fees: setup.max_fees * 5 }
   wanted = Request { ..request(), budget, page_size: setup.page_size + 1, deadline: 300ms }
-  for actions in searches { run_search(edit planner, suppliers, wanted, actions) }
+  for actions in searches {
+    run_search(edit planner, Frontend { suppliers, settings, wanted }, actions)
+  }
 }
 
 test "every search keeps the rules" (setup: Setup, searches: List<List<(Pause, Action)>>) {

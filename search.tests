@@ -145,10 +145,10 @@ test "a report that can't be true is refused" {
   expect new_search(["a"]).report(0s, answer("a", [])) fails :not_asked("a")
 }
 
-fn informed_search(take forecasts: List<Forecast>) -> Search {
+fn informed_search(take forecasts: List<Forecast>, settings: Settings = Settings {}) -> Search {
   require Set.of(forecasts.map(forecast => forecast.supplier.name)).size == forecasts.size
 
-  Search.new(request(), Settings {}, forecasts)
+  Search.new(request(), settings, forecasts)
 }
 
 test "a supplier that rarely wins isn't asked, and isn't missing" {
@@ -163,6 +163,19 @@ test "it is asked if the favorite fails or has nothing" {
   _ = search.report(0s, :tick)
   step = search.report(100ms, each(Event.failed("best"), answer("best", [])))
   expect names_of(step.ask) == ["poor"] and step.publish is none
+}
+
+test "with no tolerance, even the poorest supplier is asked and waited for" {
+  var search = informed_search(
+    [usually("best", 0.6, 100ms), usually("good", 0.4, 100ms), usually("poor", 1e-9, 2s)],
+    Settings { tolerance: 0.0 },
+  )
+
+  expect names_of(search.report(0s, :tick).ask) == ["best", "good", "poor"]
+  _ = search.report(90ms, answer("good", [(1, 200)]))
+  expect search.report(100ms, answer("best", [(1, 100)])).publish is none
+  expect search.report(980ms, :tick).page().missing == ["poor"]
+  expect search.report(2s, answer("poor", [(2, 50)])).flights() == [2, 1]
 }
 
 test "the first page doesn't wait for a favorite that's never in time, but the search does" {
