@@ -109,6 +109,7 @@ pub fn Roster.end(edit self, at: Size, outcome: Outcome, now: Duration) -> Bool 
 pub fn Roster.cancel_all(edit self, now: Duration) -> List<Supplier> {
   claim @suppliers() == (old self).suppliers()
   claim result == (old @seats).filter(seat => seat.stage() is :waiting).map(seat => seat.supplier)
+  claim every seat in @seats { seat.stage() is not :waiting }
   claim every at, seat in old @seats {
     @seats[at].stage() == if seat.stage() is :waiting { :canceled } else { seat.stage() }
   }

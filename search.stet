@@ -256,6 +256,7 @@ export fn Search.report(edit self, elapsed: Duration, event: Event) -> Step fail
   }
 
   // It leaves no question open, and only cancels those that are.
+  claim if succeeds and old @is_over { result.cancel.is_empty() }
   claim if succeeds and @is_over and not old @is_over {
     every seat in @roster.seats { seat.stage() is not :waiting }
   }
@@ -270,7 +271,7 @@ export fn Search.report(edit self, elapsed: Duration, event: Event) -> Step fail
 
   // A search only goes on while a question is open. It doesn't give up on an empty page until it
   // has heard from everyone that it can afford.
-  claim if succeeds and not @is_over { @roster.is_waiting() }
+  claim if succeeds and not @is_over { @roster.seats.any(seat => seat.stage() is :waiting) }
   claim if succeeds
       and result.publish is some(page)
       and page.is_final
@@ -542,6 +543,7 @@ fn Search.is_done(self) -> Bool {
 
 // Returns the page to publish now, if there is one.
 fn Search.next_page(edit self, is_ending: Bool, wants_refresh: Bool) -> Page? {
+  claim if result is some(page) and page.rows.is_empty() { @contributors.is_empty() }
   claim if not wants_refresh {
     @board.order.filter(id => (old @board.order).has(id)) == old @board.order
   }
