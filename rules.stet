@@ -135,9 +135,8 @@ pub spec fn Transcript.is_cut_short(self, elapsed: Duration, event: Event) -> Bo
   event is :stop or elapsed >= @request.time_limit
 }
 
-// Unless a search is cut short, a question that was worth its fee stays so until more offers come
-// in.
-pub spec fn Transcript.wastes_no_fee(self, step: Step) -> Bool {
+// A question that was worth its fee stays so until more offers come in, or the search is cut short.
+pub spec fn Transcript.has_no_hasty_cancel(self, step: Step) -> Bool {
   every supplier in step.cancel { not @asked_since_offers.has(supplier) }
 }
 

@@ -106,6 +106,7 @@ pub type Search {
 
   // Those that were asked after the latest offers came in. They're still worth their fees.
   asked_since_offers: List<Supplier> = [],
+
   catalog: Catalog,
   board: Board,
   now: Duration = 0s,
@@ -283,8 +284,8 @@ export fn Search.report(edit self, elapsed: Duration, event: Event) -> Step fail
   // **Incomplete.** Only a final page can be unmarked, so no later question can make that untrue.
   claim if succeeds and result.publish is some(page) { page.is_final or page.is_incomplete }
 
-  // A page with rows is complete exactly when everyone who was asked has answered,
-  // and an empty one when all the suppliers have.
+  // A page with rows is complete exactly when everyone who was asked has answered, and an empty
+  // one when all the suppliers have.
   claim if succeeds and result.publish is some(page) {
     page.is_incomplete == any seat in @roster.seats {
       seat.standing is not :ended(:answered, _)
@@ -483,6 +484,7 @@ fn Search.ask_wave(edit self) -> List<Supplier> {
 
   var wants_more = @wants_more_suppliers()
   for at in 0..@roster.seats.size {
+    // So far, all that has happened is that the wave's suppliers were asked.
     invariant is_wave(wave, old @roster, @roster)
     invariant @roster.seats[at..] == (old @roster.seats)[at..]
     invariant if @contributors.is_empty() and not @roster.is_waiting() {

@@ -32,7 +32,7 @@ pub fn Watched.report(edit self, elapsed: Duration, event: Event) -> Step fails 
 
   claim @transcript.keeps_budget()
   claim if succeeds and not @transcript.is_cut_short(elapsed, event) {
-    @transcript.wastes_no_fee(result)
+    @transcript.has_no_hasty_cancel(result)
   }
 
   claim if succeeds { @transcript.keeps_deadline(elapsed, result) }
