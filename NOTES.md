@@ -1,16 +1,9 @@
 # Notes
 
 ## Open questions about the spec
-- **Is a query budget a count or an amount of money?** Some suppliers charge, so a budget has both a number of questions and a total of fees, and neither is exceeded.
-- **Is an answer "missing" if its supplier was never asked?** Most searches leave suppliers out on purpose, so no, unless the page is empty. An answer is missing if its supplier was asked and is still thinking, failed or was canceled.
-- **May rows that haven't been reported as seen change order?** A report can still be on its way when a page is published, so no: every published row keeps its order. Reports decide how high up a new row may go.
-- **What makes itineraries identical?** The same carriers, numbers, places and departure times, in the same order. The frontend has to name a codeshare by its operating carrier, and run one search for each cabin.
-- **What makes an offer win?** The lower price. The frontend gives all of a search's prices in one currency.
 - **Should a page that isn't full make a search ask more suppliers?** It doesn't. If the favorite has one flight today in place of ten, the search can end with one row, unmarked, and budget to spare. Asking more would fill that page, but would spend the whole budget on every route that really has few flights.
 - **Should a stopped search teach anything?** It doesn't, since quick suppliers would look too good. But if a supplier hangs and travelers always leave before the time limit, nothing is learned and every search pays for it. The alternative is to learn just the timings from a stopped search.
-- **Will one planner serve searches with very different time limits?** It's assumed not to. Silence at a short limit counts as a failure for all searches, so long ones can then skip a slow winner. Use a planner for each kind of search, or else the forecasts would have to tell a timeout from a failure.
 - **How soon should a winner be trusted again after an outage?** Only probes bring it back, which can take a few hundred searches. A lower `probe_after` is quicker, and costs more fees.
-- **Should a budget of one question ever go to a probe?** It doesn't, so a planner whose searches all have that budget stays with the first supplier that answers reliably. A probe would give that traveler a worse page.
 
 ## Rules that must always hold
 1. I get my first page by the deadline, however slow the suppliers are.
@@ -21,6 +14,13 @@
 6. Each row shows the lowest price that any supplier has offered for it.
 
 ## Other rules
+- A budget has both a number of questions and a total of fees.
+- An answer is missing if its supplier was asked and is still thinking, failed or was canceled. A supplier that was never asked only counts if the page is empty.
+- Every published row keeps its order, since a report that it was seen can still be on its way. Reports decide how high up a new row may go.
+- Itineraries are identical if they have the same carriers, numbers, places and departure times, in the same order. The frontend has to name a codeshare by its operating carrier, and run one search for each cabin.
+- The lower price wins. The frontend gives all of a search's prices in one currency.
+- A planner serves searches with similar time limits, since silence at a short limit counts as a failure for all of them. Use a planner for each kind of search.
+- A budget of one question never goes to a probe, so a planner whose searches all have that budget stays with the first supplier that answers reliably.
 - A supplier is asked at most once in a search, and its fee isn't refunded if it fails or is canceled.
 - Any reply to a canceled question is ignored. A reply from a supplier that wasn't asked, or has already answered or failed, is refused.
 - One malformed offer gets its whole answer refused, and the frontend should then report a failure.
@@ -32,5 +32,5 @@
 - The best supplier that's likely to make the deadline is asked first, even if slower ones win more.
 - On a new route a supplier is expected to do as it does elsewhere, and its results there soon outweigh that.
 - A search probes at most one supplier that's new to the route or long unheard from, and only if its budget reaches past that first supplier and the best one that it can still pay for. Searches that run at the same time may probe the same one.
-- A question that no longer matters is canceled, unless it's a probe, no offers have come in since it was asked, or the route's last three searches had no result from its supplier. A step that asks never cancels or ends the search.
+- A question that no longer matters is canceled, unless it's a probe, no offers have come in since it was asked, or the route's last three searches had no result from its supplier. So a marginal question may be canceled when better offers arrive. A step that asks never cancels or ends the search.
 - A search that's stopped teaches nothing, so let searches run to their end where you can.
