@@ -1,0 +1,116 @@
+// Runs one search after another against scripted suppliers, to see what a planner makes of them.
+
+import ./fanout { Planner }
+import ./roster { Budget, Supplier }
+import ./samples { answer, names_of, request }
+import ./search { Event, Page, Request }
+import ./settings { Settings }
+
+// What a supplier does when it's asked. It fails if it has no list of flights and prices.
+type Script { flights: List<(Int, Int)>?, takes: Duration = 100ms }
+
+// Offers flights 0 to `count - 1`, each at `price` plus its number.
+fn offers(count: Size, price: Int, takes: Duration = 100ms) -> Script {
+  Script { flights: List.filled_by(count, number => (number, price + number)), takes }
+}
+
+type Market {
+  planner: Planner,
+  scripts: Map<Text, Script>,
+  wanted: Request = Request { ..request(), page_size: 10 },
+}
+
+fn Market.new(scripts: [(Text, Script)], settings: Settings = Settings {}) -> Market {
+  suppliers = scripts.map(((name, _)) => Supplier { name, fee: 1 })
+  Market { planner: Planner.new(suppliers, settings), scripts: Map.of_pairs(scripts) }
+}
+
+// How a search went.
+type Trial { asked: List<Text> = [], pages: List<Page> = [], published_at: List<Duration> = [] }
+
+fn Trial.last_page(self) -> Page { @pages.last() else panic("nothing was published") }
+fn prices(page: Page) -> List<Int> { page.rows.map(row => Int(row.price)) }
+
+// Runs a search, and learns its lesson.
+fn Market.search(edit self) -> Trial {
+  var search = @planner.start(@wanted), trial = Trial {}
+  var replies = List<(Duration, Event)>(), now = 0s, event = Event.tick
+  loop {
+    step = search.report(now, event)
+    for name in names_of(step.ask) {
+      Script { flights, takes } = @scripts[name]
+      replies.push(
+        (now + takes, if flights is some(all) { answer(name, all) } else { :failed(name) })
+      )
+      trial.asked.push(name)
+    }
+
+    if step.publish is some(page) {
+      trial.pages.push(page)
+      trial.published_at.push(now)
+    }
+
+    if step.lesson is some(lesson) { @planner.learn(lesson) }
+    wake_at = step.wake_at else return trial
+    (now, event) = if replies.find_min_by(reply => reply.0) is some(at)
+        and replies[at].0 <= wake_at {
+      replies.remove(at)
+    } else {
+      (wake_at, Event.tick)
+    }
+  }
+}
+
+fn Market.searches(edit self, count: Size) -> List<Trial> { List.filled_by(count, _ => @search()) }
+
+// Returns a market that has had 50 searches, in which everyone had ten flights and A won them all.
+fn usual_market() -> Market {
+  var market = Market.new([("A", offers(10, 100)), ("B", offers(10, 200)), ("C", offers(10, 200))])
+  _ = market.searches(50)
+  market
+}
+
+test "when the favorite has one flight of the usual ten, others fill the first page" {
+  var market = usual_market()
+  market.scripts["A"] = offers(1, 100)
+  expect prices(market.search().pages[0]) == [100, 201, 202, 203, 204, 205, 206, 207, 208, 209]
+}
+
+test "four flights of the usual ten are too few" {
+  var market = usual_market()
+  market.scripts["A"] = offers(4, 100)
+  expect market.search().last_page().rows.size == 10
+}
+
+test "five are enough" {
+  var market = usual_market()
+  market.scripts["A"] = offers(5, 100)
+  trial = market.search()
+  expect trial.asked == ["A"] and trial.published_at == [100ms]
+  expect trial.last_page().rows.size == 5 and not trial.last_page().is_incomplete
+}
+
+test "when everyone has one flight, a search asks all that it can pay for, and isn't marked" {
+  var market = usual_market()
+  for name, price in Map.of_pairs([("A", 100), ("B", 200), ("C", 200)]) {
+    market.scripts[name] = offers(1, price)
+  }
+
+  (budget, questions) = each(
+    (market.wanted.budget, 3),
+    (Budget { queries: 2, fees: 100 }, 2),
+    (Budget { queries: 100, fees: 2 }, 2),
+  )
+
+  market.wanted.budget = budget
+  trial = market.search()
+  expect trial.asked.size == questions and trial.pages.size == 1
+  expect prices(trial.last_page()) == [100] and not trial.last_page().is_incomplete
+}
+
+test "a route that always has three flights needs about one question a search" {
+  names: List<Text> = ["A", "B", "C", "D", "E", "F"]
+  var market = Market.new(names.map(name => (name, offers(3, if name == "A" { 100 } else { 200 }))))
+  _ = market.searches(100)
+  expect market.searches(200).sum(trial => trial.asked.size) <= 210
+}
