@@ -23,6 +23,10 @@ type Frontend {
   suppliers: List<Supplier>,
   settings: Settings,
   wanted: Request,
+
+  // How many flights each of the route's learned searches found, oldest first.
+  found_before: List<Int>,
+
   asked: List<Supplier> = [],
   replied: Set<Text> = Set(),
   answered: Set<Text> = Set(),
@@ -108,6 +112,7 @@ fn Frontend.check_step(edit self, now: Duration, event: Event, step: Step) {
     @canceled.add(supplier.name)
   }
 
+  if @is_thin() and step.publish is some(page) { @check_thin_page(now, event, page) }
   if event is :refresh and not @pages.is_empty() { (@pages, @seen) = ([], 0) }
   if step.publish is some(page) {
     if not page.is_final and @update_due() is some(due) { expect now >= due }
@@ -129,6 +134,23 @@ fn Frontend.check_step(edit self, now: Duration, event: Event, step: Step) {
     // No connection is left open, and the last page is up to date.
     expect @asked.all(each => @replied.has(each.name) or @canceled.has(each.name))
     expect @pages.last() is some(page) and page.is_final
+  }
+}
+
+fn Frontend.is_thin(self) -> Bool {
+  most = @found_before.last_items(5).max() else return false
+  F64(@best_offers.size) < F64(min(most, @wanted.page_size)) / 2.0
+}
+
+// A thin page has to be forced out, by the traveler, the clock or the budget.
+fn Frontend.check_thin_page(self, now: Duration, event: Event, page: Page) {
+  if not page.is_final {
+    expect now >= @wanted.deadline - @settings.timer_margin
+  } else if @wake_at is not none and event is not :stop and now < @wanted.time_limit {
+    fees_left = @wanted.budget.fees - @asked.sum(each => each.fee)
+    expect @canceled.is_empty()
+    expect @asked.size == @wanted.budget.queries
+      or @suppliers.all(each => @asked.has(each) or each.fee > fees_left)
   }
 }
 
@@ -177,8 +199,9 @@ fn Frontend.check_page(edit self, page: Page) {
 
 type Setup { fees: [Few; 6], queries: Few, max_fees: Few, page_size: Few, wave_size: Few }
 
-fn run_search(edit planner: Planner, take frontend: Frontend, actions: [(Pause, Action)]) {
-  var search = planner.start(frontend.wanted), now = 0s, done = 0
+// Returns how many flights it found, if it was learned.
+fn run_search(edit planner: Planner, take frontend: Frontend, actions: [(Pause, Action)]) -> Int? {
+  var search = planner.start(frontend.wanted), now = 0s, done = 0, found: Int? = none
   while done < actions.size or frontend.wake_at is not none {
     (pause, action) = actions.get(done) else (400, Action.sleep)
 
@@ -200,8 +223,13 @@ fn run_search(edit planner: Planner, take frontend: Frontend, actions: [(Pause, 
 
     step = search.report(now, event)
     frontend.check_step(now, event, step)
-    if step.lesson is some(lesson) { planner.learn(lesson) }
+    if step.lesson is some(lesson) {
+      planner.learn(lesson)
+      found = frontend.best_offers.size
+    }
   }
+
+  found
 }
 
 fn run_searches(setup: Setup, searches: [List<(Pause, Action)>]) {
@@ -210,8 +238,10 @@ fn run_searches(setup: Setup, searches: [List<(Pause, Action)>]) {
   var planner = Planner.new(suppliers, settings)
   budget = Budget { queries: setup.queries + 1, fees: setup.max_fees * 5 }
   wanted = Request { ..request(), budget, page_size: setup.page_size + 1, deadline: 300ms }
+  var found_before = List<Int>()
   for actions in searches {
-    run_search(edit planner, Frontend { suppliers, settings, wanted }, actions)
+    frontend = Frontend { suppliers, settings, wanted, found_before }
+    if run_search(edit planner, frontend, actions) is some(found) { found_before.push(found) }
   }
 }
 
