@@ -1,7 +1,6 @@
 # Notes
 
 ## Open questions about the spec
-- **Should a page that isn't full make a search ask more suppliers?** It doesn't. If the favorite has one flight today in place of ten, the search can end with one row, unmarked, and budget to spare. Asking more would fill that page, but would spend the whole budget on every route that really has few flights.
 - **Should a stopped search teach anything?** It doesn't, since quick suppliers would look too good. But if a supplier hangs and travelers always leave before the time limit, nothing is learned and every search pays for it. The alternative is to learn just the timings from a stopped search.
 - **How soon should a winner be trusted again after an outage?** Only probes bring it back, which can take a few hundred searches. A lower `probe_after` is quicker, and costs more fees.
 
@@ -12,8 +11,11 @@
 4. Rows that I've seen keep their order until I refresh.
 5. I never see the same itinerary twice on a page.
 6. Each row shows the lowest price that any supplier has offered for it.
+7. Unless I leave or time runs out, my search doesn't end with fewer than half of the route's usual count while it can still pay to ask someone.
 
 ## Other rules
+- A route's usual count is the most distinct itineraries that any of its last five learned searches found, or this search's page size if that's less. A search is thin while it has found fewer than half of that. A route with nothing learned has no thin searches.
+- A thin search only ends by a stop, by the time limit, or when no question is open and the budget can't pay for another. Its first page waits until it's no longer thin, it ends, or the deadline requires the page. Being thin doesn't mark a page as incomplete.
 - A budget has both a number of questions and a total of fees.
 - An answer is missing if its supplier was asked and is still thinking, failed or was canceled. A supplier that was never asked only counts if the page is empty.
 - Every published row keeps its order, since a report that it was seen can still be on its way. Reports decide how high up a new row may go.

@@ -44,13 +44,18 @@ export fn Planner.start(self, request: Request) -> Search {
   // The search has each of the planner's suppliers once, at the fee that the planner was given.
   claim is_permutation(result.suppliers(), @suppliers())
 
-  candidates = @history.candidates(Route.new(request.origin, request.destination))
-  Search.new(request, @settings, plan(candidates, request, @settings))
+  route = Route.new(request.origin, request.destination)
+  forecasts = plan(@history.candidates(route), request, @settings)
+  Search.new(request, @settings, forecasts, min(@history.most_found(route), request.page_size))
 }
 
 // Takes in the lesson of a search's step, for the sake of later searches.
 export fn Planner.learn(edit self, finished: Lesson) fails UnknownSupplier {
   claim @suppliers() == (old self).suppliers()
 
-  @history.learn(Route.new(finished.origin, finished.destination), finished.showings)
+  @history.learn(
+    Route.new(finished.origin, finished.destination),
+    finished.showings,
+    finished.found,
+  )
 }

@@ -34,6 +34,15 @@ fn Average.estimate(self, guess: F64, counts_for: F64) -> F64 {
   (@total + guess * counts_for) / (@weight + counts_for)
 }
 
+// The last five of a series of counts, newest first.
+type RecentCounts { counts: [Size; 5] = [0; 5] }
+
+fn RecentCounts.add(edit self, count: Size) {
+  @counts = [count, @counts[0], @counts[1], @counts[2], @counts[3]]
+}
+
+fn RecentCounts.most(self) -> Size { @counts.max() else panic("there are five counts") }
+
 // Each direction is a route of its own.
 pub data Route { origin: Code, destination: Code }
 
@@ -54,7 +63,11 @@ fn RouteResult.expected_share(self, overall_share: F64) -> F64 {
 }
 
 // There's a result for each supplier, in the same order.
-type RouteRecord { searches: Int = 0, results: List<RouteResult> }
+type RouteRecord {
+  searches: Int = 0,
+  found: RecentCounts = RecentCounts {},
+  results: List<RouteResult>,
+}
 
 pub type History { suppliers: List<SupplierRecord>, routes: Lru<Route, RouteRecord> }
 
@@ -75,7 +88,8 @@ pub UnknownSupplier is Shown {
   fn text(self) -> Text { "there's no supplier called {@name}" }
 }
 
-pub fn History.learn(edit self, route: Route, showings: [Showing]) fails UnknownSupplier {
+pub fn History.learn(edit self, route: Route, showings: [Showing], found: Size = 0)
+    fails UnknownSupplier {
   claim @listed() == (old self).listed()
 
   positions = showings.map(showing => {
@@ -85,6 +99,7 @@ pub fn History.learn(edit self, route: Route, showings: [Showing]) fails Unknown
 
   var record = @route_record(route)
   record.searches += 1
+  record.found.add(found)
   for n, showing in showings {
     edit overall = @suppliers[positions[n]]
     overall.timings.push(showing.timing)
@@ -106,6 +121,13 @@ pub fn History.learn(edit self, route: Route, showings: [Showing]) fails Unknown
 fn History.route_record(self, route: Route) -> RouteRecord {
   if @routes.peek_index(route) is some(at) { return @routes.value(at) }
   RouteRecord { results: List.filled(@suppliers.size, RouteResult {}) }
+}
+
+// Returns the most itineraries that any of a route's last five searches found, or 0 for a new
+// route.
+pub fn History.most_found(self, route: Route) -> Size {
+  at = @routes.peek_index(route) else return 0
+  @routes.value(at).found.most()
 }
 
 // `unheard_for` counts the route's searches since the supplier's last result, if it has had one.

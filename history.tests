@@ -32,6 +32,14 @@ test "a route is told from another by its origin and by its direction" {
   expect history.candidates(other)[0].unheard_for is none
 }
 
+test "each route has its own count of itineraries, and a new one has none" {
+  var history = new_history()
+  history.learn(to("JFK"), [], found: 10)
+  for _ in 0..5 { history.learn(to("CDG"), [], found: 3) }
+  expect history.most_found(to("JFK")) == 10 and history.most_found(to("CDG")) == 3
+  expect history.most_found(to("SIN")) == 0
+}
+
 test "a long record gives way to recent results" {
   var history = new_history()
   for _ in 0..1000 { history.learn(to("JFK"), [won("a", 1.0), won("b", 0.0)]) }

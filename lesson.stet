@@ -9,7 +9,14 @@ import ./trips { Code }
 pub data Showing { supplier: Text, timing: Timing, share: F64 }
   where 0.0 <= share <= 1.0, "a share has to be from 0 to 1"
 
-pub data Lesson { origin: Code, destination: Code, showings: List<Showing> }
+pub data Lesson {
+  origin: Code,
+  destination: Code,
+
+  // How many distinct itineraries the search found, including those that weren't on its page.
+  found: Size,
+  showings: List<Showing>,
+}
 
 // Says how each supplier did. One that was canceled early is left out, since nothing is known of
 // it, but one that was still silent at the time limit has failed.

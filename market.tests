@@ -108,6 +108,33 @@ test "when everyone has one flight, a search asks all that it can pay for, and i
   expect prices(trial.last_page()) == [100] and not trial.last_page().is_incomplete
 }
 
+test "the usual count is the most that the route's last five searches found" {
+  var market = usual_market()
+  for name in ["B", "C"] { market.scripts[name] = offers(1, 200) }
+  market.scripts["A"] = offers(1, 100)
+  expect market.searches(7).map(trial => trial.asked.size) == [3, 3, 3, 3, 3, 1, 1]
+}
+
+test "it's no more than this search's page size, whatever the size of earlier pages" {
+  var market = usual_market()
+  market.wanted.page_size = 2
+  _ = market.searches(5)
+
+  market.scripts["A"] = offers(3, 100)
+  (page_size, rows) = each((6, 3), (7, 7))
+  market.wanted.page_size = page_size
+  expect market.search().last_page().rows.size == rows
+}
+
+test "a thin page still goes out by the deadline, and is filled later" {
+  var market = usual_market()
+  market.scripts["A"] = offers(1, 100)
+  for name in ["B", "C"] { market.scripts[name] = offers(10, 200, takes: 3s) }
+  trial = market.search()
+  expect trial.published_at[0] == 980ms and prices(trial.pages[0]) == [100]
+  expect trial.pages[0].is_incomplete and trial.last_page().rows.size == 10
+}
+
 test "a route that always has three flights needs about one question a search" {
   names: List<Text> = ["A", "B", "C", "D", "E", "F"]
   var market = Market.new(names.map(name => (name, offers(3, if name == "A" { 100 } else { 200 }))))

@@ -97,6 +97,9 @@ pub type Search {
   request: Request,
   settings: Settings,
 
+  // How many rows the route usually fills, or 0 if nothing is known of it.
+  usual_count: Size,
+
   // These are in the order to ask them, as are the roster's seats.
   forecasts: List<Forecast>,
   roster: Roster,
@@ -157,13 +160,26 @@ pub spec fn Search.is_new(self, request: Request) -> Bool {
 
 pub spec fn Search.suppliers(self) -> [Supplier] { @roster.suppliers() }
 
-pub fn Search.new(request: Request, settings: Settings, take forecasts: List<Forecast>) -> Search {
+pub fn Search.new(
+  request: Request,
+  settings: Settings,
+  take forecasts: List<Forecast>,
+  usual_count: Size = 0,
+) -> Search {
   proved require forecasts.all_distinct(forecast => forecast.supplier.name)
   claim result.is_new(request)
   claim result.suppliers() == forecasts.map(forecast => forecast.supplier)
 
   roster = Roster.new(forecasts.map(forecast => forecast.supplier), request.budget)
-  Search { request, settings, forecasts, roster, catalog: Catalog.new(), board: Board.new() }
+  Search {
+    request,
+    settings,
+    usual_count,
+    forecasts,
+    roster,
+    catalog: Catalog.new(),
+    board: Board.new(),
+  }
 }
 
 // Where a supplier stands after a report, going only by what the frontend said and was told.
@@ -477,7 +493,7 @@ spec fn is_wave(wave: [Supplier], before: Roster, after: Roster) -> Bool {
 // Asks more suppliers, once the earlier ones have replied or had their time.
 fn Search.ask_wave(edit self) -> List<Supplier> {
   claim is_wave(result, old @roster, @roster)
-  claim if @contributors.is_empty() and not @roster.is_waiting() { @roster.is_exhausted() }
+  claim if @has_too_little() and not @roster.is_waiting() { @roster.is_exhausted() }
 
   var wave = List<Supplier>()
   if @now < @next_wave_at and @roster.is_waiting() { return wave }
@@ -487,7 +503,7 @@ fn Search.ask_wave(edit self) -> List<Supplier> {
     // So far, all that has happened is that the wave's suppliers were asked.
     invariant is_wave(wave, old @roster, @roster)
     invariant @roster.seats[at..] == (old @roster.seats)[at..]
-    invariant if @contributors.is_empty() and not @roster.is_waiting() {
+    invariant if @has_too_little() and not @roster.is_waiting() {
       wave.is_empty()
         and wants_more
         and every seat in @roster.seats[..at] { @roster.is_out_of_reach(seat) }
@@ -508,22 +524,29 @@ fn Search.gains_by(self, until: Duration) -> Gains {
   gains(@forecasts, @roster, @contributors, @now, until)
 }
 
+// Returns how many more itineraries it would take to have half of the usual count. A search is
+// *thin* until that's none.
+fn Search.shortfall(self) -> Size { max(@usual_count.ceil_div(2) - @catalog.quotes.size, 0) }
+
+// Whether the page would be empty or thin, so that it's too soon to settle for it.
+fn Search.has_too_little(self) -> Bool { @contributors.is_empty() or @shortfall() > 0 }
+
 // A slow favorite is good for the final page but not for the first, so both are considered.
 fn Search.wants_more_suppliers(self) -> Bool {
-  if @contributors.is_empty() and not @roster.is_waiting() { return true }
+  if @has_too_little() and not @roster.is_waiting() { return true }
   if @gains_by(@request.time_limit).by_asking > @settings.tolerance { return true }
   @version == 0 and @gains_by(first_page_due(@request, @settings)).by_asking > @settings.tolerance
 }
 
-// Whether there's something to show, which is unlikely to improve before `until`.
+// Whether there's enough to show, which is unlikely to improve before `until`.
 fn Search.is_settled(self, until: Duration) -> Bool {
   Gains { by_waiting, by_asking } = @gains_by(until)
-  not @contributors.is_empty() and max(by_waiting, by_asking) <= @settings.tolerance
+  not @has_too_little() and max(by_waiting, by_asking) <= @settings.tolerance
 }
 
 // This follows `ask_wave`, so if no question is open then none is worth asking.
 fn Search.is_done(self) -> Bool {
-  claim if @roster.is_waiting() { not (result and @contributors.is_empty()) } else { result }
+  claim if @roster.is_waiting() { not (result and @has_too_little()) } else { result }
   claim if result {
     every seat in @roster.seats {
       if seat.stage() is :waiting { not @asked_since_offers.has(seat.supplier) }
@@ -606,6 +629,7 @@ fn Search.lesson(self) -> Lesson {
   Lesson {
     origin: @request.origin,
     destination: @request.destination,
+    found: @catalog.quotes.size,
     showings: showings(@roster, @catalog, @request.page_size, @now >= @request.time_limit),
   }
 }
