@@ -15,6 +15,7 @@
 
 ## Other rules
 - A route's usual count is the most distinct itineraries that any of its last five learned searches found, or this search's page size if that's less. A search is thin while it has found fewer than half of that. A route with nothing learned has no thin searches.
+- A thin search asks more, in waves, when its open questions aren't likely to be enough, going by how their suppliers have answered and how many offers they've lately had on the route. If those questions are only too slow for the first page, it asks more only if some supplier is likely to fill that page in time.
 - A thin search only ends by a stop, by the time limit, or when no question is open and the budget can't pay for another. Its first page waits until it's no longer thin, it ends, or the deadline requires the page. Being thin doesn't mark a page as incomplete.
 - A budget has both a number of questions and a total of fees.
 - An answer is missing if its supplier was asked and is still thinking, failed or was canceled. A supplier that was never asked only counts if the page is empty.

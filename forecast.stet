@@ -16,6 +16,9 @@ pub data Forecast {
   share: F64,
   timings: List<Timing>,
 
+  // The most offers in any of its last five answers on the route, if it has answered there.
+  usual_offers: Size? = none,
+
   // Whether to ask it however little is expected, so as to learn about it.
   is_probe: Bool = false,
 
@@ -34,6 +37,45 @@ pub fn Forecast.answer_chance(self, waited: Duration, more: Duration) -> F64 {
   (F64(in_time) + 1.0) / (F64(as_slow) + 2.0)
 }
 
+// Returns how many of `wanted` itineraries an answer may bring. It hopes for the best, since a
+// search that's disappointed can ask again, and a fee can't be taken back.
+fn Forecast.may_bring(self, wanted: Size) -> Size { min(@usual_offers else wanted, wanted) }
+
+// Whether the open questions are likely to bring `wanted` more itineraries by `until`. One that has
+// outlasted all of its supplier's timings has even odds, so it doesn't count.
+pub fn is_enough_coming(
+  forecasts: [Forecast],
+  roster: Roster,
+  wanted: Size,
+  now: Duration,
+  until: Duration,
+) -> Bool {
+  var lacking = wanted
+  for at, forecast in forecasts {
+    :waiting(since) = roster.seats[at].standing else continue
+    if forecast.answer_chance(now - since, until - now) > 0.5 {
+      lacking -= forecast.may_bring(lacking)
+    }
+  }
+
+  lacking == 0
+}
+
+// Whether a supplier can be asked that's likely to have `wanted` itineraries, within `time_left`.
+pub fn has_backup(
+  forecasts: [Forecast],
+  roster: Roster,
+  wanted: Size,
+  time_left: Duration,
+) -> Bool {
+  for at, forecast in forecasts {
+    if not roster.can_ask(at) or forecast.may_bring(wanted) < wanted { continue }
+    if forecast.answer_chance(0s, time_left) > 0.5 { return true }
+  }
+
+  false
+}
+
 pub data Gains { by_waiting: F64, by_asking: F64 }
 
 // Estimates the gains between `now` and `until`. There's a forecast for each of the roster's seats,
@@ -41,7 +83,7 @@ pub data Gains { by_waiting: F64, by_asking: F64 }
 pub fn gains(
   forecasts: [Forecast],
   roster: Roster,
-  contributors: Set<Text>,
+  contributors: Map<Text, Size>,
   now: Duration,
   until: Duration,
 ) -> Gains {

@@ -53,7 +53,12 @@ pub fn Route.new(origin: Code, destination: Code) -> Route {
 type SupplierRecord { supplier: Supplier, share: Average = Average {}, timings: List<Timing> = [] }
 
 // `heard_in` is the number of the route's latest search that had a result from the supplier.
-type RouteResult { share: Average = Average {}, heard_in: Int? = none }
+// `offers` is none until it has answered there.
+type RouteResult {
+  share: Average = Average {},
+  heard_in: Int? = none,
+  offers: RecentCounts? = none,
+}
 
 // A supplier is mostly asked where it wins, so its overall share flatters it, and has to give way
 // quickly to the route's own results. It never fades entirely, since their weight is at most
@@ -112,6 +117,9 @@ pub fn History.learn(edit self, route: Route, showings: [Showing], found: Size =
     if showing.timing.is_answer {
       overall.share.add(showing.share, overall_memory)
       result.share.add(showing.share, route_memory)
+      var offers = result.offers else RecentCounts {}
+      offers.add(showing.offers)
+      result.offers = offers
     }
   }
 
@@ -144,7 +152,14 @@ pub fn History.candidates(self, route: Route) -> List<Candidate> {
     share = result.expected_share(overall.share.estimate(1.0 / F64(@suppliers.size), guess_weight))
     unheard_for = result.heard_in.map(search => record.searches - search)
     is_stale = not (unheard_for is some(searches) and searches < stale_after)
-    forecast = Forecast { supplier: overall.supplier, share, timings: overall.timings, is_stale }
+    forecast = Forecast {
+      supplier: overall.supplier,
+      share,
+      timings: overall.timings,
+      usual_offers: result.offers.map(offers => offers.most()),
+      is_stale,
+    }
+
     Candidate { forecast, unheard_for }
   })
 }

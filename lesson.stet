@@ -5,8 +5,9 @@ import ./forecast { Timing }
 import ./roster { Roster }
 import ./trips { Code }
 
-// The share is the part of the final ranking that the supplier won.
-pub data Showing { supplier: Text, timing: Timing, share: F64 }
+// The share is the part of the final ranking that the supplier won, and `offers` is how many it
+// made.
+pub data Showing { supplier: Text, timing: Timing, share: F64, offers: Size = 0 }
   where 0.0 <= share <= 1.0, "a share has to be from 0 to 1"
 
 pub data Lesson {
@@ -23,6 +24,7 @@ pub data Lesson {
 pub fn showings(
   roster: Roster,
   catalog: Catalog,
+  contributors: Map<Text, Size>,
   page_size: Size,
   timed_out: Bool,
 ) -> List<Showing> {
@@ -39,12 +41,17 @@ pub fn showings(
     if outcome is :canceled and not timed_out { return none }
     name = seat.supplier.name
     share = if won.get(name) is some(weight) { weight / total } else { 0.0 }
-    showing(name, Timing { is_answer: outcome is :answered, took }, share)
+    showing(
+      name,
+      Timing { is_answer: outcome is :answered, took },
+      share,
+      contributors.get(name) else 0,
+    )
   })
 }
 
 // The share's range isn't proved. This is apart so that `Search.report` can let off just that
 // check.
-pub fn showing(supplier: Str, timing: Timing, share: F64) -> Showing {
-  Showing { supplier, timing, share }
+pub fn showing(supplier: Str, timing: Timing, share: F64, offers: Size) -> Showing {
+  Showing { supplier, timing, share, offers }
 }

@@ -1,6 +1,7 @@
 // Runs one search after another against scripted suppliers, to see what a planner makes of them.
 
 import ./fanout { Planner }
+import ./lesson { Lesson }
 import ./roster { Budget, Supplier }
 import ./samples { answer, names_of, request }
 import ./search { Event, Page, Request }
@@ -18,6 +19,9 @@ type Market {
   planner: Planner,
   scripts: Map<Text, Script>,
   wanted: Request = Request { ..request(), page_size: 10 },
+
+  // Whether to leave the count of itineraries out of each lesson, so that no search is ever thin.
+  hides_counts: Bool = false,
 }
 
 fn Market.new(scripts: [(Text, Script)], settings: Settings = Settings {}) -> Market {
@@ -50,7 +54,10 @@ fn Market.search(edit self) -> Trial {
       trial.published_at.push(now)
     }
 
-    if step.lesson is some(lesson) { @planner.learn(lesson) }
+    if step.lesson is some(lesson) {
+      @planner.learn(if @hides_counts { Lesson { ..lesson, found: 0 } } else { lesson })
+    }
+
     wake_at = step.wake_at else return trial
     (now, event) = if replies.find_min_by(reply => reply.0) is some(at)
         and replies[at].0 <= wake_at {
@@ -140,4 +147,22 @@ test "a route that always has three flights needs about one question a search" {
   var market = Market.new(names.map(name => (name, offers(3, if name == "A" { 100 } else { 200 }))))
   _ = market.searches(100)
   expect market.searches(200).sum(trial => trial.asked.size) <= 210
+}
+
+test "a route that always has few flights costs no more than if searches were never thin" {
+  favorite = offers(each(1, 2, 3), 100, takes: each(100ms, 700ms, 2s))
+  rival = each(offers(0, 200), offers(3, 200), offers(3, 200, takes: 2s), Script { flights: none })
+  names: List<Text> = ["A", "B", "C", "D", "E", "F"]
+  var market = Market.new(names.map(name => (name, if name == "A" { favorite } else { rival })))
+  var never_thin = Market { ..market, hides_counts: true }
+  expect market.searches(120).sum(trial => trial.asked.size)
+    <= never_thin.searches(120).sum(trial => trial.asked.size)
+}
+
+test "a thin search gets past suppliers that don't serve the route in time for its first page" {
+  strangers = List.filled_by(20, at => ("s{at}", offers(0, 200)))
+  var market = Market.new([("A", offers(10, 100))] + strangers + [("Z", offers(10, 200))])
+  _ = market.searches(50)
+  market.scripts["A"] = offers(1, 100)
+  expect market.search().pages[0].rows.size == 10
 }

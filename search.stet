@@ -5,7 +5,7 @@ part proofs/search
 
 import ./board { Board }
 import ./catalog { Catalog, Quote, Row, RowId }
-import ./forecast { Forecast, Gains, gains }
+import ./forecast { Forecast, Gains, gains, has_backup, is_enough_coming }
 import ./lesson { Lesson, showing, showings }
 import ./roster { Budget, Outcome, Roster, Stage, Supplier }
 import ./settings { Count, Settings }
@@ -104,8 +104,8 @@ pub type Search {
   forecasts: List<Forecast>,
   roster: Roster,
 
-  // The suppliers that have made an offer.
-  contributors: Set<Text> = Set(),
+  // The suppliers that have made an offer, and how many each made.
+  contributors: Map<Text, Size> = Map(),
 
   // Those that were asked after the latest offers came in. They're still worth their fees.
   asked_since_offers: List<Supplier> = [],
@@ -451,7 +451,7 @@ fn Search.record(edit self, event: Event, now: Duration) fails BadReport {
       @catalog.add_all(answer.supplier, answer.offers)
       @has_news = true
       if not answer.offers.is_empty() {
-        @contributors.add(answer.supplier)
+        @contributors[answer.supplier] = answer.offers.size
         @asked_since_offers.clear()
       }
     }
@@ -524,16 +524,35 @@ fn Search.gains_by(self, until: Duration) -> Gains {
   gains(@forecasts, @roster, @contributors, @now, until)
 }
 
-// Returns how many more itineraries it would take to have half of the usual count. A search is
-// *thin* until that's none.
-fn Search.shortfall(self) -> Size { max(@usual_count.ceil_div(2) - @catalog.quotes.size, 0) }
+// A search is *thin* while it has found fewer itineraries than this.
+fn Search.enough(self) -> Size { @usual_count.ceil_div(2) }
 
 // Whether the page would be empty or thin, so that it's too soon to settle for it.
-fn Search.has_too_little(self) -> Bool { @contributors.is_empty() or @shortfall() > 0 }
+fn Search.has_too_little(self) -> Bool {
+  @contributors.is_empty() or @catalog.quotes.size < @enough()
+}
+
+// Whether a thin search should ask more without waiting for its open questions. The gains can't
+// tell, since a supplier that's always dearer has no share, however many flights it has.
+fn Search.needs_backup(self) -> Bool {
+  shortfall = Size.of(@enough() - @catalog.quotes.size) else return false
+  limit = @request.time_limit
+  if not is_enough_coming(@forecasts, @roster, shortfall, @now, limit) {
+    // While the page is empty, the gains already say whether a long shot is worth its fee.
+    return not @contributors.is_empty() or has_backup(@forecasts, @roster, @enough(), limit - @now)
+  }
+
+  // The final page is likely to be fine, so only pay for a supplier that would fill the first one.
+  due = first_page_due(@request, @settings)
+  @version == 0
+    and not is_enough_coming(@forecasts, @roster, shortfall, @now, due)
+    and has_backup(@forecasts, @roster, @enough(), due - @now)
+}
 
 // A slow favorite is good for the final page but not for the first, so both are considered.
 fn Search.wants_more_suppliers(self) -> Bool {
   if @has_too_little() and not @roster.is_waiting() { return true }
+  if @needs_backup() { return true }
   if @gains_by(@request.time_limit).by_asking > @settings.tolerance { return true }
   @version == 0 and @gains_by(first_page_due(@request, @settings)).by_asking > @settings.tolerance
 }
@@ -630,7 +649,13 @@ fn Search.lesson(self) -> Lesson {
     origin: @request.origin,
     destination: @request.destination,
     found: @catalog.quotes.size,
-    showings: showings(@roster, @catalog, @request.page_size, @now >= @request.time_limit),
+    showings: showings(
+      @roster,
+      @catalog,
+      @contributors,
+      @request.page_size,
+      @now >= @request.time_limit,
+    ),
   }
 }
 

@@ -230,8 +230,14 @@ test "a lesson credits the cheapest offers, whatever order the page was in" {
       supplier: "a",
       timing: Timing { is_answer: true, took: 100ms },
       share: (1.0 / 2.0 + 1.0 / 3.0) / total,
+      offers: 3,
     },
-    Showing { supplier: "b", timing: Timing { is_answer: true, took: 2s }, share: 1.0 / total },
+    Showing {
+      supplier: "b",
+      timing: Timing { is_answer: true, took: 2s },
+      share: 1.0 / total,
+      offers: 2,
+    },
     Showing { supplier: "c", timing: Timing { is_answer: false, took: 5s }, share: 0.0 },
   ]
 
@@ -289,4 +295,64 @@ test "a backup isn't canceled by a report that brings no offers" {
   expect search.report(101ms, event).cancel == []
   expect search.report(250ms, :tick).cancel == []
   expect search.report(300ms, answer("backup", [(1, 50)])).page().rows[0].supplier == "backup"
+}
+
+// Returns the forecast for a supplier that never wins, and usually has this many flights.
+fn loser(name: Str, usual_offers: Size, took: Duration = 100ms) -> Forecast {
+  Forecast { ..usually(name, 1e-6, took), usual_offers }
+}
+
+// Returns a search on a route that usually has ten flights, which has just asked its favorite.
+fn search_for_ten(others: [Forecast], settings: Settings = Settings {}) -> Search {
+  require Set.of(others.map(each => each.supplier.name) + ["best"]).size == others.size + 1
+
+  forecasts = [usually("best", 0.99, 100ms)] + others
+  var search = Search.new(Request { ..request(), page_size: 10 }, settings, forecasts, 10)
+  expect names_of(search.report(0s, :tick).ask) == ["best"]
+  search
+}
+
+test "a thin search asks one backup if that's likely to be enough, and another when it hangs" {
+  names = List.filled_by(10, at => "s{at}")
+  settings = Settings { tolerance: each(0.05, 1.0) }
+  var search = search_for_ten(names.map(name => loser(name, 10)), settings)
+  expect names_of(search.report(100ms, answer("best", [(1, 100)])).ask) == ["s0"]
+  for at in 1..10 {
+    step = search.report(100ms + at * 150ms, :tick)
+    expect names_of(step.ask) == [names[at]] and step.cancel == []
+  }
+}
+
+test "it asks a wave of those that usually have too few" {
+  others = [
+    loser("a", 0),
+    loser("b", 0),
+    loser("c", 1),
+    loser("d", 2),
+    loser("e", 2),
+    loser("f", 9),
+  ]
+  var search = search_for_ten(others, Settings { wave_size: 3 })
+  expect names_of(search.report(100ms, answer("best", [(1, 100)])).ask) == ["a", "b", "c"]
+  for name in ["a", "b"] { expect search.report(200ms, answer(name, [])).ask == [] }
+  expect names_of(search.report(200ms, answer("c", [(1, 200)])).ask) == ["d", "e"]
+}
+
+test "it only backs up a slow question with a supplier that could fill the first page" {
+  (spare, asked) = each((loser("spare", 5), 2), (loser("spare", 4), 1), (loser("spare", 5, 2s), 1))
+  var search = search_for_ten([loser("slow", 10, 2s), spare])
+  expect search.report(100ms, answer("best", [(1, 100)])).ask.size == asked
+}
+
+test "when its question hangs and no backup is likely, it asks a long shot" {
+  var search = search_for_ten([loser("hung", 10), loser("tardy", 10, 1h)])
+  expect names_of(search.report(100ms, answer("best", [(1, 100)])).ask) == ["hung"]
+  expect names_of(search.report(250ms, :tick).ask) == ["tardy"]
+}
+
+test "the first page goes out as soon as it isn't thin" {
+  var search = search_for_ten([loser("slow", 10, 2s), loser("quick", 10)])
+  expect search.report(100ms, answer("best", [(1, 100)])).publish is none
+  step = search.report(200ms, answer("quick", List.filled_by(5, n => (n + 1, 200))))
+  expect step.flights() == [1, 2, 3, 4, 5]
 }
