@@ -6,9 +6,12 @@ import ./roster { Budget, Supplier }
 import ./samples { answer, names_of, request }
 import ./search { Event, Page, Request }
 import ./settings { Settings }
+import ./trips { Money }
 
 // What a supplier does when it's asked. It fails if it has no list of flights and prices.
-type Script { flights: List<(Int, Int)>?, takes: Duration = 100ms }
+type Script { flights: List<(Int, Int)>?, takes: Duration = 100ms, fee: Money = 1 }
+
+const hangs = Script { flights: none, takes: 1h }
 
 // Offers flights 0 to `count - 1`, each at `price` plus its number.
 fn offers(count: Size, price: Int, takes: Duration = 100ms) -> Script {
@@ -20,12 +23,15 @@ type Market {
   scripts: Map<Text, Script>,
   wanted: Request = Request { ..request(), page_size: 10 },
 
+  // When each traveler leaves, if the search isn't over by then.
+  leaves_at: Duration? = none,
+
   // Whether to leave the count of itineraries out of each lesson, so that no search is ever thin.
   hides_counts: Bool = false,
 }
 
 fn Market.new(scripts: [(Text, Script)], settings: Settings = Settings {}) -> Market {
-  suppliers = scripts.map(((name, _)) => Supplier { name, fee: 1 })
+  suppliers = scripts.map(((name, script)) => Supplier { name, fee: script.fee })
   Market { planner: Planner.new(suppliers, settings), scripts: Map.of_pairs(scripts) }
 }
 
@@ -42,7 +48,7 @@ fn Market.search(edit self) -> Trial {
   loop {
     step = search.report(now, event)
     for name in names_of(step.ask) {
-      Script { flights, takes } = @scripts[name]
+      Script { flights, takes, fee: _ } = @scripts[name]
       replies.push(
         (now + takes, if flights is some(all) { answer(name, all) } else { :failed(name) })
       )
@@ -65,6 +71,8 @@ fn Market.search(edit self) -> Trial {
     } else {
       (wake_at, Event.tick)
     }
+
+    if @leaves_at is some(at) and at <= now { (now, event) = (at, Event.stop) }
   }
 }
 
@@ -165,4 +173,15 @@ test "a thin search gets past suppliers that don't serve the route in time for i
   _ = market.searches(50)
   market.scripts["A"] = offers(1, 100)
   expect market.search().pages[0].rows.size == 10
+}
+
+test "a hung supplier is soon left out, though travelers always leave before the time limit" {
+  var market = Market.new([
+    ("A", Script { ..offers(10, 100), fee: 0 }),
+    ("B", Script { ..offers(10, 200), fee: 0 }),
+    ("H", hangs),
+  ])
+
+  market.leaves_at = 3s
+  expect market.searches(200).count(trial => trial.asked.has("H")) <= 25
 }

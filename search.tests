@@ -356,3 +356,17 @@ test "the first page goes out as soon as it isn't thin" {
   step = search.report(200ms, answer("quick", List.filled_by(5, n => (n + 1, 200))))
   expect step.flights() == [1, 2, 3, 4, 5]
 }
+
+test "a stop teaches from the deadline on, once, and only of silences as long as the deadline" {
+  var search = new_search(["A", "B"], Settings { wave_size: 1 })
+  expect names_of(search.report(0s, :tick).ask) == ["A"]
+  expect names_of(search.report(150ms, :tick).ask) == ["B"]
+
+  var stopped_early = copy search
+  expect stopped_early.report(999ms, :stop).lesson is none
+  expect stopped_early.report(1s, :stop).lesson is none
+
+  expect search.report(1s, :stop).showings()
+    == [Showing { supplier: "A", timing: Timing { is_answer: false, took: 1s }, share: 0.0 }]
+  expect search.report(2s, :stop).lesson is none
+}
