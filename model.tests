@@ -28,6 +28,7 @@ type Frontend {
   found_before: List<Int>,
 
   asked: List<Supplier> = [],
+  asked_at: Map<Text, Duration> = Map(),
   replied: Set<Text> = Set(),
   answered: Set<Text> = Set(),
   canceled: Set<Text> = Set(),
@@ -99,6 +100,7 @@ fn Frontend.check_step(edit self, now: Duration, event: Event, step: Step) {
   for supplier in step.ask {
     expect @suppliers.has(supplier) and not @asked.has(supplier)
     @asked.push(supplier)
+    @asked_at[supplier.name] = now
   }
 
   expect step.ask.size <= @settings.wave_size
@@ -127,6 +129,7 @@ fn Frontend.check_step(edit self, now: Duration, event: Event, step: Step) {
 
   if @pages.is_empty() { expect step.wake_at is some(at) and at <= @wanted.deadline }
 
+  @check_lesson(now, event, step)
   @wake_at = step.wake_at
   if step.wake_at is some(at) {
     expect now < at <= @wanted.time_limit
@@ -151,6 +154,31 @@ fn Frontend.check_thin_page(self, now: Duration, event: Event, page: Page) {
     expect @canceled.is_empty()
     expect @asked.size == @wanted.budget.queries
       or @suppliers.all(each => @asked.has(each) or each.fee > fees_left)
+  }
+}
+
+// Every search that ends has a lesson, unless the traveler left before the deadline. It has each
+// reply, and each silence that went on for long enough to count as a failure.
+fn Frontend.check_lesson(self, now: Duration, event: Event, step: Step) {
+  is_ending = @wake_at is not none and step.wake_at is none
+  has_left_early = event is :stop and now < @wanted.deadline
+  expect (step.lesson is not none) == (is_ending and not has_left_early)
+
+  lesson = step.lesson else return
+  timed_out = @canceled.keys().filter(name => {
+    if event is :stop {
+      now - @asked_at[name] >= @wanted.deadline
+    } else {
+      now >= @wanted.time_limit
+    }
+  })
+
+  expect Set.of(lesson.showings.map(each => each.supplier)) == @replied.union(Set.of(timed_out))
+  expect lesson.found == @best_offers.size
+  for showing in lesson.showings {
+    name = showing.supplier
+    expect showing.timing.is_answer == @answered.has(name)
+    if timed_out.has(name) { expect showing.timing.took == now - @asked_at[name] }
   }
 }
 
@@ -260,7 +288,7 @@ fn busy_action(edit rng: random.Rng) -> Action {
     7..=12 => :view(rng.below(6), rng.below(3))
     13 => :break_down(rng.below(6))
     14 => :refresh
-    else => :sleep
+    else => if rng.chance(0.25) { :stop } else { :sleep }
   }
 }
 
