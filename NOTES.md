@@ -1,7 +1,6 @@
 # Notes
 
 ## Open questions about the spec
-- **Should a stopped search teach anything?** It doesn't, since quick suppliers would look too good. But if a supplier hangs and travelers always leave before the time limit, nothing is learned and every search pays for it. The alternative is to learn just the timings from a stopped search.
 - **How soon should a winner be trusted again after an outage?** Only probes bring it back, which can take a few hundred searches. A lower `probe_after` is quicker, and costs more fees.
 
 ## Rules that must always hold
@@ -36,4 +35,4 @@
 - On a new route a supplier is expected to do as it does elsewhere, and its results there soon outweigh that.
 - A search probes at most one supplier that's new to the route or long unheard from, and only if its budget reaches past that first supplier and the best one that it can still pay for. Searches that run at the same time may probe the same one.
 - A question that no longer matters is canceled, unless it's a probe, no offers have come in since it was asked, or the route's last three searches had no result from its supplier. So a marginal question may be canceled when better offers arrive. A step that asks never cancels or ends the search.
-- A search that's stopped teaches nothing, so let searches run to their end where you can.
+- A search that's stopped at or after its deadline gives its lesson, once, in the stop's step. It's the lesson that the time limit would have given then, without any silent supplier whose question had been open for less than the deadline's length. That also goes for a stop that's reported after the time limit. A stop before the deadline teaches nothing.

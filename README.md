@@ -62,7 +62,7 @@ Then report each event, and carry out each step. [frontend.go](hosts/go/frontend
 | `Ask`, `Cancel` | Send a question to each of these suppliers, or hang up on them |
 | `Publish` | Show this page in place of the last one |
 | `WakeAt` | Set the timer for this long after the search's start. If it's nil, the search is over |
-| `Lesson` | Pass it to `planner.Learn` |
+| `Lesson` | Pass it to `planner.Learn`, even if the traveler has left. A stop brings one from the deadline on |
 
 ## How it decides
 The planner learns how much of the page each supplier wins on each route, with the top rows counting most, and how fast and how reliably it answers. A search asks the likeliest winners first, in waves, until the rest are expected to change no more than 5% of the page. It asks more if a favorite fails, has nothing or is running late. The first page goes out as soon as waiting until the deadline is expected to change as little. Slower answers come as updates, which add rows below those that have been seen, and lower prices in place. Now and then a search also asks a supplier that it had given up on.

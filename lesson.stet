@@ -19,14 +19,14 @@ pub data Lesson {
   showings: List<Showing>,
 }
 
-// Says how each supplier did. One that was canceled early is left out, since nothing is known of
-// it, but one that was still silent at the time limit has failed.
+// Says how each supplier did. One that was canceled has failed if it had been silent for as long as
+// `timeout`. Otherwise it's left out, since nothing is known of it.
 pub fn showings(
   roster: Roster,
   catalog: Catalog,
   contributors: Map<Text, Size>,
   page_size: Size,
-  timed_out: Bool,
+  timeout: Duration?,
 ) -> List<Showing> {
   // Travelers look mostly at the top of a page, so row n counts for 1/n.
   var total = 0.0, won = Map<Text, F64>()
@@ -38,7 +38,7 @@ pub fn showings(
 
   roster.seats.filter_map(seat => {
     :ended(outcome, took) = seat.standing else return none
-    if outcome is :canceled and not timed_out { return none }
+    if outcome is :canceled and not (timeout is some(limit) and took >= limit) { return none }
     name = seat.supplier.name
     share = if won.get(name) is some(weight) { weight / total } else { 0.0 }
     showing(

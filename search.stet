@@ -76,7 +76,8 @@ pub data Step {
   // When to report a tick, in place of any earlier timer. There's none once the search is over.
   wake_at: Duration?,
 
-  // What to pass to the planner. It's given once, as the search ends, unless that's by a stop.
+  // What to pass to the planner. It's given once, as the search ends, unless that's by a stop
+  // before the deadline.
   lesson: Lesson?,
 }
 
@@ -415,8 +416,7 @@ export fn Search.report(edit self, elapsed: Duration, event: Event) -> Step fail
   cancel = if is_ending { @roster.cancel_all(now) } else { [] }
   publish = @next_page(is_ending, event is :refresh)
 
-  // A stop cuts off the slower suppliers, which would make the quick ones look too good.
-  lesson: Lesson? = if is_ending and event is not :stop { @lesson() } else { none }
+  lesson = if is_ending { @lesson(event is :stop) } else { none }
   Step { ask, cancel, publish, wake_at: @wake_at(), lesson }
 }
 
@@ -644,18 +644,23 @@ fn Search.publish(edit self, is_ending: Bool) -> Page {
   }
 }
 
-fn Search.lesson(self) -> Lesson {
+fn Search.lesson(self, is_stopped: Bool) -> Lesson? {
+  // An early stop cuts off the slower suppliers, which would make the quick ones look too good.
+  if is_stopped and @now < @request.deadline { return none }
+
+  timeout: Duration? = if is_stopped {
+    @request.deadline
+  } else if @now >= @request.time_limit {
+    0s
+  } else {
+    none
+  }
+
   Lesson {
     origin: @request.origin,
     destination: @request.destination,
     found: @catalog.quotes.size,
-    showings: showings(
-      @roster,
-      @catalog,
-      @contributors,
-      @request.page_size,
-      @now >= @request.time_limit,
-    ),
+    showings: showings(@roster, @catalog, @contributors, @request.page_size, timeout),
   }
 }
 

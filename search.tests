@@ -244,14 +244,23 @@ test "a lesson credits the cheapest offers, whatever order the page was in" {
   expect search.report(6s, :refresh).lesson is none
 }
 
-test "nothing is learned from a question that was canceled early, or a search that was stopped" {
+test "nothing is learned from a question that was canceled early, or a search that was stopped early" {
   var search = informed_search([usually("straggler", 0.02, 500ms), usually("best", 0.98, 100ms)])
   _ = search.report(0s, :tick)
   expect search.report(100ms, answer("best", [(1, 100)])).showings().map(each => each.supplier)
     == ["best"]
 
   var stopped = search_with_a_page()
-  expect stopped.report(2s, :stop).lesson is none
+  expect stopped.report(990ms, :stop).lesson is none
+}
+
+test "a later stop teaches what the time limit would have" {
+  var search = search_with_a_page()
+  _ = search.report(2s, answer("b", [(4, 50)]))
+
+  var timed_out = copy search
+  at = each(5s, 6s)
+  expect search.report(at, :stop).lesson == timed_out.report(at, :tick).lesson
 }
 
 test "a favorite that hangs gets a backup, however poor, in time for the first page" {

@@ -54,6 +54,7 @@ func (f *Frontend) Search(ctx context.Context, request fanout.Request, traveler 
 		if step.Publish != nil {
 			publish(*step.Publish)
 		}
+		// A stop can bring a lesson too, so this comes before any return for a traveler who has left.
 		if step.Lesson != nil {
 			if err := f.Planner.Learn(*step.Lesson); err != nil {
 				return err

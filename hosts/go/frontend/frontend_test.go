@@ -160,6 +160,31 @@ func TestASearchEndsWhenTheTravelerLeaves(t *testing.T) {
 	})
 }
 
+func TestTravelersWhoLeaveStillTeachThePlanner(t *testing.T) {
+	synctest.Test(t, func(t *testing.T) {
+		f := newFrontend(t, map[string]fake{
+			"cheap": replies(100*ms, offer(1, 100)),
+			"dear":  replies(100*ms, offer(1, 200)),
+			"hung":  replies(time.Hour),
+		})
+		paid := 0
+		for range 200 {
+			ctx, cancel := context.WithTimeout(t.Context(), 3*time.Second)
+			pages, err := run(ctx, f, nil)
+			cancel()
+			if err != nil && !errors.Is(err, context.DeadlineExceeded) {
+				t.Fatal(err)
+			}
+			if slices.Contains(pages[len(pages)-1].Missing, "hung") {
+				paid++
+			}
+		}
+		if paid > 25 {
+			t.Errorf("the hung supplier was paid %d times", paid)
+		}
+	})
+}
+
 func TestSearchesAtTheSameTimeTeachOnePlanner(t *testing.T) {
 	synctest.Test(t, func(t *testing.T) {
 		f := newFrontend(t, map[string]fake{
