@@ -185,3 +185,16 @@ test "a hung supplier is soon left out, though travelers always leave before the
   market.leaves_at = 3s
   expect market.searches(200).count(trial => trial.asked.has("H")) <= 25
 }
+
+test "a winner is back for good once it answers after an outage" {
+  names: List<Text> = ["A", "B", "C", "D", "E", "F"]
+  var market = Market.new(List.filled_by(6, at => (names[at], offers(10, 100 + 50 * at))))
+  _ = market.searches(100)
+  market.scripts["A"] = Script { flights: none, takes: 50ms }
+  _ = market.searches(30)
+  market.scripts["A"] = offers(10, 100)
+
+  was_asked = market.searches(1000).map(trial => trial.asked.has("A"))
+  expect was_asked.count(each => not each) <= 110
+  expect was_asked.find(true) is some(first) and was_asked[first..].all(each => each)
+}
