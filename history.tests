@@ -104,3 +104,31 @@ test "no run of losses rules a supplier out" {
   for _ in 0..20_000 { history.learn(to("JFK"), [won("a", 1.0), won("b", 0.0)]) }
   expect history.shares(to("JFK"))[1] > 0.0
 }
+
+type Run = Int where 0 <= it <= 45
+
+fn History.learn_timing(edit self, at: Int, timing: Timing) {
+  @learn(to("place {at % 3}"), [Showing { supplier: "a", timing, share: 0.0 }])
+}
+
+// Each run of failures ends with an answer, apart from the last.
+test "a supplier is judged on its latest timings, without any outage that it has come back from" (
+  runs: List<Run>,
+  last_run: Run,
+) {
+  var history = new_history(), counted = List<Timing>(), clock = 0
+  for at, run in runs + [last_run] {
+    failures = List.filled_by(run, n => Timing { is_answer: false, took: (clock + n) * 1ms })
+    clock += run
+    for n, failure in failures { history.learn_timing(n, failure) }
+    if at == runs.size {
+      counted.extend(failures)
+    } else {
+      answer = Timing { is_answer: true, took: clock * 1ms }
+      history.learn_timing(at, answer)
+      counted.extend(if run >= 10 { [answer] } else { failures + [answer] })
+    }
+
+    expect history.candidates(to("JFK"))[0].forecast.timings == counted.last_items(32)
+  }
+}
