@@ -1,8 +1,5 @@
 # Notes
 
-## Open questions about the spec
-- **How soon should a winner be trusted again after an outage?** Only probes bring it back, which can take a few hundred searches. A lower `probe_after` is quicker, and costs more fees.
-
 ## Rules that must always hold
 1. I get my first page by the deadline, however slow the suppliers are.
 2. A page that's missing an answer says so.
@@ -33,6 +30,7 @@
 - A view of a page from before the latest refresh is ignored.
 - The best supplier that's likely to make the deadline is asked first, even if slower ones win more.
 - On a new route a supplier is expected to do as it does elsewhere, and its results there soon outweigh that.
+- When a supplier answers after ten or more failures in a row, on any routes, that run is forgotten, and it's judged on its record from before. Timeouts count as failures, and shorter runs count against it.
 - A search probes at most one supplier that's new to the route or long unheard from, and only if its budget reaches past that first supplier and the best one that it can still pay for. Searches that run at the same time may probe the same one.
 - A question that no longer matters is canceled, unless it's a probe, no offers have come in since it was asked, or the route's last three searches had no result from its supplier. So a marginal question may be canceled when better offers arrive. A step that asks never cancels or ends the search.
 - A search that's stopped at or after its deadline gives its lesson, once, in the stop's step. It's the lesson that the time limit would have given then, without any silent supplier whose question had been open for less than the deadline's length. That also goes for a stop that's reported after the time limit. A stop before the deadline teaches nothing.

@@ -67,6 +67,8 @@ Then report each event, and carry out each step. [frontend.go](hosts/go/frontend
 ## How it decides
 The planner learns how much of the page each supplier wins on each route, with the top rows counting most, and how fast and how reliably it answers. A search asks the likeliest winners first, in waves, until the rest are expected to change no more than 5% of the page. It asks more if a favorite fails, has nothing or is running late. The first page goes out as soon as waiting until the deadline is expected to change as little. Slower answers come as updates, which add rows below those that have been seen, and lower prices in place. Now and then a search also asks a supplier that it had given up on.
 
+A supplier that answers after ten or more failures in a row has that outage forgotten. But once it has been given up on, it may have to wait for a probe to be asked at all. That comes after `probe_after` (100) learned searches on a route without a result from it, or later if other suppliers are more overdue, since a search sends only one probe and needs the budget for it. Until then, travelers miss its prices.
+
 [settings.stet](settings.stet) has what you can tune, and [NOTES.md](NOTES.md) has the finer rules. What's learned is kept only in memory.
 
 ## What's proved

@@ -12,6 +12,9 @@ const route_memory = 20.0
 const overall_memory = 200.0
 const timing_memory = 32
 
+// This many failures in a row are an outage, which is forgotten once the supplier answers.
+const outage_after = 10
+
 // A supplier's record on a route is stale after this many searches there without a result from it.
 const stale_after = 3
 
@@ -50,7 +53,27 @@ pub fn Route.new(origin: Code, destination: Code) -> Route {
   Route { origin: standard_code(origin), destination: standard_code(destination) }
 }
 
-type SupplierRecord { supplier: Supplier, share: Average = Average {}, timings: List<Timing> = [] }
+type SupplierRecord {
+  supplier: Supplier,
+  share: Average = Average {},
+
+  // The timings up to its latest answer, and the failures since. They're kept apart so that an
+  // outage can't push out what was known before it.
+  timings: List<Timing> = [],
+  failures: List<Timing> = [],
+}
+
+fn SupplierRecord.add_timing(edit self, timing: Timing) {
+  if timing.is_answer {
+    if @failures.size < outage_after { @timings.extend(@failures) }
+    @failures.clear()
+    @timings = latest(@timings + [timing])
+  } else {
+    @failures = latest(@failures + [timing])
+  }
+}
+
+fn latest(timings: [Timing]) -> List<Timing> { timings.last_items(timing_memory) }
 
 // `heard_in` is the number of the route's latest search that had a result from the supplier.
 // `offers` is none until it has answered there.
@@ -107,8 +130,7 @@ pub fn History.learn(edit self, route: Route, showings: [Showing], found: Size =
   record.found.add(found)
   for n, showing in showings {
     edit overall = @suppliers[positions[n]]
-    overall.timings.push(showing.timing)
-    if overall.timings.size > timing_memory { _ = overall.timings.remove(0) }
+    overall.add_timing(showing.timing)
 
     edit result = record.results[positions[n]]
     result.heard_in = record.searches
@@ -155,7 +177,7 @@ pub fn History.candidates(self, route: Route) -> List<Candidate> {
     forecast = Forecast {
       supplier: overall.supplier,
       share,
-      timings: overall.timings,
+      timings: latest(overall.timings + overall.failures),
       usual_offers: result.offers.map(offers => offers.most()),
       is_stale,
     }
