@@ -175,6 +175,14 @@ test "a thin search gets past suppliers that don't serve the route in time for i
   expect market.search().pages[0].rows.size == 10
 }
 
+test "white space around a request's codes doesn't make a new route" {
+  var market = usual_market()
+  market.wanted = Request { ..market.wanted, origin: "\u{2003}LHR", destination: "JFK\u{a0}" }
+
+  // A new route would get a probe.
+  expect market.search().asked == ["A"]
+}
+
 test "a hung supplier is soon left out, though travelers always leave before the time limit" {
   var market = Market.new([
     ("A", Script { ..offers(10, 100), fee: 0 }),

@@ -1,6 +1,7 @@
 import ./forecast { Timing }
 import ./lesson { Showing }
-import ./samples { answer, free_suppliers, names_of, request, usually }
+import ./samples { answer, free_suppliers, leg, names_of, request, usually }
+import ./trips { Leg }
 
 // Returns a search that knows nothing about its suppliers.
 fn new_search(
@@ -66,6 +67,16 @@ test "the last offers of a large answer count as much as the first" {
   rows = search.report(20ms, answer("b", one_bargain)).page().rows
   expect rows.map(row => "{row.supplier}: {row.reference}")
     == ["b: BA2998 at 50", "a: BA2999 at 6001", "a: BA2997 at 6003"]
+}
+
+test "a flight has one row, whatever white space is around its codes" {
+  var search = new_search(["A", "B"])
+  _ = search.report(0s, :tick)
+  _ = search.report(100ms, answer("A", [(117, 500)]))
+  padded = Leg { ..leg(117), carrier: "BA\u{a0}", origin: "\u{3000}LHR" }
+  offers: List<Offer> = [Offer { legs: [padded], price: 450, reference: "padded" }]
+  expect search.report(100ms, :answered(Answer { supplier: "B", offers })).page().rows
+    == [Row { id: 0, legs: [leg(117)], price: 450, supplier: "B", reference: "padded" }]
 }
 
 test "an empty page is only complete if every supplier had nothing" {

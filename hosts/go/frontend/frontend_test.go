@@ -107,6 +107,26 @@ func TestOneFlightInTwoTimeZonesAppearsOnce(t *testing.T) {
 	})
 }
 
+func TestPaddedCodesAreOneFlightAndBlankOnesAreRefused(t *testing.T) {
+	planner := must(fanout.NewPlanner([]fanout.Supplier{{Name: "A"}, {Name: "B"}}, fanout.DefaultSettings()))
+	search := must(planner.Start(request))
+	answer := func(supplier, carrier, origin string, price int) (fanout.Step, error) {
+		each := offer(117, price)
+		each.Legs[0].Carrier, each.Legs[0].Origin = carrier, origin
+		return search.Report(100*ms, fanout.EventAnswered{Value: fanout.Answer{Supplier: supplier, Offers: []fanout.Offer{each}}})
+	}
+
+	must(search.Report(0, fanout.EventTick{}))
+	must(answer("A", "BA", "LHR", 500))
+	if _, err := answer("B", "\u00a0", "LHR", 1); !errors.Is(err, fanout.ErrInvalidArgument) {
+		t.Fatal("wanted a refusal, and got", err)
+	}
+	rows := must(answer("B", "BA\u00a0", "\u3000LHR", 450)).Publish.Rows
+	if len(rows) != 1 || rows[0].Legs[0].Carrier != "BA" || rows[0].Price != 450 || rows[0].Supplier != "B" {
+		t.Error(rows)
+	}
+}
+
 func TestErrorsAndMalformedAnswersAreFailures(t *testing.T) {
 	synctest.Test(t, func(t *testing.T) {
 		f := newFrontend(t, map[string]fake{
