@@ -5,7 +5,7 @@
 2. A page that's missing an answer says so.
 3. A search never asks more questions, or runs up more fees, than its budget allows.
 4. Rows that I've seen keep their order until I refresh.
-5. I never see the same itinerary twice on a page.
+5. I never see the same itinerary twice on a page, whatever white space is around its codes.
 6. Each row shows the lowest price that any supplier has offered for it.
 7. Unless I leave or time runs out, my search doesn't end with fewer than half of the route's usual count while it can still pay to ask someone.
 
@@ -17,6 +17,7 @@
 - An answer is missing if its supplier was asked and is still thinking, failed or was canceled. A supplier that was never asked only counts if the page is empty.
 - Every published row keeps its order, since a report that it was seen can still be on its way. Reports decide how high up a new row may go.
 - Itineraries are identical if they have the same carriers, numbers, places and departure times, in the same order. The frontend has to name a codeshare by its operating carrier, and run one search for each cabin.
+- Everything that Unicode counts as white space is ignored around a code, in legs and in a request's origin and destination. A code with nothing else in it is refused, as is one with only zero-width characters.
 - The lower price wins. The frontend gives all of a search's prices in one currency.
 - A planner serves searches with similar time limits, since silence at a short limit counts as a failure for all of them. Use a planner for each kind of search.
 - A budget of one question never goes to a probe, so a planner whose searches all have that budget stays with the first supplier that answers reliably.

@@ -78,7 +78,7 @@ These hold for any suppliers, settings and lessons, and for any reports in any o
 - **Budget.** The questions that a search gives out never add up to more than its budget, in number or in the fees that the planner was given. Each goes to one of the planner's suppliers, and nobody is asked twice.
 - **No hasty cancels.** A question is only canceled by a stop, by the time limit, or after more offers have come in since it was asked.
 - **Order.** Until a refresh, every published row stays, in the same order, and no row comes in above one that was reported as seen. That goes for a view of any page from the latest refresh on.
-- **Once.** No two rows of a page are the same itinerary, even if suppliers write its codes in another case or with spaces around them. That only covers ASCII letters and spaces.
+- **Once.** No two rows of a page are the same itinerary, even if suppliers write its codes' ASCII letters in another case, or put any Unicode white space around them. Other look-alike characters, such as a Cyrillic "В", a full-width letter or a zero-width space, still make different codes.
 - **Price.** A row's price, supplier and reference all come from one offer that the supplier made for that itinerary. When the page is published, no offer for it is lower.
 - **No hidden bargains.** An itinerary that has been offered is only left off a page that has a full page's worth of rows that cost no more.
 - **True reports are accepted.** That's any tick, refresh or stop, the first reply from a supplier that was asked, and a view of a row that was published.

@@ -1,6 +1,9 @@
 // What suppliers offer, and how to tell when two of them mean the same trip.
 
-// The code of a carrier or a place, such as "BA" or "LHR". Case and surrounding spaces are ignored.
+import unicode
+
+// The code of a carrier or a place, such as "BA" or "LHR". The case of ASCII letters is ignored,
+// and so is any Unicode white space around it.
 pub type Code = Text where not it.is_blank()
 
 // An amount in the currency's smallest unit, such as cents.
@@ -14,7 +17,7 @@ pub data Offer { legs: List<Leg>, price: Money, reference: Text }
   where not legs.is_empty(), "an offer needs at least one leg"
 
 // Whether these legs are the offer's: the same carriers, numbers, places and departure times, in
-// the same order, with each code in capitals and without spaces around it.
+// the same order, with each code in capitals and without white space around it.
 pub spec fn Offer.is_for(self, legs: [Leg]) -> Bool { spells(legs, @legs) }
 
 spec fn spells(standard: [Leg], legs: [Leg]) -> Bool {
@@ -28,7 +31,7 @@ spec fn spells(standard: [Leg], legs: [Leg]) -> Bool {
   }
 }
 
-spec fn in_capitals(code: [u8]) -> [u8] { code.trim().map(byte => byte.upper_ascii()) }
+spec fn in_capitals(code: Str) -> [u8] { unicode.trim(code).bytes.map(byte => byte.upper_ascii()) }
 
 // An offer is for just one itinerary.
 pub proof fn one_spelling(offer: Offer, a: [Leg], b: [Leg]) {
@@ -39,7 +42,7 @@ pub proof fn one_spelling(offer: Offer, a: [Leg], b: [Leg]) {
 pub fn standard_code(code: Code) -> Code {
   claim result == in_capitals(code)
 
-  code.trim().upper_ascii()
+  unicode.trim(code).upper_ascii()
 }
 
 // Spells an itinerary in one standard way, so that identical ones are equal.
