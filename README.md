@@ -65,7 +65,7 @@ Then report each event, and carry out each step. [frontend.go](hosts/go/frontend
 | `Lesson` | Pass it to `planner.Learn`, even if the traveler has left. A stop brings one from the deadline on |
 
 ## How it decides
-The planner learns how much of the page each supplier wins on each route, with the top rows counting most, and how fast and how reliably it answers. A search asks the likeliest winners first, in waves, until the rest are expected to change no more than 5% of the page. It asks more if a favorite fails, has nothing or is running late. The first page goes out as soon as waiting until the deadline is expected to change as little. Slower answers come as updates, which add rows below those that have been seen, and lower prices in place. Now and then a search also asks a supplier that it had given up on.
+The planner learns how much of the page each supplier wins on each route, with the top rows counting most, and how fast and how reliably it answers. A search asks the likeliest winners first, in waves, until the rest are expected to change no more than 5% of the page. It asks more if a favorite fails, has nothing or is running late. It also asks more while it's *thin*, with fewer than half of the route's usual count of itineraries, unless its open questions are likely to be enough. The first page goes out as soon as it isn't thin, and waiting until the deadline is expected to change no more than 5% of it. Slower answers come as updates, which add rows below those that have been seen, and lower prices in place. Now and then a search also asks a supplier that it had given up on.
 
 A supplier that answers after ten or more failures in a row has that outage forgotten. But once it has been given up on, it may have to wait for a probe to be asked at all. That comes after `probe_after` (100) learned searches on a route without a result from it, or later if other suppliers are more overdue, since a search sends only one probe and needs the budget for it. Until then, travelers miss its prices.
 
@@ -76,6 +76,7 @@ These hold for any suppliers, settings and lessons, and for any reports in any o
 - **Deadline.** Until the first page is out, the timer is set for the deadline or earlier. After any accepted report at or past the deadline, the first page is out. Sending the tick on time is the frontend's job.
 - **Incomplete.** A page with rows is marked incomplete exactly when a supplier that a step asked hasn't answered, and it names just those suppliers. An empty page is marked unless all of the planner's suppliers have answered.
 - **Budget.** The questions that a search gives out never add up to more than its budget, in number or in the fees that the planner was given. Each goes to one of the planner's suppliers, and nobody is asked twice.
+- **No giving up.** Unless it's stopped or reaches the time limit, a search only ends with fewer rows than half of the usual count once every question has had its reply, and what's left of the budget can't pay for another. Working out the usual count from the lessons is only tested.
 - **No hasty cancels.** A question is only canceled by a stop, by the time limit, or after more offers have come in since it was asked.
 - **Order.** Until a refresh, every published row stays, in the same order, and no row comes in above one that was reported as seen. That goes for a view of any page from the latest refresh on.
 - **Once.** No two rows of a page are the same itinerary, even if suppliers write its codes' ASCII letters in another case, or put any Unicode white space around them. Other look-alike characters, such as a Cyrillic "В", a full-width letter or a zero-width space, still make different codes.
@@ -90,6 +91,8 @@ These are proved of each call of `Search.report`, in [search.stet](search.stet):
 - The first page, and the one that a refresh brings, have just the cheapest itineraries, in order of price.
 - A stop, or an accepted report at or past the time limit, ends the search. However it ends, it publishes a final page, leaves no question open and asks nobody afterward.
 - Unless it's stopped or reaches the time limit, a search only ends with an empty page once every question has had its reply, and what's left of the budget can't pay for another.
+- A thin first page only goes out as the final one, or once the deadline is no further off than `timer_margin`.
+- A search gives just one lesson, as it ends, unless it's stopped before its deadline, when it gives none.
 - A search only goes on while a question is open, so every page but a final one is marked incomplete.
 - A step only cancels open questions, and never both asks and cancels.
 - A report doesn't panic, apart from three checks that are made at run time: that a lesson's share is from 0 to 1, that a code isn't blank once it's trimmed, and that there are no more than 2^56 pages.
@@ -100,7 +103,8 @@ They're about the Stet source, and about calls that return. They assume that mem
 Arguments' ranges are checked at run time, as are the planner's own indexes and arithmetic.
 
 ## What's only tested
-- Whom to ask, how long to wait and what's learned. A search that ended at its first offer would keep every rule above, and so would one that always spent its whole budget.
+- Whom to ask, how long to wait and what's learned, including what a stop's lesson holds and the forgetting of outages. A search that ended as soon as it had some offers and wasn't thin would keep every rule above, and so would one that always spent its whole budget.
+- Which characters are white space. The proofs leave that to Stet's `unicode.trim`, and a test tries every character up to U+FFFF.
 - How soon an update brings a late answer to the page, and where among the unseen rows a new one goes.
 - Which of two equal offers keeps a row, and the `IsOutOfOrder` flag.
 - The Go caller.

@@ -30,6 +30,7 @@ pub fn Board.admit(edit self, catalog: Catalog, count: Size) {
   claim @order.filter(id => (old @order).has(id)) == old @order
   claim every id in @order { (old @order).has(id) or id < catalog.quotes.size }
   claim every id in catalog.cheapest(count) { @order.has(id) }
+  claim @order.size >= min(count, catalog.quotes.size)
   claim if (old @order).is_empty() { @order == catalog.cheapest(count) }
 
   present = Set.of(@order)
@@ -49,4 +50,6 @@ pub fn Board.admit(edit self, catalog: Catalog, count: Size) {
     @order.insert(at, id)
     at += 1
   }
+
+  proof pigeonhole(cheapest, id => id, @order)
 }

@@ -37,16 +37,20 @@ export fn Planner.new(suppliers: [Supplier], settings: Settings) -> Planner
   Planner { history: History.new(suppliers, settings.max_routes), settings }
 }
 
+// Returns how many rows a search can usually fill. It's thin while it has fewer than half of them.
+pub fn Planner.usual_count(self, request: Request) -> Size {
+  min(@history.most_found(Route.new(request.origin, request.destination)), request.page_size)
+}
+
 // Plans a search. Report a tick to it at once, to get its first wave.
 export fn Planner.start(self, request: Request) -> Search {
-  claim result.is_new(request)
+  claim result.is_new(request, @usual_count(request))
 
   // The search has each of the planner's suppliers once, at the fee that the planner was given.
   claim is_permutation(result.suppliers(), @suppliers())
 
-  route = Route.new(request.origin, request.destination)
-  forecasts = plan(@history.candidates(route), request, @settings)
-  Search.new(request, @settings, forecasts, min(@history.most_found(route), request.page_size))
+  candidates = @history.candidates(Route.new(request.origin, request.destination))
+  Search.new(request, @settings, plan(candidates, request, @settings), @usual_count(request))
 }
 
 // Takes in the lesson of a search's step, for the sake of later searches.

@@ -4,7 +4,7 @@
 
 import ./catalog { RowId }
 import ./roster { Supplier }
-import ./search { Answer, Event, Page, Request, Step, View }
+import ./search { Answer, Event, Page, Request, Step, View, is_thin }
 import ./trips { Leg }
 
 // What a frontend has said to a search, and what it has been told.
@@ -12,6 +12,9 @@ pub spec data Transcript {
   // What the planner was made with, and what the search was started with.
   suppliers: List<Supplier>,
   request: Request,
+
+  // The route's usual count, as the planner had it when the search started.
+  usual_count: Size,
 
   asked: List<Supplier> = [],
   canceled: List<Supplier> = [],
@@ -181,6 +184,22 @@ pub spec fn Transcript.was_offered(
     }
   }
 }
+
+// Rule 7, for a search that wasn't cut short. Before it ends with a thin page, every question has
+// had its reply, and there's nobody left that the budget can pay for.
+pub spec fn Transcript.may_end_with(self, page: Page) -> Bool {
+  if not is_thin(page, @usual_count) { return true }
+  every supplier in @suppliers {
+    if @was_asked(supplier.name) {
+      not @owes_reply(supplier.name)
+    } else {
+      @asked.size + 1 > @request.budget.queries
+        or @asked.sum(each => each.fee) + supplier.fee > @request.budget.fees
+    }
+  }
+}
+
+pub spec fn Transcript.has_ended(self) -> Bool { @pages.last() is some(page) and page.is_final }
 
 // An empty page would keep all of those rules. So an itinerary is only left off a page that's full
 // of rows that cost no more.

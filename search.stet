@@ -67,6 +67,8 @@ pub data Page {
   is_final: Bool,
 }
 
+pub spec fn is_thin(page: Page, usual_count: Size) -> Bool { 2 * page.rows.size < usual_count }
+
 // What the frontend has to do now.
 pub data Step {
   ask: List<Supplier>,
@@ -137,6 +139,9 @@ pub type Search {
   // There's something to show exactly when a supplier has made an offer.
   claim @contributors.is_empty() == @catalog.quotes.is_empty()
 
+  // A full page is never thin.
+  claim @usual_count <= @request.page_size
+
   // **Deadline.** A search can't end without a page.
   claim if @is_over { @version > 0 }
 
@@ -147,8 +152,9 @@ pub type Search {
   }
 
 // Whether a search is for this request, and has asked nobody and published nothing yet.
-pub spec fn Search.is_new(self, request: Request) -> Bool {
+pub spec fn Search.is_new(self, request: Request, usual_count: Size) -> Bool {
   @request == request
+    and @usual_count == usual_count
     and @roster.spent == Budget { queries: 0, fees: 0 }
     and @asked_since_offers.is_empty()
     and @now == 0s
@@ -168,7 +174,8 @@ pub fn Search.new(
   usual_count: Size = 0,
 ) -> Search {
   proved require forecasts.all_distinct(forecast => forecast.supplier.name)
-  claim result.is_new(request)
+  proved require usual_count <= request.page_size
+  claim result.is_new(request, usual_count)
   claim result.suppliers() == forecasts.map(forecast => forecast.supplier)
 
   roster = Roster.new(forecasts.map(forecast => forecast.supplier), request.budget)
@@ -227,6 +234,7 @@ export fn Search.report(edit self, elapsed: Duration, event: Event) -> Step fail
 
   // The budget, the deadline and the suppliers are always the ones that the search started with.
   claim @request == old @request and @suppliers() == (old self).suppliers()
+  claim @usual_count == old @usual_count
 
   // **Budget.** Every question that goes out is paid for.
   claim if succeeds {
@@ -273,8 +281,8 @@ export fn Search.report(edit self, elapsed: Duration, event: Event) -> Step fail
     if result.publish is some(page) { page.is_final == @is_over } else { @is_over == old @is_over }
   }
 
-  // It leaves no question open, and only cancels those that are.
-  claim if succeeds and old @is_over { result.cancel.is_empty() }
+  // It leaves no question open, and only cancels those that are, as it ends.
+  claim if succeeds and (old @is_over or not @is_over) { result.cancel.is_empty() }
   claim if succeeds and @is_over and not old @is_over {
     every seat in @roster.seats { seat.stage() is not :waiting }
   }
@@ -287,15 +295,29 @@ export fn Search.report(edit self, elapsed: Duration, event: Event) -> Step fail
     }
   }
 
-  // A search only goes on while a question is open. It doesn't give up on an empty page until it
-  // has heard from everyone that it can afford.
+  // A search only goes on while a question is open. It doesn't give up on an empty or thin page
+  // until it has heard from everyone that it can afford.
   claim if succeeds and not @is_over { @roster.seats.any(seat => seat.stage() is :waiting) }
   claim if succeeds
       and result.publish is some(page)
       and page.is_final
-      and page.rows.is_empty()
+      and (page.rows.is_empty() or is_thin(page, @usual_count))
       and not (old @is_over or event is :stop or @now >= @request.time_limit) {
     result.cancel.is_empty() and @roster.is_exhausted()
+  }
+
+  // Nor does a thin page go out early.
+  claim if succeeds
+      and old @version == 0
+      and result.publish is some(page)
+      and is_thin(page, @usual_count) {
+    page.is_final or @now >= @request.deadline - @settings.timer_margin
+  }
+
+  // A search gives one lesson, as it ends, unless it's stopped before its deadline.
+  claim if succeeds {
+    (result.lesson is not none)
+      == (@is_over and not old @is_over and (event is not :stop or @now >= @request.deadline))
   }
 
   // **Incomplete.** Only a final page can be unmarked, so no later question can make that untrue.
@@ -588,6 +610,10 @@ fn Search.is_done(self) -> Bool {
 // Returns the page to publish now, if there is one.
 fn Search.next_page(edit self, is_ending: Bool, wants_refresh: Bool) -> Page? {
   claim if result is some(page) and page.rows.is_empty() { @contributors.is_empty() }
+  claim if result is some(page) {
+    page.rows.size >= min(@request.page_size, @catalog.quotes.size)
+  }
+
   claim if not wants_refresh {
     @board.order.filter(id => (old @board.order).has(id)) == old @board.order
   }

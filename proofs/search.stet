@@ -10,7 +10,9 @@ import /trips { Leg, one_spelling }
 
 // The claims tie each of the search's own accounts to the transcript.
 pub type Watched { search: Search, transcript: ProofOnly<Transcript> }
-  claim @search.request == @transcript.request
+  claim @search.request == @transcript.request and @search.usual_count == @transcript.usual_count
+  claim @search.is_over == @transcript.has_ended()
+  claim @search.is_over or @transcript.canceled.is_empty()
   claim @search.asked_since_offers == @transcript.asked_since_offers
   claim @search.is_over or @search.now < @search.request.time_limit
   claim roster_agrees(@search.roster, @transcript)
@@ -18,10 +20,16 @@ pub type Watched { search: Search, transcript: ProofOnly<Transcript> }
   claim catalog_agrees(@search.catalog, @transcript)
 
 pub fn Watched.start(planner: Planner, request: Request) -> Watched {
-  claim result.transcript == Transcript { suppliers: planner.suppliers(), request }
+  spec blank = Transcript {
+    suppliers: planner.suppliers(),
+    request,
+    usual_count: planner.usual_count(request),
+  }
+
+  claim result.transcript == blank
 
   search = planner.start(request)
-  Watched { search, transcript: proof_only(Transcript { suppliers: planner.suppliers(), request }) }
+  Watched { search, transcript: proof_only(blank) }
 }
 
 // No search calls this. Its claims are the rules, and it only exists to have them proved.
@@ -48,6 +56,13 @@ pub fn Watched.report(edit self, elapsed: Duration, event: Event) -> Step fails 
     has_no_repeats(page)
       and @transcript.has_lowest_prices(page)
       and @transcript.hides_no_bargain(page)
+  }
+
+  claim if succeeds
+      and result.publish is some(page)
+      and page.is_final
+      and not ((old @transcript).has_ended() or @transcript.is_cut_short(elapsed, event)) {
+    @transcript.may_end_with(page)
   }
 
   step = @search.report(elapsed, event)
