@@ -67,13 +67,20 @@ fn SupplierRecord.add_timing(edit self, timing: Timing) {
   if timing.is_answer {
     if @failures.size < outage_after { @timings.extend(@failures) }
     @failures.clear()
-    @timings = latest(@timings + [timing])
+    push_timing(edit @timings, timing)
   } else {
-    @failures = latest(@failures + [timing])
+    push_timing(edit @failures, timing)
   }
 }
 
-fn latest(timings: [Timing]) -> List<Timing> { timings.last_items(timing_memory) }
+fn push_timing(edit timings: List<Timing>, timing: Timing) {
+  timings.push(timing)
+  if timings.size > timing_memory { timings.remove_range(0, timings.size - timing_memory) }
+}
+
+fn SupplierRecord.latest_timings(self) -> List<Timing> {
+  @timings.last_items(timing_memory - @failures.size) + @failures
+}
 
 // `heard_in` is the number of the route's latest search that had a result from the supplier.
 // `offers` is none until it has answered there.
@@ -177,7 +184,7 @@ pub fn History.candidates(self, route: Route) -> List<Candidate> {
     forecast = Forecast {
       supplier: overall.supplier,
       share,
-      timings: latest(overall.timings + overall.failures),
+      timings: overall.latest_timings(),
       usual_offers: result.offers.map(offers => offers.most()),
       is_stale,
     }
