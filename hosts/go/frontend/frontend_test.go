@@ -180,6 +180,22 @@ func TestASearchEndsWhenTheTravelerLeaves(t *testing.T) {
 	})
 }
 
+func TestAThinPageIsFilledByOtherSuppliers(t *testing.T) {
+	synctest.Test(t, func(t *testing.T) {
+		fakes := map[string]fake{
+			"cheap": replies(100*ms, offer(1, 101), offer(2, 102), offer(3, 103)),
+			"dear":  replies(100*ms, offer(1, 201), offer(2, 202), offer(3, 203)),
+		}
+		f := newFrontend(t, fakes)
+		for range 50 {
+			must(run(t.Context(), f, nil))
+		}
+
+		fakes["cheap"] = replies(100*ms, offer(1, 101))
+		must(run(t.Context(), f, nil))[0].expect(t, 200*ms, []int{1, 2, 3})
+	})
+}
+
 func TestTravelersWhoLeaveStillTeachThePlanner(t *testing.T) {
 	synctest.Test(t, func(t *testing.T) {
 		f := newFrontend(t, map[string]fake{
