@@ -1,5 +1,8 @@
 # Notes
 
+## Open questions about the spec
+- **What if a search is thin on a route that always has few flights?** Such a route must cost no more than before, and a thin search must ask more. They clash when the supplier that has most of those few flights fails or is too slow for the first page, or when most questions fail. Then the search asks more. Otherwise it costs the same.
+
 ## Rules that must always hold
 1. I get my first page by the deadline, however slow the suppliers are.
 2. A page that's missing an answer says so.
@@ -17,7 +20,7 @@
 - An answer is missing if its supplier was asked and is still thinking, failed or was canceled. A supplier that was never asked only counts if the page is empty.
 - Every published row keeps its order, since a report that it was seen can still be on its way. Reports decide how high up a new row may go.
 - Itineraries are identical if they have the same carriers, numbers, places and departure times, in the same order. The frontend has to name a codeshare by its operating carrier, and run one search for each cabin.
-- Everything that Unicode counts as white space is ignored around a code, in legs and in a request's origin and destination. A code with nothing else in it is refused, as is one with only zero-width characters.
+- Everything that Unicode counts as white space is ignored around a code, in legs and in a request's origin and destination. A code with nothing else in it is refused, as is one with only zero-width spaces or joiners.
 - The lower price wins. The frontend gives all of a search's prices in one currency.
 - A planner serves searches with similar time limits, since silence at a short limit counts as a failure for all of them. Use a planner for each kind of search.
 - A budget of one question never goes to a probe, so a planner whose searches all have that budget stays with the first supplier that answers reliably.
