@@ -1,7 +1,8 @@
 # Notes
 
 ## Open questions about the spec
-- **What if a search is thin on a route that always has few flights?** Such a route must cost no more than before, and a thin search must ask more. They clash when the supplier that has most of those few flights fails or is too slow for the first page, or when most questions fail. Then the search asks more. Otherwise it costs the same.
+- **Should a reopened search still probe?** It "goes on as any search does today", so it asks a probe that only the reserve can pay for, and hears out a supplier that it knows little about. But it teaches nothing, so that fee and that wait only help the traveler if the answer is good.
+- **Should a search whose whole budget is in reserve give a lesson?** It ends at once, and by today's rules its lesson says that it found nothing. Five of those in a row make the route's usual count 0.
 
 ## Rules that must always hold
 1. I get my first page by the deadline, however slow the suppliers are.
@@ -10,26 +11,35 @@
 4. Rows that I've seen keep their order until I refresh.
 5. I never see the same itinerary twice on a page, whatever white space is around its codes.
 6. Each row shows the lowest price that any supplier has offered for it.
-7. Unless I leave or time runs out, my search doesn't end with fewer than half of the route's usual count while it can still pay to ask someone.
+7. Unless I leave or time runs out, my search doesn't end with fewer than half of the route's usual count while it can still pay to ask someone. The reserve only counts once I've asked for more.
+8. Nothing in the reserve is spent until I ask for more, and however often I ask, the search stays within its budget.
+9. Asking for more never moves, drops or repeats a row that I have.
+10. If a final page says that it has no more, everything that was found is on it, and asking again would bring nothing new.
 
 ## Other rules
 - A route's usual count is the most distinct itineraries that any of its last five learned searches found, or this search's page size if that's less. A search is thin while it has found fewer than half of that. A route with nothing learned has no thin searches.
 - A thin search asks more, in waves, when its open questions aren't likely to be enough, going by how their suppliers have answered and how many offers they've lately had on the route. If those questions are only too slow for the first page, it asks more only if some supplier is likely to fill that page in time.
 - A thin search only ends by a stop, by the time limit, or when no question is open and the budget can't pay for another. Its first page waits until it's no longer thin, it ends, or the deadline requires the page. Being thin doesn't mark a page as incomplete.
-- A budget has both a number of questions and a total of fees.
+- A thin search asks more even on a route that always has few flights.
+- A more counts as a view of the latest page's last row, and sets the search's length to that page's rows plus the page size. The length starts as the page size, and says how many of the cheapest itineraries to show. A more is never refused, and publishes a page at once, whatever the update gap. Before the first page it's only a tick, and doesn't count as a more in any rule here.
+- After a more, a search is short while it has found fewer itineraries than its length. It asks and ends as a thin one does, and goes on as usual once it's no longer short.
+- A more that leaves a search short restarts its time limit, even if that has just passed and no report has ended the search yet. It also reopens a search that's over, if the budget can pay for someone who hasn't been asked. Its pages are then not final until it ends again.
+- A stop is for good, even if the search is already over. A later more shows what's known, and asks nobody.
+- A page has more exactly when an itinerary that has been found isn't on it, or there has been no stop and what's left of the whole budget, reserve included, can pay for a supplier that hasn't been asked. That's as of when it's published, and a change in it alone brings no update.
+- A budget has both a number of questions and a total of fees. So has its reserve, which is refused if either is negative or above the budget's. Until the first more, a search acts as if its budget were smaller by the reserve, even if it's thin or empty.
 - An answer is missing if its supplier was asked and is still thinking, failed or was canceled. A supplier that was never asked only counts if the page is empty.
 - Every published row keeps its order, since a report that it was seen can still be on its way. Reports decide how high up a new row may go.
 - Itineraries are identical if they have the same carriers, numbers, places and departure times, in the same order. The frontend has to name a codeshare by its operating carrier, and run one search for each cabin.
 - Everything that Unicode counts as white space is ignored around a code, in legs and in a request's origin and destination. A code with nothing else in it is refused, as is one with only zero-width spaces or joiners.
 - The lower price wins. The frontend gives all of a search's prices in one currency.
 - A planner serves searches with similar time limits, since silence at a short limit counts as a failure for all of them. Use a planner for each kind of search.
-- A budget of one question never goes to a probe, so a planner whose searches all have that budget stays with the first supplier that answers reliably.
+- A budget of one question, not counting the reserve, never goes to a probe, so a planner whose searches all have that budget, and get no more, stays with the first supplier that answers reliably.
 - A supplier is asked at most once in a search, and its fee isn't refunded if it fails or is canceled.
 - Any reply to a canceled question is ignored. A reply from a supplier that wasn't asked, or has already answered or failed, is refused.
 - One malformed offer gets its whole answer refused, and the frontend should then report a failure.
 - Of equal prices for an itinerary, the first to arrive keeps the row and the credit for it.
 - The final page is always published, even if no row has changed, and even after a stop.
-- A refresh sorts the offers that are known and cuts the page back to its size. It asks nobody, still works after the search is over, and does nothing before the first page.
+- A refresh sorts the offers that are known and cuts the page back to the search's length. It asks nobody, still works after the search is over, and does nothing before the first page.
 - Every report, even a refresh, also does what a tick would have done at that time, such as sending a wave that's due.
 - A view of a page from before the latest refresh is ignored.
 - The best supplier that's likely to make the deadline is asked first, even if slower ones win more.
@@ -37,4 +47,5 @@
 - When a supplier answers after ten or more failures in a row, on any routes, that run is forgotten, and it's judged on its record from before. Timeouts count as failures, and shorter runs count against it.
 - A search probes at most one supplier that's new to the route or long unheard from, and only if its budget reaches past that first supplier and the best one that it can still pay for. Searches that run at the same time may probe the same one.
 - A question that no longer matters is canceled, unless it's a probe, no offers have come in since it was asked, or the route's last three searches had no result from its supplier. So a marginal question may be canceled when better offers arrive. A step that asks never cancels or ends the search.
+- A search gives one lesson at most, the first time that it ends, so a reopened one teaches nothing further. Its shares go by the page size, and not by the length.
 - A search that's stopped at or after its deadline gives its lesson, once, in the stop's step. It's the lesson that the time limit would have given then, without any silent supplier whose question had been open for less than the deadline's length. That also goes for a stop that's reported after the time limit. A stop before the deadline teaches nothing.
