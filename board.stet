@@ -4,7 +4,7 @@
 // reported seeing it, because that report may still be on its way. Reports only decide how high up
 // a new row may go.
 
-import ./catalog { Catalog, RowId }
+import ./catalog { Catalog, Length, RowId }
 
 // The traveler has scrolled through the first `seen` rows.
 pub type Board { pub readonly order: List<RowId> = [], pub readonly seen: Size = 0 }
@@ -23,9 +23,12 @@ pub fn Board.mark_seen(edit self, id: RowId) -> Bool {
   true
 }
 
+// Records that the traveler has got as far as the last row.
+pub fn Board.mark_all_seen(edit self) { @seen = @order.size }
+
 // Adds those of the `count` cheapest itineraries that aren't here yet. Each goes above the first
 // dearer row that hasn't been seen.
-pub fn Board.admit(edit self, catalog: Catalog, count: Size) {
+pub fn Board.admit(edit self, catalog: Catalog, count: Length) {
   claim @seen == old @seen and @order[..@seen] == (old @order)[..@seen]
   claim @order.filter(id => (old @order).has(id)) == old @order
   claim every id in @order { (old @order).has(id) or id < catalog.quotes.size }

@@ -76,8 +76,11 @@ pub fn Catalog.row(self, id: RowId) -> Row {
   Row { id, legs: @quotes.key_at(id), price, supplier, reference }
 }
 
+// A number of rows to show. One that's worked out from a page size may be too large for a Size.
+pub type Length = Int where it >= 0
+
 // Returns up to `count` itineraries, cheapest first. Equal prices are in the order they were found.
-pub fn Catalog.cheapest(self, count: Size) -> List<RowId> {
+pub fn Catalog.cheapest(self, count: Length) -> List<RowId> {
   claim result.all_distinct(id => id)
   claim every id in result { id < @quotes.size }
   claim result.size == min(count, @quotes.size)

@@ -4,21 +4,21 @@ import ./fanout { Planner }
 import ./lesson { Lesson }
 import ./roster { Budget, Supplier }
 import ./samples { answer, names_of, request }
-import ./search { Event, Page, Request }
+import ./search { Event, Page, Request, Step }
 import ./settings { Settings }
 import ./trips { Money }
 
 // What a supplier does when it's asked. It fails if it has no list of flights and prices.
-type Script { flights: List<(Int, Int)>?, takes: Duration = 100ms, fee: Money = 1 }
+pub data Script { flights: List<(Int, Int)>?, takes: Duration = 100ms, fee: Money = 1 }
 
-const hangs = Script { flights: none, takes: 1h }
+pub const hangs = Script { flights: none, takes: 1h }
 
 // Offers flights 0 to `count - 1`, each at `price` plus its number.
-fn offers(count: Size, price: Int, takes: Duration = 100ms) -> Script {
+pub fn offers(count: Size, price: Int, takes: Duration = 100ms) -> Script {
   Script { flights: List.filled_by(count, number => (number, price + number)), takes }
 }
 
-type Market {
+pub data Market {
   planner: Planner,
   scripts: Map<Text, Script>,
   wanted: Request = Request { ..request(), page_size: 10 },
@@ -26,30 +26,39 @@ type Market {
   // When each traveler leaves, if the search isn't over by then.
   leaves_at: Duration? = none,
 
+  // What each traveler reports, and when. The search may be over by then.
+  actions: List<(Duration, Event)> = [],
+
   // Whether to leave the count of itineraries out of each lesson, so that no search is ever thin.
   hides_counts: Bool = false,
 }
 
-fn Market.new(scripts: [(Text, Script)], settings: Settings = Settings {}) -> Market {
+pub fn Market.new(scripts: [(Text, Script)], settings: Settings = Settings {}) -> Market {
   suppliers = scripts.map(((name, script)) => Supplier { name, fee: script.fee })
   Market { planner: Planner.new(suppliers, settings), scripts: Map.of_pairs(scripts) }
 }
 
 // How a search went.
-type Trial { asked: List<Text> = [], pages: List<Page> = [], published_at: List<Duration> = [] }
+pub data Trial {
+  asked: List<Text> = [],
+  pages: List<Page> = [],
+  published_at: List<Duration> = [],
+  steps: List<(Duration, Step)> = [],
+}
 
-fn Trial.last_page(self) -> Page { @pages.last() else panic("nothing was published") }
-fn prices(page: Page) -> List<Int> { page.rows.map(row => Int(row.price)) }
+pub fn Trial.last_page(self) -> Page { @pages.last() else panic("nothing was published") }
+pub fn prices(page: Page) -> List<Int> { page.rows.map(row => Int(row.price)) }
 
 // Runs a search, and learns its lesson.
-fn Market.search(edit self) -> Trial {
+pub fn Market.search(edit self) -> Trial {
   var search = @planner.start(@wanted), trial = Trial {}
-  var replies = List<(Duration, Event)>(), now = 0s, event = Event.tick
+  var coming = copy @actions, now = 0s, event = Event.tick
   loop {
     step = search.report(now, event)
+    trial.steps.push((now, step))
     for name in names_of(step.ask) {
       Script { flights, takes, fee: _ } = @scripts[name]
-      replies.push(
+      coming.push(
         (now + takes, if flights is some(all) { answer(name, all) } else { :failed(name) })
       )
       trial.asked.push(name)
@@ -64,10 +73,11 @@ fn Market.search(edit self) -> Trial {
       @planner.learn(if @hides_counts { Lesson { ..lesson, found: 0 } } else { lesson })
     }
 
-    wake_at = step.wake_at else return trial
-    (now, event) = if replies.find_min_by(reply => reply.0) is some(at)
-        and replies[at].0 <= wake_at {
-      replies.remove(at)
+    wake_at = (step.wake_at else @actions.map(action => action.0).max()) else return trial
+    (now, event) = if coming.find_min_by(each => each.0) is some(at) and coming[at].0 <= wake_at {
+      coming.remove(at)
+    } else if step.wake_at is none {
+      return trial
     } else {
       (wake_at, Event.tick)
     }
@@ -79,7 +89,7 @@ fn Market.search(edit self) -> Trial {
 fn Market.searches(edit self, count: Size) -> List<Trial> { List.filled_by(count, _ => @search()) }
 
 // Returns a market that has had 50 searches, in which everyone had ten flights and A won them all.
-fn usual_market() -> Market {
+pub fn usual_market() -> Market {
   var market = Market.new([("A", offers(10, 100)), ("B", offers(10, 200)), ("C", offers(10, 200))])
   _ = market.searches(50)
   market

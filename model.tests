@@ -15,7 +15,14 @@ type Fare { flight: Few, price: Few, is_sloppy: Bool }
 type Pause = Int where 0 <= it <= 400
 
 // The first number of a reply picks one of the suppliers that have been asked.
-type Action = sleep | answer(Few, List<Fare>) | break_down(Few) | view(Few, Few) | refresh | stop
+type Action =
+  | sleep
+  | answer(Few, List<Fare>)
+  | break_down(Few)
+  | view(Few, Few)
+  | refresh
+  | stop
+  | more
 
 type Bid { price: Int, supplier: Text, reference: Text }
 
@@ -39,6 +46,9 @@ type Frontend {
   seen: Int = 0,
   published_at: Duration = 0s,
   wake_at: Duration? = 0s,
+
+  // The length that the latest more set.
+  length: Int? = none,
 }
 
 fn flights(page: Page) -> List<Int> { page.rows.map(row => Int(row.legs[0].number)) }
@@ -85,8 +95,16 @@ fn Frontend.act(edit self, action: Action) -> Event {
     }
     :refresh => :refresh
     :stop => :stop
+    :more => {
+      latest = @pages.last() else return :more
+      @seen = latest.rows.size
+      @length = latest.rows.size + @wanted.page_size
+      :more
+    }
   }
 }
+
+fn Frontend.rows_wanted(self) -> Int { @length else @wanted.page_size }
 
 fn Frontend.take_reply(edit self, pick: Int) -> Text? {
   open = @asked.filter(each => not @replied.has(each.name))
@@ -116,8 +134,10 @@ fn Frontend.check_step(edit self, now: Duration, event: Event, step: Step) {
 
   if @is_thin() and step.publish is some(page) { @check_thin_page(now, event, page) }
   if event is :refresh and not @pages.is_empty() { (@pages, @seen) = ([], 0) }
+  is_more = event is :more and not @pages.is_empty()
+  if is_more { expect step.publish is not none }
   if step.publish is some(page) {
-    if not page.is_final and @update_due() is some(due) { expect now >= due }
+    if not page.is_final and not is_more and @update_due() is some(due) { expect now >= due }
     @check_page(page)
     @published_at = now
   }
@@ -195,7 +215,7 @@ fn Frontend.is_up_to_date(self, page: Page) -> Bool {
   prices = bids.map(bid => bid.price).sorted()
   cheapest = @best_offers.values().map(bid => bid.price).sorted()
   bids == flights(page).map(flight => @best_offers[flight])
-    and prices.first_items(@wanted.page_size) == cheapest.first_items(@wanted.page_size)
+    and prices.first_items(@rows_wanted()) == cheapest.first_items(@rows_wanted())
 }
 
 fn Frontend.check_page(edit self, page: Page) {
@@ -218,8 +238,13 @@ fn Frontend.check_page(edit self, page: Page) {
     expect shown.filter(flight => before.has(flight)) == before
     expect shown[..@seen] == before[..@seen]
     expect page.version == previous.version + 1
+
+    // Only the cheapest come in.
+    for row in page.rows.filter(row => not before.has(row.legs[0].number)) {
+      expect @best_offers.values().count(bid => bid.price < row.price) < @rows_wanted()
+    }
   } else {
-    expect prices.is_sorted() and prices.size <= @wanted.page_size
+    expect prices.is_sorted() and prices.size <= @rows_wanted()
   }
 
   @pages.push(page)
@@ -247,6 +272,11 @@ fn run_search(edit planner: Planner, take frontend: Frontend, actions: [(Pause, 
     if event is :refresh {
       var ticked = copy search, refreshed = copy search
       expect refreshed.report(now, :refresh).ask == ticked.report(now, :tick).ask
+    }
+
+    if event is :more and frontend.pages.is_empty() {
+      var ticked = copy search, hurried = copy search
+      expect hurried.report(now, :more) == ticked.report(now, :tick)
     }
 
     step = search.report(now, event)
@@ -278,7 +308,7 @@ test "every search keeps the rules" (setup: Setup, searches: List<List<(Pause, A
 }
 
 fn busy_action(edit rng: random.Rng) -> Action {
-  match rng.below(16) {
+  match rng.below(18) {
     0..=6 => :answer(
       rng.below(6),
       List.filled_by(rng.below(4), _ => {
@@ -288,6 +318,7 @@ fn busy_action(edit rng: random.Rng) -> Action {
     7..=12 => :view(rng.below(6), rng.below(3))
     13 => :break_down(rng.below(6))
     14 => :refresh
+    15..=16 => :more
     else => if rng.chance(0.25) { :stop } else { :sleep }
   }
 }

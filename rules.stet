@@ -99,7 +99,7 @@ pub spec fn Transcript.allows(self, event: Event) -> Bool {
     :failed(name) => @owes_reply(name)
     :viewed(view) =>
       @has_shown(view) or (@pages.first() is some(page) and view.version < page.version)
-    :tick | :refresh | :stop => true
+    :tick | :refresh | :stop | :more => true
   }
 }
 

@@ -4,7 +4,7 @@
 part proofs/search
 
 import ./board { Board }
-import ./catalog { Catalog, Quote, Row, RowId }
+import ./catalog { Catalog, Length, Quote, Row, RowId }
 import ./forecast { Forecast, Gains, gains, has_backup, is_enough_coming }
 import ./lesson { Lesson, showing, showings }
 import ./roster { Budget, Outcome, Roster, Stage, Supplier }
@@ -17,7 +17,8 @@ pub data Request {
   destination: Code,
   budget: Budget,
 
-  // How many of the cheapest itineraries to show. Updates never drop a row, so they can be longer.
+  // How many of the cheapest itineraries to show at first, and how many each more adds. Updates
+  // never drop a row, so they can be longer.
   page_size: Count,
 
   // When the first page has to be out.
@@ -48,6 +49,9 @@ pub type Event =
   | refresh
   // End the search now, as when the traveler has left.
   | stop
+  // The traveler is at the bottom of the latest page, and wants more rows. Before the first page,
+  // it's only a tick.
+  | more
 
 // The whole page, which replaces any with a lower version.
 pub data Page {
@@ -63,7 +67,7 @@ pub data Page {
   // Whether a cheaper row is below a dearer one, which a refresh would put right.
   is_out_of_order: Bool,
 
-  // Whether the search is over, so that only a refresh can bring another page.
+  // Whether the search is over, so that only a refresh or a more can bring another page.
   is_final: Bool,
 }
 
@@ -102,6 +106,9 @@ pub type Search {
 
   // How many rows the route usually fills, or 0 if nothing is known of it.
   usual_count: Size,
+
+  // How many of the cheapest itineraries to show. It's the page size until a more.
+  length: Length,
 
   // These are in the order to ask them, as are the roster's seats.
   forecasts: List<Forecast>,
@@ -183,6 +190,7 @@ pub fn Search.new(
     request,
     settings,
     usual_count,
+    length: request.page_size,
     forecasts,
     roster,
     catalog: Catalog.new(),
@@ -436,7 +444,7 @@ export fn Search.report(edit self, elapsed: Duration, event: Event) -> Step fail
 
   is_ending = not @is_over and (must_end or @is_done())
   cancel = if is_ending { @roster.cancel_all(now) } else { [] }
-  publish = @next_page(is_ending, event is :refresh)
+  publish = @next_page(is_ending, event)
 
   lesson = if is_ending { @lesson(event is :stop) } else { none }
   Step { ask, cancel, publish, wake_at: @wake_at(), lesson }
@@ -482,8 +490,15 @@ fn Search.record(edit self, event: Event, now: Duration) fails BadReport {
       if view.version < @refreshed_version { return }
       if view.version > @version or not @board.mark_seen(view.row) { fail :not_published(view) }
     }
+    :more => if @version > 0 { @extend() }
     :tick | :refresh | :stop => {}
   }
+}
+
+// Takes in a more that follows a page.
+fn Search.extend(edit self) {
+  @board.mark_all_seen()
+  @length = @rows.size + @request.page_size
 }
 
 // Returns false if the question was canceled. A reply can cross with that, so it's no mistake.
@@ -608,17 +623,17 @@ fn Search.is_done(self) -> Bool {
 }
 
 // Returns the page to publish now, if there is one.
-fn Search.next_page(edit self, is_ending: Bool, wants_refresh: Bool) -> Page? {
+fn Search.next_page(edit self, is_ending: Bool, event: Event) -> Page? {
   claim if result is some(page) and page.rows.is_empty() { @contributors.is_empty() }
   claim if result is some(page) {
     page.rows.size >= min(@request.page_size, @catalog.quotes.size)
   }
 
-  claim if not wants_refresh {
+  claim if event is not :refresh {
     @board.order.filter(id => (old @board.order).has(id)) == old @board.order
   }
 
-  claim if not wants_refresh {
+  claim if event is not :refresh {
     @board.seen == old @board.seen
       and @board.order[..@board.seen] == (old @board.order)[..@board.seen]
   }
@@ -630,9 +645,9 @@ fn Search.next_page(edit self, is_ending: Bool, wants_refresh: Bool) -> Page? {
     return @publish(is_ending)
   }
 
-  must_publish = is_ending or wants_refresh
+  must_publish = is_ending or event is :refresh | :more
   if not must_publish and (not @has_news or @now < @next_update_at) { return none }
-  has_changed = @update_rows(wants_refresh)
+  has_changed = @update_rows(event is :refresh)
   if must_publish or has_changed { @publish(is_ending) } else { none }
 }
 
@@ -644,7 +659,7 @@ fn Search.update_rows(edit self, is_refresh: Bool) -> Bool {
   }
 
   @has_news = false
-  @board.admit(@catalog, @request.page_size)
+  @board.admit(@catalog, @length)
   before = replace(edit @rows, @board.order.map(id => @catalog.row(id)))
   @rows != before
 }
