@@ -106,6 +106,18 @@ fn Frontend.act(edit self, action: Action) -> Event {
 
 fn Frontend.rows_wanted(self) -> Int { @length else @wanted.page_size }
 
+fn Frontend.open_budget(self) -> Budget {
+  Request { budget, reserve, .. } = @wanted
+  if @length is not none { return budget }
+  Budget { queries: budget.queries - reserve.queries, fees: budget.fees - reserve.fees }
+}
+
+fn Frontend.can_pay_for_another(self, budget: Budget) -> Bool {
+  fees_left = budget.fees - @asked.sum(each => each.fee)
+  @asked.size < budget.queries
+    and @suppliers.any(each => not @asked.has(each) and each.fee <= fees_left)
+}
+
 fn Frontend.take_reply(edit self, pick: Int) -> Text? {
   open = @asked.filter(each => not @replied.has(each.name))
   if open.is_empty() { return none }
@@ -122,8 +134,8 @@ fn Frontend.check_step(edit self, now: Duration, event: Event, step: Step) {
   }
 
   expect step.ask.size <= @settings.wave_size
-  expect @asked.size <= @wanted.budget.queries
-  expect @asked.sum(each => each.fee) <= @wanted.budget.fees
+  expect @asked.size <= @open_budget().queries
+  expect @asked.sum(each => each.fee) <= @open_budget().fees
 
   for supplier in step.cancel {
     expect not step.ask.has(supplier)
@@ -170,10 +182,8 @@ fn Frontend.check_thin_page(self, now: Duration, event: Event, page: Page) {
   if not page.is_final {
     expect now >= @wanted.deadline - @settings.timer_margin
   } else if @wake_at is not none and event is not :stop and now < @wanted.time_limit {
-    fees_left = @wanted.budget.fees - @asked.sum(each => each.fee)
     expect @canceled.is_empty()
-    expect @asked.size == @wanted.budget.queries
-      or @suppliers.all(each => @asked.has(each) or each.fee > fees_left)
+    expect not @can_pay_for_another(@open_budget())
   }
 }
 
@@ -250,11 +260,28 @@ fn Frontend.check_page(edit self, page: Page) {
   @pages.push(page)
 }
 
-type Setup { fees: [Few; 6], queries: Few, max_fees: Few, page_size: Few, wave_size: Few }
+type Setup {
+  fees: [Few; 6],
+  queries: Few,
+  max_fees: Few,
+  page_size: Few,
+  wave_size: Few,
+  spare_queries: Few,
+  spare_fees: Few,
+}
 
 // Returns how many flights it found, if it was learned.
 fn run_search(edit planner: Planner, take frontend: Frontend, actions: [(Pause, Action)]) -> Int? {
   var search = planner.start(frontend.wanted), now = 0s, done = 0, found: Int? = none
+
+  // Until a more, it has to act as this one does, whose budget is smaller by the reserve.
+  no_reserve = Budget { queries: 0, fees: 0 }
+  var smaller = planner.start(Request {
+    ..frontend.wanted,
+    budget: frontend.open_budget(),
+    reserve: no_reserve,
+  })
+
   while done < actions.size or frontend.wake_at is not none {
     (pause, action) = actions.get(done) else (400, Action.sleep)
 
@@ -280,6 +307,7 @@ fn run_search(edit planner: Planner, take frontend: Frontend, actions: [(Pause, 
     }
 
     step = search.report(now, event)
+    if frontend.length is none { expect smaller.report(now, event) == step }
     frontend.check_step(now, event, step)
     if step.lesson is some(lesson) {
       planner.learn(lesson)
@@ -294,8 +322,13 @@ fn run_searches(setup: Setup, searches: [List<(Pause, Action)>]) {
   suppliers = List.filled_by(6, at => Supplier { name: "s{at}", fee: setup.fees[at] })
   settings = Settings { wave_size: setup.wave_size + 1, update_gap: 100ms, probe_after: 2 }
   var planner = Planner.new(suppliers, settings)
-  budget = Budget { queries: setup.queries + 1, fees: setup.max_fees * 5 }
-  wanted = Request { ..request(), budget, page_size: setup.page_size + 1, deadline: 300ms }
+  reserve = Budget { queries: setup.spare_queries, fees: setup.spare_fees * 2 }
+  budget = Budget {
+    queries: setup.queries + 1 + reserve.queries,
+    fees: setup.max_fees * 5 + reserve.fees,
+  }
+
+  wanted = Request { ..request(), budget, reserve, page_size: setup.page_size + 1, deadline: 300ms }
   var found_before = List<Int>()
   for actions in searches {
     frontend = Frontend { suppliers, settings, wanted, found_before }
@@ -324,12 +357,20 @@ fn busy_action(edit rng: random.Rng) -> Action {
 }
 
 // Generated searches seldom get as far as a view and then a cheaper answer, and these often do.
-test "so does every busy search" (seed: u32, page_size: Few, wave_size: Few) {
+test "so does every busy search" (seed: u32, page_size: Few, wave_size: Few, reserved: Few) {
   var rng = random.new(seed)
   searches =
     List.filled_by(8, _ => List.filled_by(20, _ => (Pause(rng.below(400)), busy_action(edit rng))))
   run_searches(
-    Setup { fees: [0, 1, 2, 3, 4, 5], queries: 5, max_fees: 3, page_size, wave_size },
+    Setup {
+      fees: [0, 1, 2, 3, 4, 5],
+      queries: 5 - reserved,
+      max_fees: 3,
+      page_size,
+      wave_size,
+      spare_queries: reserved,
+      spare_fees: 0,
+    },
     searches,
   )
 }

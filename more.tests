@@ -1,6 +1,7 @@
 // What happens when the traveler asks for more.
 
-import ./market { Market, Script, Trial, offers }
+import ./market { Market, Script, Trial, hangs, offers }
+import ./roster { Budget }
 import ./search { Event, Page, Step }
 
 // Offers flights `first` to `last`, each at `price` plus its number.
@@ -10,6 +11,11 @@ fn offers_from(first: Size, last: Size, price: Int, takes: Duration = 100ms) -> 
 
 fn span(first: Size, last: Size) -> List<Int> { List.filled_by(last + 1 - first, at => first + at) }
 fn flights(page: Page) -> List<Int> { page.rows.map(row => Int(row.legs[0].number)) }
+
+// Returns who was asked, and when.
+fn questions(trial: Trial) -> List<(Duration, Text)> {
+  trial.steps.flat_map(((at, step)) => step.ask.map(supplier => (at, supplier.name)))
+}
 
 fn steps_from(trial: Trial, start: Duration) -> List<Step> {
   trial.steps.filter(((at, _)) => at >= start).map(((_, step)) => step)
@@ -51,4 +57,14 @@ test "a more counts from the rows that the page has, which updates may have adde
   pages = market.search().pages
   expect pages.map(flights) == [[0, 1], [20, 21, 0, 1], [20, 21, 0, 1, 2, 3]]
   expect pages[1].is_final
+}
+
+test "a more opens the reserve to a search that's still going, but not before its first page" {
+  var market = Market.new([("A", offers(30, 200)), ("H", hangs), ("B", offers(30, 100))])
+  market.wanted.budget = Budget { queries: 3, fees: 3 }
+  market.wanted.reserve = each(Budget { queries: 1, fees: 0 }, Budget { queries: 0, fees: 1 })
+  market.actions = [(500ms, :more), (2s, :more)]
+
+  // A question is open, so the new one goes with the next wave.
+  expect questions(market.search()) == [(0s, "A"), (0s, "H"), (2.1s, "B")]
 }

@@ -19,7 +19,7 @@ pub fn plan(candidates: [Candidate], request: Request, settings: Settings) -> Li
   })
 
   due = first_page_due(request, settings)
-  fees = request.budget.fees
+  fees = request.opening_budget().fees
   opener = queue.find_where(each => {
     each.forecast.supplier.fee <= fees and each.forecast.answer_chance(0s, due) >= 0.5
   })

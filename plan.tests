@@ -75,6 +75,18 @@ test "a supplier that can't be paid for doesn't count as the favorite" {
   ]) == "quick slow forgotten? dear"
 }
 
+test "a plan doesn't count on the reserve" {
+  candidates = [
+    candidate("best", 0.7, fee: 60),
+    candidate("good", 0.2),
+    candidate("forgotten", 0.1, fee: 40, unheard_for: 100),
+  ]
+
+  wanted = Request { ..request(), reserve: Budget { queries: 0, fees: 1 } }
+  expect planned(candidates) == "best forgotten? good"
+  expect plan(candidates, wanted, Settings {}) == candidates.map(each => each.forecast)
+}
+
 type Few = Int where 0 <= it <= 5
 type Rival { share: Few, fee: Few, is_slow: Bool, is_overdue: Bool }
 

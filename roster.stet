@@ -33,6 +33,7 @@ pub spec fn Seat.stage(self) -> Stage {
 pub fn Seat.is_missing(self) -> Bool { @standing is :waiting(_) | :ended(:failed | :canceled, _) }
 
 pub type Roster {
+  // What may be spent so far, which leaves out any reserve that's still held back.
   pub readonly budget: Budget,
   pub readonly spent: Budget,
   pub readonly seats: List<Seat>,
@@ -86,6 +87,12 @@ pub fn Roster.can_ask(self, at: Size) -> Bool {
   @seats[at].standing is :unasked
     and @spent.queries < @budget.queries
     and @seats[at].supplier.fee <= @budget.fees - @spent.fees
+}
+
+pub fn Roster.raise_budget(edit self, budget: Budget) {
+  proved require budget.queries >= @budget.queries and budget.fees >= @budget.fees
+
+  @budget = budget
 }
 
 // Pays for a question, and returns whom to send it to. Returns none if the supplier has been asked

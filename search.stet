@@ -26,7 +26,18 @@ pub data Request {
 
   // When to stop waiting for answers altogether.
   time_limit: Duration,
-} where 0s < deadline <= time_limit, "the deadline has to be positive and within the time limit"
+
+  // The part of the budget that's held back until the traveler asks for more.
+  reserve: Budget = Budget { queries: 0, fees: 0 },
+}
+  where 0s < deadline <= time_limit, "the deadline has to be positive and within the time limit",
+    reserve.queries <= budget.queries and reserve.fees <= budget.fees,
+    "the reserve has to be within the budget"
+
+// Returns what a search may spend until the traveler asks for more.
+pub fn Request.opening_budget(self) -> Budget {
+  Budget { queries: @budget.queries - @reserve.queries, fees: @budget.fees - @reserve.fees }
+}
 
 pub fn first_page_due(request: Request, settings: Settings) -> Duration {
   request.deadline - settings.timer_margin
@@ -110,6 +121,9 @@ pub type Search {
   // How many of the cheapest itineraries to show. It's the page size until a more.
   length: Length,
 
+  // Whether a more has followed a page.
+  is_extended: Bool = false,
+
   // These are in the order to ask them, as are the roster's seats.
   forecasts: List<Forecast>,
   roster: Roster,
@@ -141,7 +155,7 @@ pub type Search {
   claim @forecasts.map(forecast => forecast.supplier) == @roster.suppliers()
 
   // **Budget.** The roster's own claim keeps what's spent within this.
-  claim @roster.budget == @request.budget
+  claim @roster.budget == if @is_extended { @request.budget } else { @request.opening_budget() }
 
   // There's something to show exactly when a supplier has made an offer.
   claim @contributors.is_empty() == @catalog.quotes.is_empty()
@@ -185,7 +199,7 @@ pub fn Search.new(
   claim result.is_new(request, usual_count)
   claim result.suppliers() == forecasts.map(forecast => forecast.supplier)
 
-  roster = Roster.new(forecasts.map(forecast => forecast.supplier), request.budget)
+  roster = Roster.new(forecasts.map(forecast => forecast.supplier), request.opening_budget())
   Search {
     request,
     settings,
@@ -499,6 +513,8 @@ fn Search.record(edit self, event: Event, now: Duration) fails BadReport {
 fn Search.extend(edit self) {
   @board.mark_all_seen()
   @length = @rows.size + @request.page_size
+  @roster.raise_budget(@request.budget)
+  @is_extended = true
 }
 
 // Returns false if the question was canceled. A reply can cross with that, so it's no mistake.

@@ -190,6 +190,10 @@ func TestArgumentsOutOfRangeAreRefused(t *testing.T) {
 		"no gap between waves":      create(suppliers, func(s *fanout.Settings) { s.WaveGap = 0 }),
 		"a negative query budget":   start(func(r *fanout.Request) { r.Budget.Queries = -1 }),
 		"a negative fee budget":     start(func(r *fanout.Request) { r.Budget.Fees = -1 }),
+		"a negative query reserve":  start(func(r *fanout.Request) { r.Reserve.Queries = -1 }),
+		"a negative fee reserve":    start(func(r *fanout.Request) { r.Reserve.Fees = -1 }),
+		"too many queries reserved": start(func(r *fanout.Request) { r.Reserve.Queries = r.Budget.Queries + 1 }),
+		"too many fees reserved":    start(func(r *fanout.Request) { r.Reserve.Fees = r.Budget.Fees + 1 }),
 		"a page with no room":       start(func(r *fanout.Request) { r.PageSize = 0 }),
 		"a deadline past the limit": start(func(r *fanout.Request) { r.Deadline = r.TimeLimit + ms }),
 		"a blank origin":            start(func(r *fanout.Request) { r.Origin = " " }),
