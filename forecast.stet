@@ -3,6 +3,7 @@
 // A *share* is the part of a page that a supplier wins, and a *gain* is the part that's expected to
 // change. These are only guesses, so no rule in NOTES.md depends on them.
 
+import ./catalog { Length }
 import ./roster { Roster, Supplier }
 
 // How long an earlier question took to be answered, or else to fail or time out.
@@ -39,14 +40,14 @@ pub fn Forecast.answer_chance(self, waited: Duration, more: Duration) -> F64 {
 
 // Returns how many of `wanted` itineraries an answer may bring. It hopes for the best, since a
 // search that's disappointed can ask again, and a fee can't be taken back.
-fn Forecast.may_bring(self, wanted: Size) -> Size { min(@usual_offers else wanted, wanted) }
+fn Forecast.may_bring(self, wanted: Length) -> Length { min(@usual_offers else wanted, wanted) }
 
 // Whether the open questions are likely to bring `wanted` more itineraries by `until`. One that has
 // outlasted all of its supplier's timings has even odds, so it doesn't count.
 pub fn is_enough_coming(
   forecasts: [Forecast],
   roster: Roster,
-  wanted: Size,
+  wanted: Length,
   now: Duration,
   until: Duration,
 ) -> Bool {
@@ -65,7 +66,7 @@ pub fn is_enough_coming(
 pub fn has_backup(
   forecasts: [Forecast],
   roster: Roster,
-  wanted: Size,
+  wanted: Length,
   time_left: Duration,
 ) -> Bool {
   for at, forecast in forecasts {

@@ -86,7 +86,9 @@ pub fn Market.search(edit self) -> Trial {
   }
 }
 
-fn Market.searches(edit self, count: Size) -> List<Trial> { List.filled_by(count, _ => @search()) }
+pub fn Market.searches(edit self, count: Size) -> List<Trial> {
+  List.filled_by(count, _ => @search())
+}
 
 // Returns a market that has had 50 searches, in which everyone had ten flights and A won them all.
 pub fn usual_market() -> Market {

@@ -49,6 +49,9 @@ type Frontend {
 
   // The length that the latest more set.
   length: Int? = none,
+
+  // When the time limit last started.
+  restarted_at: Duration = 0s,
 }
 
 fn flights(page: Page) -> List<Int> { page.rows.map(row => Int(row.legs[0].number)) }
@@ -104,6 +107,8 @@ fn Frontend.act(edit self, action: Action) -> Event {
   }
 }
 
+fn Frontend.ends_at(self) -> Duration { @restarted_at + @wanted.time_limit }
+fn Frontend.is_short(self) -> Bool { @length is some(length) and @best_offers.size < length }
 fn Frontend.rows_wanted(self) -> Int { @length else @wanted.page_size }
 
 fn Frontend.open_budget(self) -> Budget {
@@ -127,6 +132,9 @@ fn Frontend.take_reply(edit self, pick: Int) -> Text? {
 }
 
 fn Frontend.check_step(edit self, now: Duration, event: Event, step: Step) {
+  is_more = event is :more and not @pages.is_empty()
+  if is_more and @is_short() { @restarted_at = now }
+
   for supplier in step.ask {
     expect @suppliers.has(supplier) and not @asked.has(supplier)
     @asked.push(supplier)
@@ -144,9 +152,11 @@ fn Frontend.check_step(edit self, now: Duration, event: Event, step: Step) {
     @canceled.add(supplier.name)
   }
 
-  if @is_thin() and step.publish is some(page) { @check_thin_page(now, event, page) }
+  if (@is_thin() or @is_short()) and step.publish is some(page) {
+    @check_thin_page(now, event, page)
+  }
+
   if event is :refresh and not @pages.is_empty() { (@pages, @seen) = ([], 0) }
-  is_more = event is :more and not @pages.is_empty()
   if is_more { expect step.publish is not none }
   if step.publish is some(page) {
     if not page.is_final and not is_more and @update_due() is some(due) { expect now >= due }
@@ -164,7 +174,7 @@ fn Frontend.check_step(edit self, now: Duration, event: Event, step: Step) {
   @check_lesson(now, event, step)
   @wake_at = step.wake_at
   if step.wake_at is some(at) {
-    expect now < at <= @wanted.time_limit
+    expect now < at <= @ends_at()
   } else {
     // No connection is left open, and the last page is up to date.
     expect @asked.all(each => @replied.has(each.name) or @canceled.has(each.name))
@@ -177,11 +187,12 @@ fn Frontend.is_thin(self) -> Bool {
   F64(@best_offers.size) < F64(min(most, @wanted.page_size)) / 2.0
 }
 
-// A thin page has to be forced out, by the traveler, the clock or the budget.
+// A thin page has to be forced out, by the traveler, the clock or the budget. So has the end of a
+// short search.
 fn Frontend.check_thin_page(self, now: Duration, event: Event, page: Page) {
   if not page.is_final {
-    expect now >= @wanted.deadline - @settings.timer_margin
-  } else if @wake_at is not none and event is not :stop and now < @wanted.time_limit {
+    expect now >= @wanted.deadline - @settings.timer_margin or not @is_thin()
+  } else if @wake_at is not none and event is not :stop and now < @ends_at() {
     expect @canceled.is_empty()
     expect not @can_pay_for_another(@open_budget())
   }
@@ -196,11 +207,7 @@ fn Frontend.check_lesson(self, now: Duration, event: Event, step: Step) {
 
   lesson = step.lesson else return
   timed_out = @canceled.keys().filter(name => {
-    if event is :stop {
-      now - @asked_at[name] >= @wanted.deadline
-    } else {
-      now >= @wanted.time_limit
-    }
+    if event is :stop { now - @asked_at[name] >= @wanted.deadline } else { now >= @ends_at() }
   })
 
   expect Set.of(lesson.showings.map(each => each.supplier)) == @replied.union(Set.of(timed_out))

@@ -1,5 +1,6 @@
 // What happens when the traveler asks for more.
 
+import ./forecast { Timing }
 import ./market { Market, Script, Trial, hangs, offers }
 import ./roster { Budget }
 import ./search { Event, Page, Step }
@@ -67,4 +68,36 @@ test "a more opens the reserve to a search that's still going, but not before it
 
   // A question is open, so the new one goes with the next wave.
   expect questions(market.search()) == [(0s, "A"), (0s, "H"), (2.1s, "B")]
+}
+
+test "a short search asks those that it wouldn't have, until it has enough" {
+  scripts: List<(Text, Script)> = [
+    ("A", offers(10, 100)),
+    ("slow", offers_from(10, 11, 50, takes: 3s)),
+    ("B", offers_from(20, 39, 200)),
+    ("C", offers_from(40, 59, 200)),
+  ]
+
+  var market = Market.new(scripts)
+  _ = market.searches(50)
+  expect market.search().asked.sorted() == ["A", "slow"]
+
+  market.actions = [(1s, :more)]
+  trial = market.search()
+  expect trial.asked[2..] == ["B"]
+
+  // B fills the length, and the slow supplier's bargains come on top of that.
+  expect flights(trial.last_page()) == span(0, 11) + span(20, 29)
+}
+
+test "a more only restarts the time limit if it leaves the search short" {
+  (found, ends_at) = each((19, 7s), (20, 5s))
+  var market = Market.new([("A", offers(found, 100)), ("H", hangs)])
+  market.actions = [(2s, :more)]
+  trial = market.search()
+  expect trial.published_at == [980ms, 2s, ends_at] and trial.last_page().is_final
+
+  // It's that limit which makes a silence a failure.
+  [lesson] = trial.steps.filter_map(((_, step)) => step.lesson) else panic("there's one lesson")
+  expect lesson.showings[1].timing == Timing { is_answer: false, took: ends_at }
 }

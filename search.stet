@@ -24,7 +24,8 @@ pub data Request {
   // When the first page has to be out.
   deadline: Duration,
 
-  // When to stop waiting for answers altogether.
+  // When to stop waiting for answers altogether. It starts again at a more that leaves the search
+  // short of itineraries.
   time_limit: Duration,
 
   // The part of the budget that's held back until the traveler asks for more.
@@ -138,6 +139,9 @@ pub type Search {
   board: Board,
   now: Duration = 0s,
   is_over: Bool = false,
+
+  // When the time limit is reached.
+  ends_at: Duration,
   next_wave_at: Duration = 0s,
 
   // The latest page's version, which is 0 before the first, and its rows.
@@ -209,6 +213,7 @@ pub fn Search.new(
     roster,
     catalog: Catalog.new(),
     board: Board.new(),
+    ends_at: request.time_limit,
   }
 }
 
@@ -452,7 +457,7 @@ export fn Search.report(edit self, elapsed: Duration, event: Event) -> Step fail
   @record(event, now)
   @now = now
 
-  must_end = event is :stop or now >= @request.time_limit
+  must_end = event is :stop or now >= @ends_at
   ask = if @is_over or must_end { [] } else { @ask_wave() }
   @asked_since_offers.extend(ask)
 
@@ -504,17 +509,18 @@ fn Search.record(edit self, event: Event, now: Duration) fails BadReport {
       if view.version < @refreshed_version { return }
       if view.version > @version or not @board.mark_seen(view.row) { fail :not_published(view) }
     }
-    :more => if @version > 0 { @extend() }
+    :more => if @version > 0 { @extend(now) }
     :tick | :refresh | :stop => {}
   }
 }
 
 // Takes in a more that follows a page.
-fn Search.extend(edit self) {
+fn Search.extend(edit self, now: Duration) {
   @board.mark_all_seen()
   @length = @rows.size + @request.page_size
   @roster.raise_budget(@request.budget)
   @is_extended = true
+  if @catalog.quotes.size < @length { @ends_at = now + @request.time_limit }
 }
 
 // Returns false if the question was canceled. A reply can cross with that, so it's no mistake.
@@ -577,19 +583,22 @@ fn Search.gains_by(self, until: Duration) -> Gains {
   gains(@forecasts, @roster, @contributors, @now, until)
 }
 
-// A search is *thin* while it has found fewer itineraries than this.
-fn Search.enough(self) -> Size { @usual_count.ceil_div(2) }
+// While it has found fewer itineraries than this, a search is *thin*, or after a more, *short*. Its
+// length is at least its usual count, so by then a thin search is short too.
+fn Search.enough(self) -> Length {
+  if @is_extended { @length } else { @usual_count.ceil_div(2) }
+}
 
-// Whether the page would be empty or thin, so that it's too soon to settle for it.
+// Whether the page would be empty, thin or short, so that it's too soon to settle for it.
 fn Search.has_too_little(self) -> Bool {
   @contributors.is_empty() or @catalog.quotes.size < @enough()
 }
 
-// Whether a thin search should ask more without waiting for its open questions. The gains can't
-// tell, since a supplier that's always dearer has no share, however many flights it has.
+// Whether a thin or short search should ask more without waiting for its open questions. The gains
+// can't tell, since a supplier that's always dearer has no share, however many flights it has.
 fn Search.needs_backup(self) -> Bool {
-  shortfall = Size.of(@enough() - @catalog.quotes.size) else return false
-  limit = @request.time_limit
+  shortfall = Length.of(@enough() - @catalog.quotes.size) else return false
+  limit = @ends_at
   if not is_enough_coming(@forecasts, @roster, shortfall, @now, limit) {
     // While the page is empty, the gains already say whether a long shot is worth its fee.
     return not @contributors.is_empty() or has_backup(@forecasts, @roster, @enough(), limit - @now)
@@ -606,7 +615,7 @@ fn Search.needs_backup(self) -> Bool {
 fn Search.wants_more_suppliers(self) -> Bool {
   if @has_too_little() and not @roster.is_waiting() { return true }
   if @needs_backup() { return true }
-  if @gains_by(@request.time_limit).by_asking > @settings.tolerance { return true }
+  if @gains_by(@ends_at).by_asking > @settings.tolerance { return true }
   @version == 0 and @gains_by(first_page_due(@request, @settings)).by_asking > @settings.tolerance
 }
 
@@ -635,7 +644,7 @@ fn Search.is_done(self) -> Bool {
     }
   }
 
-  @is_settled(@request.time_limit)
+  @is_settled(@ends_at)
 }
 
 // Returns the page to publish now, if there is one.
@@ -707,7 +716,7 @@ fn Search.lesson(self, is_stopped: Bool) -> Lesson? {
 
   timeout: Duration? = if is_stopped {
     @request.deadline
-  } else if @now >= @request.time_limit {
+  } else if @now >= @ends_at {
     0s
   } else {
     none
@@ -723,7 +732,7 @@ fn Search.lesson(self, is_stopped: Bool) -> Lesson? {
 
 fn Search.wake_at(self) -> Duration? {
   if @is_over { return none }
-  wake_at = min(@next_wave_at, @request.time_limit)
+  wake_at = min(@next_wave_at, @ends_at)
   if @version == 0 { return min(wake_at, first_page_due(@request, @settings)) }
   if @has_news { min(wake_at, @next_update_at) } else { wake_at }
 }

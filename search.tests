@@ -147,6 +147,14 @@ test "a refresh doesn't hurry the first page" {
   expect search.report(10ms, :refresh).publish is none
 }
 
+test "a more that gets in ahead of a late timer still restarts the time limit" {
+  var search = search_with_a_page()
+  step = search.report(6s, :more)
+  expect step.cancel == [] and step.lesson is none and not step.page().is_final
+  expect search.report(10_999ms, :tick).wake_at == 11s
+  expect names_of(search.report(11s, :tick).cancel) == ["b", "c"]
+}
+
 test "a report that can't be true is refused" {
   var search = search_with_a_page()
   expect search.report(2s, :failed("z")) fails :not_asked("z")
