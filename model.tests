@@ -52,6 +52,8 @@ type Frontend {
 
   // When the time limit last started.
   restarted_at: Duration = 0s,
+  is_stopped: Bool = false,
+  has_ever_ended: Bool = false,
 }
 
 fn flights(page: Page) -> List<Int> { page.rows.map(row => Int(row.legs[0].number)) }
@@ -97,7 +99,10 @@ fn Frontend.act(edit self, action: Action) -> Event {
       :viewed(View { version: page.version, row: row.id })
     }
     :refresh => :refresh
-    :stop => :stop
+    :stop => {
+      @is_stopped = true
+      :stop
+    }
     :more => {
       latest = @pages.last() else return :more
       @seen = latest.rows.size
@@ -123,6 +128,10 @@ fn Frontend.can_pay_for_another(self, budget: Budget) -> Bool {
     and @suppliers.any(each => not @asked.has(each) and each.fee <= fees_left)
 }
 
+fn Frontend.could_ask_further(self) -> Bool {
+  not @is_stopped and @can_pay_for_another(@wanted.budget)
+}
+
 fn Frontend.take_reply(edit self, pick: Int) -> Text? {
   open = @asked.filter(each => not @replied.has(each.name))
   if open.is_empty() { return none }
@@ -134,6 +143,11 @@ fn Frontend.take_reply(edit self, pick: Int) -> Text? {
 fn Frontend.check_step(edit self, now: Duration, event: Event, step: Step) {
   is_more = event is :more and not @pages.is_empty()
   if is_more and @is_short() { @restarted_at = now }
+
+  if @wake_at is none {
+    reopens = is_more and @is_short() and @could_ask_further()
+    expect (step.wake_at is not none) == reopens and step.ask.is_empty() == not reopens
+  }
 
   for supplier in step.ask {
     expect @suppliers.has(supplier) and not @asked.has(supplier)
@@ -153,13 +167,14 @@ fn Frontend.check_step(edit self, now: Duration, event: Event, step: Step) {
   }
 
   if (@is_thin() or @is_short()) and step.publish is some(page) {
-    @check_thin_page(now, event, page)
+    @check_thin_page(now, event, step, page)
   }
 
   if event is :refresh and not @pages.is_empty() { (@pages, @seen) = ([], 0) }
   if is_more { expect step.publish is not none }
   if step.publish is some(page) {
     if not page.is_final and not is_more and @update_due() is some(due) { expect now >= due }
+    expect page.is_final == (step.wake_at is none)
     @check_page(page)
     @published_at = now
   }
@@ -179,6 +194,7 @@ fn Frontend.check_step(edit self, now: Duration, event: Event, step: Step) {
     // No connection is left open, and the last page is up to date.
     expect @asked.all(each => @replied.has(each.name) or @canceled.has(each.name))
     expect @pages.last() is some(page) and page.is_final
+    @has_ever_ended = true
   }
 }
 
@@ -189,19 +205,20 @@ fn Frontend.is_thin(self) -> Bool {
 
 // A thin page has to be forced out, by the traveler, the clock or the budget. So has the end of a
 // short search.
-fn Frontend.check_thin_page(self, now: Duration, event: Event, page: Page) {
+fn Frontend.check_thin_page(self, now: Duration, event: Event, step: Step, page: Page) {
   if not page.is_final {
-    expect now >= @wanted.deadline - @settings.timer_margin or not @is_thin()
+    // A search that ended early may be reopened before its deadline.
+    expect now >= @wanted.deadline - @settings.timer_margin or not @is_thin() or @has_ever_ended
   } else if @wake_at is not none and event is not :stop and now < @ends_at() {
-    expect @canceled.is_empty()
+    expect step.cancel.is_empty() and (@canceled.is_empty() or @has_ever_ended)
     expect not @can_pay_for_another(@open_budget())
   }
 }
 
-// Every search that ends has a lesson, unless the traveler left before the deadline. It has each
+// A search has a lesson as it first ends, unless the traveler left before the deadline. It has each
 // reply, and each silence that went on for long enough to count as a failure.
 fn Frontend.check_lesson(self, now: Duration, event: Event, step: Step) {
-  is_ending = @wake_at is not none and step.wake_at is none
+  is_ending = not @has_ever_ended and step.wake_at is none
   has_left_early = event is :stop and now < @wanted.deadline
   expect (step.lesson is not none) == (is_ending and not has_left_early)
 

@@ -1,9 +1,11 @@
 // What happens when the traveler asks for more.
 
 import ./forecast { Timing }
-import ./market { Market, Script, Trial, hangs, offers }
+import ./lesson { Lesson }
+import ./market { Market, Script, Trial, hangs, offers, prices, usual_market }
 import ./roster { Budget }
-import ./search { Event, Page, Step }
+import ./samples { names_of }
+import ./search { Event, Page, Request, Step, View }
 
 // Offers flights `first` to `last`, each at `price` plus its number.
 fn offers_from(first: Size, last: Size, price: Int, takes: Duration = 100ms) -> Script {
@@ -17,6 +19,8 @@ fn flights(page: Page) -> List<Int> { page.rows.map(row => Int(row.legs[0].numbe
 fn questions(trial: Trial) -> List<(Duration, Text)> {
   trial.steps.flat_map(((at, step)) => step.ask.map(supplier => (at, supplier.name)))
 }
+
+fn lessons(trial: Trial) -> List<Lesson> { trial.steps.filter_map(((_, step)) => step.lesson) }
 
 fn steps_from(trial: Trial, start: Duration) -> List<Step> {
   trial.steps.filter(((at, _)) => at >= start).map(((_, step)) => step)
@@ -46,9 +50,9 @@ test "a more publishes at once, and later bargains go below the page that it fol
   expect trial.pages[1].missing == ["B"] and trial.pages[2].is_final
 
   // The lesson goes by the page size.
-  [lesson] = trial.steps.filter_map(((_, step)) => step.lesson) else panic("there's one lesson")
-  expect lesson.showings[1].supplier == "B" and lesson.showings[1].share.to_fixed(3) == "0.626"
-  expect plain.search().steps.filter_map(((_, step)) => step.lesson) == [lesson]
+  [taught] = lessons(trial) else panic("there's one lesson")
+  expect taught.showings[1].supplier == "B" and taught.showings[1].share.to_fixed(3) == "0.626"
+  expect lessons(plain.search()) == [taught]
 }
 
 test "a more counts from the rows that the page has, which updates may have added to" {
@@ -98,6 +102,106 @@ test "a more only restarts the time limit if it leaves the search short" {
   expect trial.published_at == [980ms, 2s, ends_at] and trial.last_page().is_final
 
   // It's that limit which makes a silence a failure.
-  [lesson] = trial.steps.filter_map(((_, step)) => step.lesson) else panic("there's one lesson")
-  expect lesson.showings[1].timing == Timing { is_answer: false, took: ends_at }
+  [taught] = lessons(trial) else panic("there's one lesson")
+  expect taught.showings[1].timing == Timing { is_answer: false, took: ends_at }
+}
+
+// Returns a market in which only the reserve can pay for B, and the traveler asks for more at 8 s.
+fn market_with_a_reserve() -> Market {
+  var market = Market.new([("A", offers(6, 200)), ("B", offers_from(4, 9, 100))])
+  market.wanted.budget = Budget { queries: 2, fees: 2 }
+  market.wanted.reserve = Budget { queries: 1, fees: 1 }
+  market.actions = [(8s, :more)]
+  market
+}
+
+test "a more reopens a search that's over, which teaches nothing further" {
+  var market = market_with_a_reserve()
+  market.actions.push((9s, :refresh))
+  trial = market.search()
+  expect questions(trial) == [(0s, "A"), (8s, "B")]
+  expect trial.published_at == [100ms, 8s, 8.1s, 9s]
+  expect lessons(trial).size == 1 and steps_from(trial, 100ms)[0].lesson is not none
+
+  [first, reopened, last, refreshed] = trial.pages else panic("there are four pages")
+  expect flights(first) == span(0, 5) and first.is_final and not first.is_incomplete
+  expect reopened.rows == first.rows and not reopened.is_final
+  expect reopened.is_incomplete and reopened.missing == ["B"]
+  expect flights(last) == span(0, 9) and prices(last) == span(200, 203) + span(104, 109)
+  expect last.is_final and last.is_out_of_order and not last.is_incomplete
+  expect flights(refreshed) == span(4, 9) + span(0, 3)
+}
+
+test "a reopened search ends at its new time limit or a stop, and asks nobody again" {
+  var market = market_with_a_reserve()
+  market.scripts["B"] = offers_from(4, 9, 100, takes: 6s)
+  (ends_at, event) = each((13s, Event.viewed(View { version: 1, row: 0 })), (10s, Event.stop))
+  market.actions.extend([(10s, event), (15s, :more)])
+  trial = market.search()
+  expect questions(trial) == [(0s, "A"), (8s, "B")] and lessons(trial).size == 1
+  expect trial.published_at == [100ms, 8s, ends_at, 15s]
+  expect names_of(steps_from(trial, ends_at)[0].cancel) == ["B"]
+
+  // B's answer came at 14 s.
+  expect trial.steps.any(((at, _)) => at == 14s)
+  for page in trial.pages[2..] {
+    expect page.rows == trial.pages[0].rows and page.is_final
+    expect page.is_incomplete and page.missing == ["B"]
+  }
+}
+
+test "a stop is for good, even once the search is over" {
+  var market = market_with_a_reserve()
+  market.actions.push((3s, :stop))
+  trial = market.search()
+  expect trial.asked == ["A"] and trial.published_at == [100ms, 8s]
+  page = trial.last_page()
+  expect flights(page) == span(0, 5) and page.is_final and not page.is_incomplete
+}
+
+test "a search that has spent its whole budget stays over" {
+  var market = market_with_a_reserve()
+  market.wanted.reserve = Budget { queries: 0, fees: 0 }
+  market.wanted.budget.queries = 1
+  trial = market.search()
+  expect trial.asked == ["A"] and trial.published_at == [100ms, 8s]
+  expect trial.pages.all(page => page.is_final)
+}
+
+test "even a thin search leaves the reserve for a more" {
+  var market = usual_market()
+  market.wanted.budget = Budget { queries: 3, fees: 3 }
+  market.wanted.reserve = Budget { queries: 2, fees: 0 }
+  market.scripts["A"] = offers(1, 100)
+  market.actions = [(2s, :more)]
+  trial = market.search()
+  expect questions(trial) == [(0s, "A"), (2s, "B"), (2.1s, "C")]
+  expect trial.published_at[0] == 100ms and trial.pages[0].is_final
+  expect prices(trial.pages[0]) == [100]
+  expect flights(trial.last_page()) == span(0, 9) and trial.last_page().is_final
+  expect prices(trial.last_page()) == [100] + span(201, 209)
+}
+
+fn market_with_fees(reserve: Budget) -> Market {
+  var market = Market.new([
+    ("A", Script { ..offers(6, 200), fee: 2 }),
+    ("B", Script { ..offers_from(4, 9, 100), fee: 3 }),
+  ])
+
+  market.wanted = Request { ..market.wanted, budget: Budget { queries: 2, fees: 5 }, reserve }
+  market.actions = [(2s, :more)]
+  market
+}
+
+test "a reserve may be only of fees" {
+  var market = market_with_fees(Budget { queries: 0, fees: 3 })
+  expect questions(market.search()) == [(0s, "A"), (2s, "B")]
+}
+
+test "a reserve may be the whole budget" {
+  var market = market_with_fees(Budget { queries: 2, fees: 5 })
+  trial = market.search()
+  first = trial.pages[0]
+  expect trial.published_at[0] == 0s and first.rows == [] and first.is_final and first.is_incomplete
+  expect questions(trial) == [(2s, "A"), (2s, "B")] and trial.last_page().rows.size == 10
 }

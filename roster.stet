@@ -83,10 +83,17 @@ pub fn Roster.find(self, name: Str) -> Size? {
 
 pub fn Roster.is_waiting(self) -> Bool { @seats.any(seat => seat.standing is :waiting(_)) }
 
-pub fn Roster.can_ask(self, at: Size) -> Bool {
-  @seats[at].standing is :unasked
-    and @spent.queries < @budget.queries
-    and @seats[at].supplier.fee <= @budget.fees - @spent.fees
+fn Roster.can_pay_for(self, seat: Seat, budget: Budget) -> Bool {
+  seat.standing is :unasked
+    and @spent.queries < budget.queries
+    and seat.supplier.fee <= budget.fees - @spent.fees
+}
+
+pub fn Roster.can_ask(self, at: Size) -> Bool { @can_pay_for(@seats[at], @budget) }
+
+// Whether what's left of this budget can pay for a supplier that hasn't been asked.
+pub fn Roster.can_pay_for_another(self, budget: Budget) -> Bool {
+  @seats.any(seat => @can_pay_for(seat, budget))
 }
 
 pub fn Roster.raise_budget(edit self, budget: Budget) {

@@ -59,10 +59,10 @@ pub type Event =
   | viewed(View)
   // The traveler wants the page sorted afresh. No supplier is asked again.
   | refresh
-  // End the search now, as when the traveler has left.
+  // End the search now and for good, as when the traveler has left.
   | stop
-  // The traveler is at the bottom of the latest page, and wants more rows. Before the first page,
-  // it's only a tick.
+  // The traveler is at the bottom of the latest page, and wants more rows. This may reopen a
+  // search that's over. Before the first page, it's only a tick.
   | more
 
 // The whole page, which replaces any with a lower version.
@@ -91,11 +91,11 @@ pub data Step {
   cancel: List<Supplier>,
   publish: Page?,
 
-  // When to report a tick, in place of any earlier timer. There's none once the search is over.
+  // When to report a tick, in place of any earlier timer. There's none while the search is over.
   wake_at: Duration?,
 
-  // What to pass to the planner. It's given once, as the search ends, unless that's by a stop
-  // before the deadline.
+  // What to pass to the planner. It's given once, as the search first ends, unless that's by a
+  // stop before the deadline.
   lesson: Lesson?,
 }
 
@@ -139,6 +139,10 @@ pub type Search {
   board: Board,
   now: Duration = 0s,
   is_over: Bool = false,
+  is_stopped: Bool = false,
+
+  // Whether it has ever been reopened, in which case it has given its lesson.
+  is_reopened: Bool = false,
 
   // When the time limit is reached.
   ends_at: Duration,
@@ -457,7 +461,7 @@ export fn Search.report(edit self, elapsed: Duration, event: Event) -> Step fail
   @record(event, now)
   @now = now
 
-  must_end = event is :stop or now >= @ends_at
+  must_end = @is_stopped or now >= @ends_at
   ask = if @is_over or must_end { [] } else { @ask_wave() }
   @asked_since_offers.extend(ask)
 
@@ -465,7 +469,7 @@ export fn Search.report(edit self, elapsed: Duration, event: Event) -> Step fail
   cancel = if is_ending { @roster.cancel_all(now) } else { [] }
   publish = @next_page(is_ending, event)
 
-  lesson = if is_ending { @lesson(event is :stop) } else { none }
+  lesson = if is_ending and not @is_reopened { @lesson() } else { none }
   Step { ask, cancel, publish, wake_at: @wake_at(), lesson }
 }
 
@@ -510,7 +514,8 @@ fn Search.record(edit self, event: Event, now: Duration) fails BadReport {
       if view.version > @version or not @board.mark_seen(view.row) { fail :not_published(view) }
     }
     :more => if @version > 0 { @extend(now) }
-    :tick | :refresh | :stop => {}
+    :stop => @is_stopped = true
+    :tick | :refresh => {}
   }
 }
 
@@ -520,7 +525,15 @@ fn Search.extend(edit self, now: Duration) {
   @length = @rows.size + @request.page_size
   @roster.raise_budget(@request.budget)
   @is_extended = true
-  if @catalog.quotes.size < @length { @ends_at = now + @request.time_limit }
+  if @catalog.quotes.size >= @length { return }
+
+  @ends_at = now + @request.time_limit
+  if @is_over and @could_ask_further() { (@is_over, @is_reopened) = (false, true) }
+}
+
+// Whether there's anyone left to ask, if the reserve is counted.
+fn Search.could_ask_further(self) -> Bool {
+  not @is_stopped and @roster.can_pay_for_another(@request.budget)
 }
 
 // Returns false if the question was canceled. A reply can cross with that, so it's no mistake.
@@ -710,11 +723,11 @@ fn Search.publish(edit self, is_ending: Bool) -> Page {
   }
 }
 
-fn Search.lesson(self, is_stopped: Bool) -> Lesson? {
+fn Search.lesson(self) -> Lesson? {
   // An early stop cuts off the slower suppliers, which would make the quick ones look too good.
-  if is_stopped and @now < @request.deadline { return none }
+  if @is_stopped and @now < @request.deadline { return none }
 
-  timeout: Duration? = if is_stopped {
+  timeout: Duration? = if @is_stopped {
     @request.deadline
   } else if @now >= @ends_at {
     0s
