@@ -264,6 +264,8 @@ fn Frontend.check_page(edit self, page: Page) {
   shown = flights(page)
   expect Set.of(shown).size == shown.size
   expect @is_up_to_date(page)
+  is_any_left_off = @best_offers.any((flight, _) => not shown.has(flight))
+  expect page.has_more == (is_any_left_off or @could_ask_further())
   prices = page.rows.map(row => Int(row.price))
   expect page.is_out_of_order == (prices != prices.sorted())
 
@@ -294,11 +296,16 @@ type Setup {
   spare_fees: Few,
 }
 
+fn without_has_more(step: Step) -> Step {
+  Step { ..step, publish: step.publish.map(page => Page { ..page, has_more: false }) }
+}
+
 // Returns how many flights it found, if it was learned.
 fn run_search(edit planner: Planner, take frontend: Frontend, actions: [(Pause, Action)]) -> Int? {
   var search = planner.start(frontend.wanted), now = 0s, done = 0, found: Int? = none
 
-  // Until a more, it has to act as this one does, whose budget is smaller by the reserve.
+  // Until a more, it has to act as this one does, whose budget is smaller by the reserve. Only
+  // `has_more` tells them apart.
   no_reserve = Budget { queries: 0, fees: 0 }
   var smaller = planner.start(Request {
     ..frontend.wanted,
@@ -331,8 +338,19 @@ fn run_search(edit planner: Planner, take frontend: Frontend, actions: [(Pause, 
     }
 
     step = search.report(now, event)
-    if frontend.length is none { expect smaller.report(now, event) == step }
+    if frontend.length is none {
+      expect without_has_more(smaller.report(now, event)) == without_has_more(step)
+    }
+
     frontend.check_step(now, event, step)
+
+    // A final page has more exactly when asking for it would bring a row or a question.
+    if step.publish is some(page) and page.is_final {
+      var pressed = copy search
+      next = pressed.report(now, :more)
+      expect page.has_more == (next.publish?.rows != page.rows or not next.ask.is_empty())
+    }
+
     if step.lesson is some(lesson) {
       planner.learn(lesson)
       found = frontend.best_offers.size

@@ -34,6 +34,7 @@ test "each more adds a page's worth of what was found, and a refresh keeps them"
   expect trial.pages.map(flights)
     == [span(0, 9), span(0, 19), span(0, 19), span(0, 24), span(0, 24)]
   expect trial.pages.all(page => page.is_final)
+  expect trial.pages.map(page => page.has_more) == [true, true, true, false, false]
   for step in steps_from(trial, 2s) {
     expect step.ask == [] and step.wake_at is none and step.lesson is none
   }
@@ -61,7 +62,7 @@ test "a more counts from the rows that the page has, which updates may have adde
   market.actions = [(2s, :more)]
   pages = market.search().pages
   expect pages.map(flights) == [[0, 1], [20, 21, 0, 1], [20, 21, 0, 1, 2, 3]]
-  expect pages[1].is_final
+  expect pages[1].is_final and pages[1].has_more and pages[2].has_more
 }
 
 test "a more opens the reserve to a search that's still going, but not before its first page" {
@@ -130,6 +131,7 @@ test "a more reopens a search that's over, which teaches nothing further" {
   expect flights(last) == span(0, 9) and prices(last) == span(200, 203) + span(104, 109)
   expect last.is_final and last.is_out_of_order and not last.is_incomplete
   expect flights(refreshed) == span(4, 9) + span(0, 3)
+  expect first.has_more and not last.has_more
 }
 
 test "a reopened search ends at its new time limit or a stop, and asks nobody again" {
@@ -145,7 +147,7 @@ test "a reopened search ends at its new time limit or a stop, and asks nobody ag
   // B's answer came at 14 s.
   expect trial.steps.any(((at, _)) => at == 14s)
   for page in trial.pages[2..] {
-    expect page.rows == trial.pages[0].rows and page.is_final
+    expect page.rows == trial.pages[0].rows and page.is_final and not page.has_more
     expect page.is_incomplete and page.missing == ["B"]
   }
 }
@@ -157,6 +159,7 @@ test "a stop is for good, even once the search is over" {
   expect trial.asked == ["A"] and trial.published_at == [100ms, 8s]
   page = trial.last_page()
   expect flights(page) == span(0, 5) and page.is_final and not page.is_incomplete
+  expect not page.has_more
 }
 
 test "a search that has spent its whole budget stays over" {
@@ -165,7 +168,7 @@ test "a search that has spent its whole budget stays over" {
   market.wanted.budget.queries = 1
   trial = market.search()
   expect trial.asked == ["A"] and trial.published_at == [100ms, 8s]
-  expect trial.pages.all(page => page.is_final)
+  expect trial.pages.all(page => page.is_final and not page.has_more)
 }
 
 test "even a thin search leaves the reserve for a more" {
@@ -177,9 +180,9 @@ test "even a thin search leaves the reserve for a more" {
   trial = market.search()
   expect questions(trial) == [(0s, "A"), (2s, "B"), (2.1s, "C")]
   expect trial.published_at[0] == 100ms and trial.pages[0].is_final
-  expect prices(trial.pages[0]) == [100]
+  expect prices(trial.pages[0]) == [100] and trial.pages[0].has_more
   expect flights(trial.last_page()) == span(0, 9) and trial.last_page().is_final
-  expect prices(trial.last_page()) == [100] + span(201, 209)
+  expect prices(trial.last_page()) == [100] + span(201, 209) and not trial.last_page().has_more
 }
 
 fn market_with_fees(reserve: Budget) -> Market {
@@ -203,5 +206,6 @@ test "a reserve may be the whole budget" {
   trial = market.search()
   first = trial.pages[0]
   expect trial.published_at[0] == 0s and first.rows == [] and first.is_final and first.is_incomplete
+  expect first.has_more
   expect questions(trial) == [(2s, "A"), (2s, "B")] and trial.last_page().rows.size == 10
 }

@@ -81,6 +81,10 @@ pub data Page {
 
   // Whether the search is over, so that only a refresh or a more can bring another page.
   is_final: Bool,
+
+  // Whether an itinerary that has been found isn't on the page, or there has been no stop and the
+  // budget, with its reserve, can pay for a supplier that hasn't been asked.
+  has_more: Bool,
 }
 
 pub spec fn is_thin(page: Page, usual_count: Size) -> Bool { 2 * page.rows.size < usual_count }
@@ -719,6 +723,7 @@ fn Search.publish(edit self, is_ending: Bool) -> Page {
     missing,
     is_out_of_order: not @rows.map(row => row.price).is_sorted(),
     is_final: @is_over,
+    has_more: @rows.size < @catalog.quotes.size or @could_ask_further(),
     rows: @rows,
   }
 }
