@@ -748,9 +748,13 @@ fn Search.lesson(self) -> Lesson? {
   }
 }
 
+// The most that Go's time.Duration holds, which is 292 years. A frontend may give that as a time
+// limit to mean "never", and restarting it mustn't lead to a timer that can't be returned.
+const latest_timer = 1us * (Int.max_value() / 1000)
+
 fn Search.wake_at(self) -> Duration? {
   if @is_over { return none }
-  wake_at = min(@next_wave_at, @ends_at)
+  wake_at = min(min(@next_wave_at, @ends_at), latest_timer)
   if @version == 0 { return min(wake_at, first_page_due(@request, @settings)) }
   if @has_news { min(wake_at, @next_update_at) } else { wake_at }
 }

@@ -37,6 +37,24 @@ func TestExtremeNumbers(t *testing.T) {
 	}
 }
 
+// A more adds to the page size and to the time limit, which may each be as large as can be.
+func TestAMoreWithExtremeNumbers(t *testing.T) {
+	settings := fanout.DefaultSettings()
+	settings.UpdateGap, settings.WaveGap = math.MaxInt64, math.MaxInt64
+	planner := must(fanout.NewPlanner([]fanout.Supplier{{Name: "a"}, {Name: "b", Fee: math.MaxInt}}, settings))
+	search := must(planner.Start(fanout.Request{
+		Origin: "LHR", Destination: "JFK", PageSize: 1 << 56, Deadline: math.MaxInt64, TimeLimit: math.MaxInt64,
+		Budget: fanout.Budget{Queries: 1 << 56, Fees: math.MaxInt}, Reserve: fanout.Budget{Fees: math.MaxInt},
+	}))
+	must(search.Report(0, fanout.EventTick{}))
+	must(search.Report(ms, fanout.EventAnswered{Value: fanout.Answer{Supplier: "a", Offers: []fanout.Offer{offer(1, 1)}}}))
+
+	step := must(search.Report(time.Hour, fanout.EventMore{}))
+	if len(step.Ask) != 1 || len(step.Publish.Rows) != 1 || *step.WakeAt <= time.Hour {
+		t.Error(step, *step.WakeAt)
+	}
+}
+
 func TestFortyLargeAnswers(t *testing.T) {
 	const offersEach, overlap = 2000, 1000
 	var suppliers []fanout.Supplier
@@ -69,6 +87,13 @@ func TestFortyLargeAnswers(t *testing.T) {
 		page := must(search.Report(2*time.Second, fanout.EventRefresh{})).Publish
 		if len(page.Rows) != min(pageSize, 41_000) || page.Rows[0].Price != 920_001 || page.IsIncomplete {
 			t.Error(len(page.Rows), page.Rows[0], page.Missing)
+		}
+
+		started := time.Now()
+		page = must(search.Report(3*time.Second, fanout.EventMore{})).Publish
+		t.Logf("a more took %v", time.Since(started))
+		if len(page.Rows) != min(2*pageSize, 41_000) || page.HasMore != (pageSize == 50) {
+			t.Error(len(page.Rows), page.HasMore)
 		}
 	}
 }
