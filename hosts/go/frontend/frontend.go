@@ -21,8 +21,11 @@ type Frontend struct {
 
 // Search runs one search, and calls publish with each page. Publish mustn't block.
 //
-// The traveler's views and refreshes come from traveler, which may be nil. Search returns once the
-// search is over and traveler is nil or closed, or else when ctx is canceled.
+// The traveler's views, refreshes and mores come from traveler, which may be nil. Offer a button
+// while the latest page's HasMore is set, and send fanout.EventMore{} when it's pressed. That can
+// reopen a search whose page was final, so keep traveler open for as long as the page is shown.
+//
+// Search returns once the search is over and traveler is nil or closed, or else when ctx is canceled.
 func (f *Frontend) Search(ctx context.Context, request fanout.Request, traveler <-chan fanout.Event, publish func(fanout.Page)) error {
 	started := time.Now()
 	search, err := f.Planner.Start(request)
@@ -61,6 +64,7 @@ func (f *Frontend) Search(ctx context.Context, request fanout.Request, traveler 
 			}
 		}
 
+		// A search that's over has no timer, but a more can still bring pages, questions and a new one.
 		var timer <-chan time.Time
 		if step.WakeAt != nil {
 			timer = time.After(*step.WakeAt - time.Since(started))

@@ -63,7 +63,11 @@ type published struct {
 	at time.Duration
 }
 
-func run(ctx context.Context, f *Frontend, traveler <-chan fanout.Event) (pages []published, err error) {
+func run(ctx context.Context, f *Frontend, traveler <-chan fanout.Event) ([]published, error) {
+	return runRequest(ctx, f, request, traveler)
+}
+
+func runRequest(ctx context.Context, f *Frontend, request fanout.Request, traveler <-chan fanout.Event) (pages []published, err error) {
 	started := time.Now()
 	err = f.Search(ctx, request, traveler, func(page fanout.Page) {
 		pages = append(pages, published{page, time.Since(started)})

@@ -101,11 +101,22 @@ func (c *crowd) checkBudget(suppliers []fanout.Supplier, budget fanout.Budget) {
 	}
 }
 
+// Without a more, only the last page is final.
 func (c *crowd) checkPages() {
+	c.checkRows()
+	for n, page := range c.pages {
+		if page.IsFinal != (n == len(c.pages)-1) {
+			c.t.Error("a page is wrongly marked as final or not:", n, page)
+		}
+	}
+}
+
+// checkRows leaves the pages in the order of their versions.
+func (c *crowd) checkRows() {
 	slices.SortFunc(c.pages, func(a, b fanout.Page) int { return cmp.Compare(a.Version, b.Version) })
 	var before []int
 	for n, page := range c.pages {
-		if page.Version != n+1 || page.IsFinal != (n == len(c.pages)-1) {
+		if page.Version != n+1 {
 			c.t.Error("a page is out of sequence:", n, page)
 		}
 
