@@ -59,15 +59,15 @@ pub spec fn Roster.may_reply(self, name: Str) -> Bool {
   }
 }
 
-// Whether a supplier has been asked already, or asking it would go over the budget.
-pub spec fn Roster.is_out_of_reach(self, seat: Seat) -> Bool {
+// Whether a supplier has been asked already, or asking it would go over a budget.
+pub spec fn Roster.is_out_of_reach(self, seat: Seat, budget: Budget) -> Bool {
   seat.stage() is not :unasked
-    or @spent.queries + 1 > @budget.queries
-    or @spent.fees + seat.supplier.fee > @budget.fees
+    or @spent.queries + 1 > budget.queries
+    or @spent.fees + seat.supplier.fee > budget.fees
 }
 
-pub spec fn Roster.is_exhausted(self) -> Bool {
-  every seat in @seats { @is_out_of_reach(seat) }
+pub spec fn Roster.is_exhausted(self, budget: Budget) -> Bool {
+  every seat in @seats { @is_out_of_reach(seat, budget) }
 }
 
 pub fn Roster.new(suppliers: [Supplier], budget: Budget) -> Roster {
@@ -93,6 +93,8 @@ pub fn Roster.can_ask(self, at: Size) -> Bool { @can_pay_for(@seats[at], @budget
 
 // Whether what's left of this budget can pay for a supplier that hasn't been asked.
 pub fn Roster.can_pay_for_another(self, budget: Budget) -> Bool {
+  claim result == not @is_exhausted(budget)
+
   @seats.any(seat => @can_pay_for(seat, budget))
 }
 

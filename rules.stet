@@ -2,8 +2,8 @@
 // no rule here can rest on a search's own accounts. proofs/search.stet proves them, and none of
 // this is built.
 
-import ./catalog { RowId }
-import ./roster { Supplier }
+import ./catalog { Row, RowId }
+import ./roster { Budget, Supplier }
 import ./search { Answer, Event, Page, Request, Step, View, is_thin }
 import ./trips { Leg }
 
@@ -15,6 +15,14 @@ pub spec data Transcript {
 
   // The route's usual count, as the planner had it when the search started.
   usual_count: Size,
+
+  // The latest time that was reported, and when the time limit last started.
+  now: Duration = 0s,
+  restarted_at: Duration = 0s,
+  is_stopped: Bool = false,
+
+  // The length that the latest more set, if one has followed a page.
+  length: Int? = none,
 
   asked: List<Supplier> = [],
   canceled: List<Supplier> = [],
@@ -32,9 +40,16 @@ pub spec data Transcript {
 }
 
 // Adds a report that was accepted, and the step that it brought.
-pub spec fn Transcript.after(self, event: Event, step: Step) -> Transcript {
+pub spec fn Transcript.after(self, elapsed: Duration, event: Event, step: Step) -> Transcript {
+  now = max(@now, elapsed)
+  length: Int? = if @is_more(event) { @rows().size + @request.page_size } else { @length }
+  restarts = @is_more(event) and step.publish is some(page) and is_short(page, length)
   Transcript {
     ..self,
+    now,
+    restarted_at: if restarts { now } else { @restarted_at },
+    is_stopped: @is_stopped or event is :stop,
+    length,
     asked: @asked + step.ask,
     canceled: @canceled + step.cancel,
     asked_since_offers: (if @brings_offers(event) { [] } else { @asked_since_offers }) + step.ask,
@@ -52,11 +67,28 @@ pub spec fn Transcript.after(self, event: Event, step: Step) -> Transcript {
       + if step.publish is some(page) { [page] } else { [] },
     seen: match event {
       :viewed(view) if @has_shown(view) => @seen + [view.row]
+      :more => @seen + @rows().map(row => row.id)
       :refresh => []
       else => @seen
     },
   }
 }
+
+// The rows that the traveler has.
+pub spec fn Transcript.rows(self) -> [Row] {
+  if @pages.last() is some(page) { page.rows } else { [] }
+}
+
+// Before the first page, a more is only a tick.
+pub spec fn Transcript.is_more(self, event: Event) -> Bool {
+  event is :more and not @pages.is_empty()
+}
+
+pub spec fn is_short(page: Page, length: Int?) -> Bool {
+  length is some(rows) and page.rows.size < rows
+}
+
+pub spec fn Transcript.ends_at(self) -> Duration { @restarted_at + @request.time_limit }
 
 pub spec fn Transcript.was_asked(self, name: Str) -> Bool {
   any each in @asked { each.name == name }
@@ -133,9 +165,28 @@ pub spec fn Transcript.keeps_budget(self) -> Bool {
     and @asked.all_distinct(supplier => supplier.name)
 }
 
+// Rule 8, along with rule 3.
+pub spec fn Transcript.keeps_reserve(self) -> Bool {
+  @asked.size + @held_back().queries <= @request.budget.queries
+    and @asked.sum(supplier => supplier.fee) + @held_back().fees <= @request.budget.fees
+}
+
+pub spec fn Transcript.held_back(self) -> Budget {
+  if @length is none { @request.reserve } else { Budget { queries: 0, fees: 0 } }
+}
+
+// Whether the budget can pay for a supplier that hasn't been asked, and still leave this much.
+pub spec fn Transcript.can_pay_for_another(self, leaving: Budget) -> Bool {
+  any supplier in @suppliers {
+    not @was_asked(supplier.name)
+      and @asked.size + 1 + leaving.queries <= @request.budget.queries
+      and @asked.sum(each => each.fee) + supplier.fee + leaving.fees <= @request.budget.fees
+  }
+}
+
 // Whether a report ends the search, whatever is still to come.
 pub spec fn Transcript.is_cut_short(self, elapsed: Duration, event: Event) -> Bool {
-  event is :stop or elapsed >= @request.time_limit
+  event is :stop or elapsed >= @ends_at()
 }
 
 // A question that was worth its fee stays so until more offers come in, or the search is cut short.
@@ -185,29 +236,55 @@ pub spec fn Transcript.was_offered(
   }
 }
 
-// Rule 7, for a search that wasn't cut short. Before it ends with a thin page, every question has
-// had its reply, and there's nobody left that the budget can pay for.
-pub spec fn Transcript.may_end_with(self, page: Page) -> Bool {
-  if not is_thin(page, @usual_count) { return true }
-  every supplier in @suppliers {
-    if @was_asked(supplier.name) {
-      not @owes_reply(supplier.name)
-    } else {
-      @asked.size + 1 > @request.budget.queries
-        or @asked.sum(each => each.fee) + supplier.fee > @request.budget.fees
-    }
+// Rule 7, for a search that wasn't cut short. Before it ends with a thin or short page, every
+// question has had its reply, apart from any that were canceled when it ended before, and there's
+// nobody left that it may pay for.
+pub spec fn Transcript.may_end_with(self, step: Step, page: Page) -> Bool {
+  if not is_thin(page, @usual_count) and not is_short(page, @length) { return true }
+  step.cancel.is_empty()
+    and every supplier in @suppliers { not @is_open(supplier.name) }
+    and not @can_pay_for_another(@held_back())
+}
+
+// Rule 9, for the page that a more brings. By rule 4 each id still names the same itinerary, and by
+// rule 5 none is repeated.
+pub spec fn Transcript.only_adds_below(self, next: Page) -> Bool {
+  @rows().map(row => row.id).is_prefix_of(ids(next))
+}
+
+pub spec fn Transcript.shows_every_offer(self, page: Page) -> Bool {
+  every answer in @answers {
+    every offer in answer.offers { page.rows.any(row => offer.is_for(row.legs)) }
   }
+}
+
+// The first half of rule 10, and that a page never offers more for nothing.
+pub spec fn Transcript.offers_more_truly(self, page: Page) -> Bool {
+  page.has_more
+    == (not @shows_every_offer(page)
+      or (not @is_stopped and @can_pay_for_another(Budget { queries: 0, fees: 0 })))
+}
+
+pub spec fn is_last_word(page: Page) -> Bool { page.is_final and not page.has_more }
+
+// The second half, for the step that comes next. After a final page with no more, nobody is asked,
+// and only a refresh can change the rows.
+pub spec fn Transcript.keeps_last_word(self, event: Event, step: Step) -> Bool {
+  if not (@pages.last() is some(shown) and is_last_word(shown)) { return true }
+  if not step.ask.is_empty() { return false }
+  page = step.publish else return true
+  event is :refresh or (is_last_word(page) and page.rows == @rows())
 }
 
 pub spec fn Transcript.has_ended(self) -> Bool { @pages.last() is some(page) and page.is_final }
 
-// An empty page would keep all of those rules. So an itinerary is only left off a page that's full
-// of rows that cost no more.
+// An empty page would keep all of those rules. So an itinerary is only left off a page that has
+// the search's length in rows that cost no more.
 pub spec fn Transcript.hides_no_bargain(self, page: Page) -> Bool {
   every answer in @answers {
     every offer in answer.offers {
       page.rows.any(row => offer.is_for(row.legs))
-        or page.rows.count(row => row.price <= offer.price) >= @request.page_size
+        or page.rows.count(row => row.price <= offer.price) >= (@length else @request.page_size)
     }
   }
 }

@@ -173,10 +173,13 @@ pub type Search {
   claim @contributors.is_empty() == @catalog.quotes.is_empty()
 
   // A full page is never thin.
-  claim @usual_count <= @request.page_size
+  claim @usual_count <= @request.page_size <= @length
 
   // **Deadline.** A search can't end without a page.
   claim if @is_over { @version > 0 }
+
+  // Nor can it end with a question open, so a reopened one starts afresh.
+  claim if @is_over { not @roster.is_waiting() }
 
   // **Order.** The rows are the board's, and each is the itinerary that its id names.
   claim @rows.map(row => row.id) == @board.order
@@ -191,6 +194,9 @@ pub spec fn Search.is_new(self, request: Request, usual_count: Size) -> Bool {
     and @roster.spent == Budget { queries: 0, fees: 0 }
     and @asked_since_offers.is_empty()
     and @now == 0s
+    and @ends_at == request.time_limit
+    and @length == request.page_size
+    and not (@is_extended or @is_stopped or @is_reopened)
     and @version == 0
     and @refreshed_version == 0
     and @rows.is_empty()
@@ -199,6 +205,12 @@ pub spec fn Search.is_new(self, request: Request, usual_count: Size) -> Bool {
 }
 
 pub spec fn Search.suppliers(self) -> [Supplier] { @roster.suppliers() }
+
+spec fn Search.is_short(self) -> Bool { @is_extended and @catalog.quotes.size < @length }
+
+spec fn Search.has_anyone_to_ask(self) -> Bool {
+  not @is_stopped and not @roster.is_exhausted(@request.budget)
+}
 
 pub fn Search.new(
   request: Request,
@@ -254,7 +266,7 @@ export fn Search.report(edit self, elapsed: Duration, event: Event) -> Step fail
   claim never panics except [showing, standard_code, next_version]
 
   claim if fails { identical(self, old self) }
-  claim if event is :tick | :refresh | :stop { succeeds }
+  claim if event is :tick | :refresh | :stop | :more { succeeds }
 
   // A reply is accepted exactly when its question is open or was canceled.
   claim if event is :answered(answer) { succeeds == (old @roster).may_reply(answer.supplier) }
@@ -270,6 +282,28 @@ export fn Search.report(edit self, elapsed: Duration, event: Event) -> Step fail
   // The budget, the deadline and the suppliers are always the ones that the search started with.
   claim @request == old @request and @suppliers() == (old self).suppliers()
   claim @usual_count == old @usual_count
+
+  // **More.** One that follows a page publishes at once, with that page's rows at the top. Only
+  // such a more changes the length, opens the reserve or, if the search is short, restarts its time
+  // limit.
+  spec is_more = event is :more and old @version > 0
+  spec leaves_short = is_more and old @catalog.quotes.size < old @rows.size + old @request.page_size
+  claim if is_more {
+    succeeds and result.publish is not none and @board.seen == old @rows.size
+  }
+
+  claim @length == if is_more { old @rows.size + @request.page_size } else { old @length }
+  claim @is_extended == (old @is_extended or is_more)
+  claim @ends_at == if leaves_short { @now + @request.time_limit } else { old @ends_at }
+  claim @is_stopped == (old @is_stopped or event is :stop)
+
+  // It reopens a short search that hasn't been stopped and can pay for someone, who is then asked.
+  spec reopens = leaves_short and old @is_over and (old self).has_anyone_to_ask()
+  claim @is_reopened == (old @is_reopened or reopens)
+  claim if succeeds and reopens and @now < @ends_at { not @is_over and not result.ask.is_empty() }
+  claim if succeeds and result.publish is some(page) {
+    page.has_more == (page.rows.size < @catalog.quotes.size or @has_anyone_to_ask())
+  }
 
   // **Budget.** Every question that goes out is paid for.
   claim if succeeds {
@@ -288,7 +322,7 @@ export fn Search.report(edit self, elapsed: Duration, event: Event) -> Step fail
       == (if brings_offers(event, old @roster) { [] } else { old @asked_since_offers }) + result.ask
   }
 
-  claim if succeeds and event is not :stop and @now < @request.time_limit {
+  claim if succeeds and not @is_stopped and @now < @ends_at {
     every supplier in result.cancel { not @asked_since_offers.has(supplier) }
   }
 
@@ -301,14 +335,15 @@ export fn Search.report(edit self, elapsed: Duration, event: Event) -> Step fail
   claim if succeeds and @version == 0 { result.wake_at is some(at) and at <= @request.deadline }
   claim if succeeds and elapsed >= @request.deadline { @version > 0 }
 
-  // A search ends by its time limit or a stop, with a final page, and from then on it asks nobody.
+  // A search ends by its time limit or a stop, with a final page, and from then on it asks nobody
+  // unless it's reopened.
   claim if succeeds { (result.wake_at is none) == @is_over }
   claim if succeeds {
-    @now == max(old @now, elapsed) and (@is_over or @now < @request.time_limit)
+    @now == max(old @now, elapsed) and (@is_over or @now < @ends_at)
   }
 
-  claim if succeeds and result.wake_at is some(at) { at <= @request.time_limit }
-  claim if succeeds and (old @is_over or event is :stop or elapsed >= @request.time_limit) {
+  claim if succeeds and result.wake_at is some(at) { at <= @ends_at }
+  claim if succeeds and ((old @is_over and not reopens) or @is_stopped or elapsed >= @ends_at) {
     @is_over and result.ask.is_empty()
   }
 
@@ -330,15 +365,15 @@ export fn Search.report(edit self, elapsed: Duration, event: Event) -> Step fail
     }
   }
 
-  // A search only goes on while a question is open. It doesn't give up on an empty or thin page
-  // until it has heard from everyone that it can afford.
+  // A search only goes on while a question is open. It doesn't give up on an empty, thin or short
+  // page until it has heard from everyone that it can afford.
   claim if succeeds and not @is_over { @roster.seats.any(seat => seat.stage() is :waiting) }
   claim if succeeds
       and result.publish is some(page)
       and page.is_final
-      and (page.rows.is_empty() or is_thin(page, @usual_count))
-      and not (old @is_over or event is :stop or @now >= @request.time_limit) {
-    result.cancel.is_empty() and @roster.is_exhausted()
+      and (page.rows.is_empty() or is_thin(page, @usual_count) or @is_short())
+      and not (old @is_over or @is_stopped or @now >= @ends_at) {
+    result.cancel.is_empty() and @roster.is_exhausted(@roster.budget)
   }
 
   // Nor does a thin page go out early.
@@ -349,13 +384,17 @@ export fn Search.report(edit self, elapsed: Duration, event: Event) -> Step fail
     page.is_final or @now >= @request.deadline - @settings.timer_margin
   }
 
-  // A search gives one lesson, as it ends, unless it's stopped before its deadline.
+  // A search gives one lesson, as it first ends, unless it's stopped before its deadline.
   claim if succeeds {
     (result.lesson is not none)
-      == (@is_over and not old @is_over and (event is not :stop or @now >= @request.deadline))
+      == (@is_over
+        and not old @is_over
+        and not @is_reopened
+        and (not @is_stopped or @now >= @request.deadline))
   }
 
-  // **Incomplete.** Only a final page can be unmarked, so no later question can make that untrue.
+  // **Incomplete.** Only a final page can be unmarked, and a more that asks again replaces it, so
+  // no later question can make that untrue.
   claim if succeeds and result.publish is some(page) { page.is_final or page.is_incomplete }
 
   // A page with rows is complete exactly when everyone who was asked has answered, and an empty
@@ -452,24 +491,33 @@ export fn Search.report(edit self, elapsed: Duration, event: Event) -> Step fail
   // Every page has the cheapest itineraries. The first has just those, in order, as does a
   // refresh's.
   claim if succeeds and result.publish is not none {
-    every id in @catalog.cheapest(@request.page_size) { @board.order.has(id) }
+    every id in @catalog.cheapest(@length) { @board.order.has(id) }
   }
 
   claim if succeeds
       and result.publish is not none
       and ((old @rows).is_empty() or (event is :refresh and old @version > 0)) {
-    @board.order == @catalog.cheapest(@request.page_size)
+    @board.order == @catalog.cheapest(@length)
   }
 
   now = max(@now, elapsed)
   @record(event, now)
   @now = now
 
+  // Without this step, the proof of when a search is over needs the prover's longest search.
+  prove @is_over == (old @is_over and not reopens)
+
   must_end = @is_stopped or now >= @ends_at
   ask = if @is_over or must_end { [] } else { @ask_wave() }
   @asked_since_offers.extend(ask)
 
+  prove every supplier in ask {
+    @asked_since_offers.has(supplier)
+      and any seat in @roster.seats { seat.supplier == supplier and seat.stage() is :waiting }
+  }
+
   is_ending = not @is_over and (must_end or @is_done())
+  prove ask.is_empty() or not is_ending
   cancel = if is_ending { @roster.cancel_all(now) } else { [] }
   publish = @next_page(is_ending, event)
 
@@ -568,8 +616,10 @@ spec fn is_wave(wave: [Supplier], before: Roster, after: Roster) -> Bool {
 
 // Asks more suppliers, once the earlier ones have replied or had their time.
 fn Search.ask_wave(edit self) -> List<Supplier> {
+  proved require not @is_over
   claim is_wave(result, old @roster, @roster)
-  claim if @has_too_little() and not @roster.is_waiting() { @roster.is_exhausted() }
+  claim @roster.is_waiting() == ((old @roster).is_waiting() or not result.is_empty())
+  claim if @has_too_little() and not @roster.is_waiting() { @roster.is_exhausted(@roster.budget) }
 
   var wave = List<Supplier>()
   if @now < @next_wave_at and @roster.is_waiting() { return wave }
@@ -582,7 +632,7 @@ fn Search.ask_wave(edit self) -> List<Supplier> {
     invariant if @has_too_little() and not @roster.is_waiting() {
       wave.is_empty()
         and wants_more
-        and every seat in @roster.seats[..at] { @roster.is_out_of_reach(seat) }
+        and every seat in @roster.seats[..at] { @roster.is_out_of_reach(seat, @roster.budget) }
     }
 
     if wave.size >= @settings.wave_size { break }
@@ -666,10 +716,10 @@ fn Search.is_done(self) -> Bool {
 
 // Returns the page to publish now, if there is one.
 fn Search.next_page(edit self, is_ending: Bool, event: Event) -> Page? {
+  proved require if is_ending { not @roster.is_waiting() }
+  claim @is_over == (old @is_over or is_ending)
   claim if result is some(page) and page.rows.is_empty() { @contributors.is_empty() }
-  claim if result is some(page) {
-    page.rows.size >= min(@request.page_size, @catalog.quotes.size)
-  }
+  claim if result is some(page) { page.rows.size >= min(@length, @catalog.quotes.size) }
 
   claim if event is not :refresh {
     @board.order.filter(id => (old @board.order).has(id)) == old @board.order
@@ -709,6 +759,8 @@ fn Search.update_rows(edit self, is_refresh: Bool) -> Bool {
 fn next_version(version: Size) -> Size { version + 1 }
 
 fn Search.publish(edit self, is_ending: Bool) -> Page {
+  proved require if is_ending { not @roster.is_waiting() }
+
   @version = next_version(@version)
   if is_ending { @is_over = true }
 

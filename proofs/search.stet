@@ -5,16 +5,25 @@ part of search
 
 import /fanout { Planner }
 import /roster { Seat }
-import /rules { Transcript, has_no_repeats, ids }
+import /rules { Transcript, has_no_repeats, ids, is_last_word }
 import /trips { Leg, one_spelling }
 
 // The claims tie each of the search's own accounts to the transcript.
 pub type Watched { search: Search, transcript: ProofOnly<Transcript> }
   claim @search.request == @transcript.request and @search.usual_count == @transcript.usual_count
   claim @search.is_over == @transcript.has_ended()
-  claim @search.is_over or @transcript.canceled.is_empty()
+  claim @search.is_over or @search.is_reopened or @transcript.canceled.is_empty()
   claim @search.asked_since_offers == @transcript.asked_since_offers
-  claim @search.is_over or @search.now < @search.request.time_limit
+  claim @search.now == @transcript.now and @search.ends_at == @transcript.ends_at()
+  claim @search.is_stopped == @transcript.is_stopped
+  claim @search.is_over or (@search.now < @search.ends_at and not @search.is_stopped)
+  claim @search.is_extended == (@transcript.length is not none)
+  claim @search.length == (@transcript.length else @transcript.request.page_size)
+  claim if @search.is_over { has_latest_prices(@search) }
+  claim if @transcript.pages.last() is some(page) and is_last_word(page) {
+    @search.rows.size == @search.catalog.quotes.size and not @search.has_anyone_to_ask()
+  }
+
   claim roster_agrees(@search.roster, @transcript)
   claim pages_agree(@search, @transcript)
   claim catalog_agrees(@search.catalog, @transcript)
@@ -36,9 +45,10 @@ pub fn Watched.start(planner: Planner, request: Request) -> Watched {
 pub fn Watched.report(edit self, elapsed: Duration, event: Event) -> Step fails BadReport {
   claim if (old @transcript).allows(event) { succeeds }
   claim @transcript
-    == if succeeds { (old @transcript).after(event, result) } else { old @transcript }
+    == if succeeds { (old @transcript).after(elapsed, event, result) } else { old @transcript }
 
-  claim @transcript.keeps_budget()
+  claim @transcript.keeps_budget() and @transcript.keeps_reserve()
+  claim if succeeds and @transcript.is_stopped { result.ask.is_empty() }
   claim if succeeds and not @transcript.is_cut_short(elapsed, event) {
     @transcript.has_no_hasty_cancel(result)
   }
@@ -62,21 +72,37 @@ pub fn Watched.report(edit self, elapsed: Duration, event: Event) -> Step fails 
       and result.publish is some(page)
       and page.is_final
       and not ((old @transcript).has_ended() or @transcript.is_cut_short(elapsed, event)) {
-    @transcript.may_end_with(page)
+    @transcript.may_end_with(result, page)
   }
 
+  claim if (old @transcript).is_more(event) {
+    succeeds and result.publish is some(page) and (old @transcript).only_adds_below(page)
+  }
+
+  claim if succeeds and result.publish is some(page) { @transcript.offers_more_truly(page) }
+  claim if succeeds { (old @transcript).keeps_last_word(event, result) }
+
   step = @search.report(elapsed, event)
-  @transcript = proof_only(@transcript.after(event, step))
+  @transcript = proof_only(@transcript.after(elapsed, event, step))
   prove roster_agrees(@search.roster, @transcript)
   prove catalog_agrees(@search.catalog, @transcript)
   proof if step.publish is some(page) {
     page_agrees(@search.roster, @transcript, page)
     prices_agree(@search.catalog, @transcript, page)
-    cheapest_are_shown(@search, @search.catalog.cheapest(@search.request.page_size))
+    cheapest_are_shown(@search, @search.catalog.cheapest(@search.length))
     bargains_agree(@search.catalog, @transcript, page)
+    rows_fit(@search)
+    all_shown_agrees(@search, @transcript, page)
   }
 
   step
+}
+
+spec fn has_latest_prices(search: Search) -> Bool {
+  every row in search.rows {
+    search.catalog.quotes.get(row.legs)
+      == Quote { price: row.price, supplier: row.supplier, reference: row.reference }
+  }
 }
 
 spec fn roster_agrees(roster: Roster, transcript: Transcript) -> Bool {
@@ -168,21 +194,14 @@ proof fn cheapest_are_shown(search: Search, best: [RowId]) {
   require every row in search.rows { quotes.get(row.legs)?.price == row.price }
   require every other in 0..quotes.size {
     best.has(other)
-      or (best.size == search.request.page_size
+      or (best.size == search.length
         and every id in best { quotes.value_at(id).price <= quotes.value_at(other).price })
   }
 
-  claim every legs, quote in quotes {
-    has_or_beats(search.rows, legs, quote.price, search.request.page_size)
-  }
+  claim every legs, quote in quotes { has_or_beats(search.rows, legs, quote.price, search.length) }
 
   prove every id in 0..quotes.size {
-    has_or_beats(
-      search.rows,
-      quotes.key_at(id),
-      quotes.value_at(id).price,
-      search.request.page_size,
-    )
+    has_or_beats(search.rows, quotes.key_at(id), quotes.value_at(id).price, search.length)
   } by {
     if not best.has(id) { enough_rows(search.rows, best, quotes.value_at(id).price) }
   }
@@ -202,8 +221,37 @@ proof fn enough_rows(rows: [Row], best: [RowId], price: Int) {
 proof fn bargains_agree(catalog: Catalog, transcript: Transcript, page: Page) {
   require catalog_agrees(catalog, transcript)
   require every legs, quote in catalog.quotes {
-    has_or_beats(page.rows, legs, quote.price, transcript.request.page_size)
+    has_or_beats(page.rows, legs, quote.price, transcript.length else transcript.request.page_size)
   }
 
   claim transcript.hides_no_bargain(page)
+}
+
+// The board has every itinerary exactly when it has as many rows as there are itineraries.
+proof fn rows_fit(search: Search) {
+  spec order = search.board.order
+  spec found = search.catalog.quotes.size
+
+  claim order.size <= found
+  claim (order.size == found) == every id in 0..found { order.has(id) }
+
+  pigeonhole_in_range(order, id => id, 0, found)
+  if every id in 0..found { order.has(id) } {
+    pigeonhole(range_list(0, found), id => id, order.map(id => Int(id)))
+  } else {
+    gap = range_list(0, found).first_where(id => not order.has(id)) else return
+    pigeonhole_in_range(order.map(id => Int(id)) + [gap], id => id, 0, found)
+  }
+}
+
+proof fn all_shown_agrees(search: Search, transcript: Transcript, page: Page) {
+  spec quotes = search.catalog.quotes
+
+  require catalog_agrees(search.catalog, transcript) and page.rows == search.rows
+
+  claim transcript.shows_every_offer(page) == (page.rows.size == quotes.size)
+
+  rows_fit(search)
+  prove (page.rows.size == quotes.size)
+    == every legs, _ in quotes { page.rows.any(row => row.legs == legs) }
 }
