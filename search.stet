@@ -17,8 +17,8 @@ pub data Request {
   destination: Code,
   budget: Budget,
 
-  // How many of the cheapest itineraries to show at first, and how many each more adds. Updates
-  // never drop a row, so they can be longer.
+  // How many of the cheapest itineraries to show at first, and how far each more goes past the
+  // page. Updates never drop a row, so they can be longer.
   page_size: Count,
 
   // When the first page has to be out.
@@ -718,6 +718,13 @@ fn Search.is_done(self) -> Bool {
 fn Search.next_page(edit self, is_ending: Bool, event: Event) -> Page? {
   proved require if is_ending { not @roster.is_waiting() }
   claim @is_over == (old @is_over or is_ending)
+  claim if result is some(page) {
+    page.is_incomplete == any seat in @roster.seats {
+      seat.standing is not :ended(:answered, _)
+        and (seat.standing is not :unasked or page.rows.is_empty())
+    }
+  }
+
   claim if result is some(page) and page.rows.is_empty() { @contributors.is_empty() }
   claim if result is some(page) { page.rows.size >= min(@length, @catalog.quotes.size) }
 

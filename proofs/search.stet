@@ -238,9 +238,6 @@ proof fn rows_fit(search: Search) {
   pigeonhole_in_range(order, id => id, 0, found)
   if every id in 0..found { order.has(id) } {
     pigeonhole(range_list(0, found), id => id, order.map(id => Int(id)))
-  } else {
-    gap = range_list(0, found).first_where(id => not order.has(id)) else return
-    pigeonhole_in_range(order.map(id => Int(id)) + [gap], id => id, 0, found)
   }
 }
 
