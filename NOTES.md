@@ -1,8 +1,7 @@
 # Notes
 
 ## Open questions about the spec
-- **Should a reopened search still probe?** It "goes on as any search does today", so it asks a probe that only the reserve can pay for, and hears out a supplier that it knows little about. But it teaches nothing, so that fee and that wait only help the traveler if the answer is good.
-- **Should a search whose whole budget is in reserve give a lesson?** It ends at once, and by today's rules its lesson says that it found nothing. Five of those in a row make the route's usual count 0.
+- **Should a second question be able to take the last of the budget?** It's paid for ahead of anyone who hasn't been asked, since the ticket asks for it at once. So with a budget of two questions, a favorite that's down and fails quickly gets both, and the page is empty where a backup would have filled it. That lasts until the planner has learned of the outage.
 
 ## Rules that must always hold
 1. I get my first page by the deadline, however slow the suppliers are.
@@ -15,6 +14,8 @@
 8. Nothing in the reserve is spent until I ask for more, and however often I ask, the search stays within its budget.
 9. Asking for more never moves, drops or repeats a row that I have.
 10. If a final page says that it has no more, everything that was found is on it, and asking again would bring nothing new.
+11. No supplier is asked more than twice in my search, or has two questions open at once.
+12. A supplier is only asked again straight after its first question has failed within the retry window.
 
 ## Other rules
 - A route's usual count is the most distinct itineraries that any of its last five learned searches found, or this search's page size if that's less. A search is thin while it has found fewer than half of that. A route with nothing learned has no thin searches.
@@ -34,9 +35,14 @@
 - The lower price wins. The frontend gives all of a search's prices in one currency.
 - A planner serves searches with similar time limits, since silence at a short limit counts as a failure for all of them. Use a planner for each kind of search.
 - A budget of one question, not counting the reserve, never goes to a probe, so a planner whose searches all have that budget, and get no more, stays with the first supplier that answers reliably.
-- A supplier is asked at most once in a search, and its fee isn't refunded if it fails or is canceled.
-- Any reply to a canceled question is ignored. A reply from a supplier that wasn't asked, or has already answered or failed, is refused.
-- One malformed offer gets its whole answer refused, and the frontend should then report a failure.
+- When a supplier's first question fails, less than the retry window after it was asked, that report's step asks it again. The window is zero by default, which turns this off, and a negative one is refused. There's no second try after an empty answer, for a canceled question, or for a failure that's reported at or past the time limit.
+- A second question counts against the budget, in number and in fees. By rules 3 and 8 it isn't sent if the budget can't pay for it, leaving out the reserve until a more. The failure then stands, even after a more.
+- A second question is no part of a wave, so it neither waits for the wave gap nor restarts it, and doesn't count toward the wave size. A wave that's due goes out in the same step, with what's left of the budget.
+- A second question is waited for and canceled like any other, going by when it was itself asked, and its reply is the supplier's reply. Until it answers, the supplier is missing, and is named once. If it answers, the first failure doesn't mark the page.
+- In a lesson a supplier's two questions count as one, timed from the first asking, with the second one's outcome.
+- No fee is refunded if a question fails or is canceled.
+- Any reply to a canceled question is ignored. A reply from a supplier that wasn't asked, or has already answered, or has failed and wasn't asked again, is refused.
+- One malformed offer gets its whole answer refused, and the frontend should then report a failure, which may bring a second question like any other.
 - Of equal prices for an itinerary, the first to arrive keeps the row and the credit for it.
 - The final page is always published, even if no row has changed, and even after a stop.
 - A refresh sorts the offers that are known and cuts the page back to the search's length. It asks nobody, still works after the search is over, and does nothing before the first page.
@@ -46,6 +52,8 @@
 - On a new route a supplier is expected to do as it does elsewhere, and its results there soon outweigh that.
 - When a supplier answers after ten or more failures in a row, on any routes, that run is forgotten, and it's judged on its record from before. Timeouts count as failures, and shorter runs count against it.
 - A search probes at most one supplier that's new to the route or long unheard from, and only if its budget reaches past that first supplier and the best one that it can still pay for. Searches that run at the same time may probe the same one.
+- A reopened search still probes, and hears out a supplier that it knows little about, though it teaches nothing.
 - A question that no longer matters is canceled, unless it's a probe, no offers have come in since it was asked, or the route's last three searches had no result from its supplier. So a marginal question may be canceled when better offers arrive. A step that asks never cancels or ends the search.
 - A search gives one lesson at most, the first time that it ends, so a reopened one teaches nothing further. Its shares go by the page size, and not by the length.
-- A search that's stopped at or after its deadline gives its lesson, once, in the stop's step. It's the lesson that the time limit would have given then, without any silent supplier whose question had been open for less than the deadline's length. That also goes for a stop that's reported after the time limit. A stop before the deadline teaches nothing.
+- A search that has asked nobody when it first ends gives no lesson, then or later, however it ends.
+- A search that has asked someone, and is stopped at or after its deadline, gives its lesson, once, in the stop's step. It's the lesson that the time limit would have given then, without any silent supplier whose question had been open for less than the deadline's length. That also goes for a stop that's reported after the time limit. A stop before the deadline teaches nothing.
