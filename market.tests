@@ -142,6 +142,21 @@ test "the usual count is the most that the route's last five searches found" {
   expect market.searches(7).map(trial => trial.asked.size) == [3, 3, 3, 3, 3, 1, 1]
 }
 
+test "searches that ask nobody don't lower it" {
+  var market = usual_market()
+  usual = market.wanted
+  market.wanted = each(
+    Request { ..usual, reserve: usual.budget },
+    Request { ..usual, budget: Budget { queries: 0, fees: 10 } },
+    Request { ..usual, budget: Budget { queries: 10, fees: 0 } },
+  )
+
+  for trial in market.searches(5) { expect trial.steps.all(((_, step)) => step.lesson is none) }
+  market.wanted = usual
+  market.scripts["A"] = offers(1, 100)
+  expect market.search().last_page().rows.size == 10
+}
+
 test "it's no more than this search's page size, whatever the size of earlier pages" {
   var market = usual_market()
   market.wanted.page_size = 2

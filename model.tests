@@ -215,12 +215,13 @@ fn Frontend.check_thin_page(self, now: Duration, event: Event, step: Step, page:
   }
 }
 
-// A search has a lesson as it first ends, unless the traveler left before the deadline. It has each
-// reply, and each silence that went on for long enough to count as a failure.
+// A search has a lesson as it first ends, unless it has asked nobody or the traveler left before
+// the deadline. It has each reply, and each silence that went on for long enough to count as a
+// failure.
 fn Frontend.check_lesson(self, now: Duration, event: Event, step: Step) {
   is_ending = not @has_ever_ended and step.wake_at is none
   has_left_early = event is :stop and now < @wanted.deadline
-  expect (step.lesson is not none) == (is_ending and not has_left_early)
+  expect (step.lesson is not none) == (is_ending and not has_left_early and not @asked.is_empty())
 
   lesson = step.lesson else return
   timed_out = @canceled.keys().filter(name => {

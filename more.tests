@@ -209,3 +209,15 @@ test "a reserve may be the whole budget" {
   expect first.has_more
   expect questions(trial) == [(2s, "A"), (2s, "B")] and trial.last_page().rows.size == 10
 }
+
+test "a search that has asked nobody when it first ends gives no lesson, then or later" {
+  var market = Market.new([("A", offers(10, 100))])
+  market.wanted.reserve = market.wanted.budget
+  market.actions = [(2s, :more)]
+  trial = market.search()
+  expect questions(trial) == [(2s, "A")] and trial.published_at == [0s, 2s, 2.1s]
+  first = trial.pages[0]
+  expect first.rows == [] and first.is_final and first.is_incomplete and first.has_more
+  expect prices(trial.last_page()) == span(100, 109) and trial.last_page().is_final
+  expect lessons(trial) == []
+}

@@ -98,8 +98,8 @@ pub data Step {
   // When to report a tick, in place of any earlier timer. There's none while the search is over.
   wake_at: Duration?,
 
-  // What to pass to the planner. It's given once, as the search first ends, unless that's by a
-  // stop before the deadline.
+  // What to pass to the planner. It's given once, as the search first ends, unless it has asked
+  // nobody or is stopped before the deadline.
   lesson: Lesson?,
 }
 
@@ -145,7 +145,7 @@ pub type Search {
   is_over: Bool = false,
   is_stopped: Bool = false,
 
-  // Whether it has ever been reopened, in which case it has given its lesson.
+  // Whether it has ever been reopened, in which case it's too late for a lesson.
   is_reopened: Bool = false,
 
   // When the time limit is reached.
@@ -384,12 +384,14 @@ export fn Search.report(edit self, elapsed: Duration, event: Event) -> Step fail
     page.is_final or @now >= @request.deadline - @settings.timer_margin
   }
 
-  // A search gives one lesson, as it first ends, unless it's stopped before its deadline.
+  // A search gives one lesson, as it first ends, unless it has asked nobody or is stopped before
+  // its deadline.
   claim if succeeds {
     (result.lesson is not none)
       == (@is_over
         and not old @is_over
         and not @is_reopened
+        and @roster.spent.queries > 0
         and (not @is_stopped or @now >= @request.deadline))
   }
 
@@ -788,6 +790,9 @@ fn Search.publish(edit self, is_ending: Bool) -> Page {
 }
 
 fn Search.lesson(self) -> Lesson? {
+  // Finding nothing without asking says nothing of the route, and would lower its usual count.
+  if @roster.spent.queries == 0 { return none }
+
   // An early stop cuts off the slower suppliers, which would make the quick ones look too good.
   if @is_stopped and @now < @request.deadline { return none }
 

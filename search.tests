@@ -273,6 +273,13 @@ test "nothing is learned from a question that was canceled early, or a search th
   expect stopped.report(990ms, :stop).lesson is none
 }
 
+test "nor from one that ran out of time, or was stopped, before it could ask" {
+  var search = new_search(["a"])
+  (at, event) = each((5s, Event.tick), (2s, Event.stop))
+  step = search.report(at, event)
+  expect step.page().is_final and step.lesson is none
+}
+
 test "a later stop teaches what the time limit would have" {
   var search = search_with_a_page()
   _ = search.report(2s, answer("b", [(4, 50)]))
