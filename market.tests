@@ -9,13 +9,29 @@ import ./settings { Settings }
 import ./trips { Money }
 
 // What a supplier does when it's asked. It fails if it has no list of flights and prices.
-pub data Script { flights: List<(Int, Int)>?, takes: Duration = 100ms, fee: Money = 1 }
+pub data Script {
+  flights: List<(Int, Int)>?,
+  takes: Duration = 100ms,
+  fee: Money = 1,
+
+  // How soon its first question in each search fails, if that's dropped.
+  drops_after: Duration? = none,
+}
 
 pub const hangs = Script { flights: none, takes: 1h }
 
 // Offers flights 0 to `count - 1`, each at `price` plus its number.
 pub fn offers(count: Size, price: Int, takes: Duration = 100ms) -> Script {
   Script { flights: List.filled_by(count, number => (number, price + number)), takes }
+}
+
+// Offers flights `first` to `last`, each at `price` plus its number.
+pub fn offers_from(first: Size, last: Size, price: Int, takes: Duration = 100ms) -> Script {
+  Script { flights: span(first, last).map(number => (number, price + number)), takes }
+}
+
+pub fn span(first: Size, last: Size) -> List<Int> {
+  List.filled_by(last + 1 - first, at => first + at)
 }
 
 pub data Market {
@@ -48,6 +64,18 @@ pub data Trial {
 
 pub fn Trial.last_page(self) -> Page { @pages.last() else panic("nothing was published") }
 pub fn prices(page: Page) -> List<Int> { page.rows.map(row => Int(row.price)) }
+pub fn flights(page: Page) -> List<Int> { page.rows.map(row => Int(row.legs[0].number)) }
+
+// Returns who was asked, and when.
+pub fn questions(trial: Trial) -> List<(Duration, Text)> {
+  trial.steps.flat_map(((at, step)) => step.ask.map(supplier => (at, supplier.name)))
+}
+
+pub fn lessons(trial: Trial) -> List<Lesson> { trial.steps.filter_map(((_, step)) => step.lesson) }
+
+pub fn steps_from(trial: Trial, start: Duration) -> List<Step> {
+  trial.steps.filter(((at, _)) => at >= start).map(((_, step)) => step)
+}
 
 // Runs a search, and learns its lesson.
 pub fn Market.search(edit self) -> Trial {
@@ -57,10 +85,14 @@ pub fn Market.search(edit self) -> Trial {
     step = search.report(now, event)
     trial.steps.push((now, step))
     for name in names_of(step.ask) {
-      Script { flights, takes, fee: _ } = @scripts[name]
-      coming.push(
-        (now + takes, if flights is some(all) { answer(name, all) } else { :failed(name) })
-      )
+      Script { flights, takes, drops_after, fee: _ } = @scripts[name]
+      reply = if flights is some(all) { answer(name, all) } else { Event.failed(name) }
+      if drops_after is some(delay) and not trial.asked.has(name) {
+        coming.push((now + delay, :failed(name)))
+      } else {
+        coming.push((now + takes, reply))
+      }
+
       trial.asked.push(name)
     }
 

@@ -1,30 +1,13 @@
 // What happens when the traveler asks for more.
 
 import ./forecast { Timing }
-import ./lesson { Lesson }
-import ./market { Market, Script, Trial, hangs, offers, prices, usual_market }
+import ./market {
+  Market, Script, flights, hangs, lessons, offers, offers_from, prices, questions, span, steps_from,
+  usual_market,
+}
 import ./roster { Budget }
 import ./samples { names_of }
-import ./search { Event, Page, Request, Step, View }
-
-// Offers flights `first` to `last`, each at `price` plus its number.
-fn offers_from(first: Size, last: Size, price: Int, takes: Duration = 100ms) -> Script {
-  Script { flights: span(first, last).map(number => (number, price + number)), takes }
-}
-
-fn span(first: Size, last: Size) -> List<Int> { List.filled_by(last + 1 - first, at => first + at) }
-fn flights(page: Page) -> List<Int> { page.rows.map(row => Int(row.legs[0].number)) }
-
-// Returns who was asked, and when.
-fn questions(trial: Trial) -> List<(Duration, Text)> {
-  trial.steps.flat_map(((at, step)) => step.ask.map(supplier => (at, supplier.name)))
-}
-
-fn lessons(trial: Trial) -> List<Lesson> { trial.steps.filter_map(((_, step)) => step.lesson) }
-
-fn steps_from(trial: Trial, start: Duration) -> List<Step> {
-  trial.steps.filter(((at, _)) => at >= start).map(((_, step)) => step)
-}
+import ./search { Event, Request, View }
 
 test "each more adds a page's worth of what was found, and a refresh keeps them" {
   var market = Market.new([("A", offers(25, 100))])

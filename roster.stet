@@ -11,10 +11,17 @@ pub data Budget { queries: Size, fees: Money }
 
 pub type Outcome = answered | failed | canceled
 
-// `waiting` holds when the question was asked, and `ended` how long it lasted.
+// `waiting` holds when the open question was asked, and `ended` the time from the supplier's first
+// asking to the end of its last question.
 pub type Standing = unasked | waiting(Duration) | ended(Outcome, Duration)
 
-pub data Seat { supplier: Supplier, standing: Standing }
+pub data Seat {
+  supplier: Supplier,
+  standing: Standing,
+
+  // How long its first question took to fail, if it was then asked again.
+  dropped_after: Duration? = none,
+}
 
 // A standing without its time.
 pub spec type Stage = unasked | waiting | answered | failed | canceled
@@ -83,10 +90,12 @@ pub fn Roster.find(self, name: Str) -> Size? {
 
 pub fn Roster.is_waiting(self) -> Bool { @seats.any(seat => seat.standing is :waiting(_)) }
 
+fn Roster.has_room_for(self, supplier: Supplier, budget: Budget) -> Bool {
+  @spent.queries < budget.queries and supplier.fee <= budget.fees - @spent.fees
+}
+
 fn Roster.can_pay_for(self, seat: Seat, budget: Budget) -> Bool {
-  seat.standing is :unasked
-    and @spent.queries < budget.queries
-    and seat.supplier.fee <= budget.fees - @spent.fees
+  seat.standing is :unasked and @has_room_for(seat.supplier, budget)
 }
 
 pub fn Roster.can_ask(self, at: Size) -> Bool { @can_pay_for(@seats[at], @budget) }
@@ -114,10 +123,23 @@ pub fn Roster.ask(edit self, at: Size, now: Duration) -> Supplier? {
   @seats[at].supplier
 }
 
+// Pays for a second question to a supplier whose first has failed just now, and returns whom to
+// send it to. Returns none unless that took less than `window`, and the budget has room.
+pub fn Roster.retry(edit self, at: Size, now: Duration, window: Duration) -> Supplier? {
+  :ended(:failed, took) = @seats[at].standing else return none
+  if @seats[at].dropped_after is not none or took >= window { return none }
+  if not @has_room_for(@seats[at].supplier, @budget) { return none }
+  @spent.queries += 1
+  @spent.fees += @seats[at].supplier.fee
+  @seats[at].standing = :waiting(now)
+  @seats[at].dropped_after = took
+  @seats[at].supplier
+}
+
 // Ends a question if it's still open, and returns whether it was. Nothing is refunded.
 pub fn Roster.end(edit self, at: Size, outcome: Outcome, now: Duration) -> Bool {
   :waiting(since) = @seats[at].standing else return false
-  @seats[at].standing = :ended(outcome, now - since)
+  @seats[at].standing = :ended(outcome, (@seats[at].dropped_after else 0s) + (now - since))
   true
 }
 

@@ -54,7 +54,7 @@ pub type Event =
   // The search has just started, or its timer has fired.
   | tick
   | answered(Answer)
-  // The question to this supplier failed.
+  // The question to this supplier failed. Within the retry window, the step may ask it again.
   | failed(Text)
   | viewed(View)
   // The traveler wants the page sorted afresh. No supplier is asked again.
@@ -510,7 +510,7 @@ export fn Search.report(edit self, elapsed: Duration, event: Event) -> Step fail
   prove @is_over == (old @is_over and not reopens)
 
   must_end = @is_stopped or now >= @ends_at
-  ask = if @is_over or must_end { [] } else { @ask_wave() }
+  ask = if @is_over or must_end { [] } else { @ask_again(event) + @ask_wave() }
   @asked_since_offers.extend(ask)
 
   prove every supplier in ask {
@@ -599,6 +599,13 @@ fn end_question(edit roster: Roster, name: Str, outcome: Outcome, now: Duration)
     :ended(:answered | :failed, _) => fail :already_reported(name)
     :waiting(_) | :ended(:canceled, _) => roster.end(at, outcome, now)
   }
+}
+
+// Gives a second try to the supplier whose failure has just been recorded, if it's due one.
+fn Search.ask_again(edit self, event: Event) -> List<Supplier> {
+  :failed(name) = event else return []
+  at = @roster.find(name) else panic("a stranger's failure is refused")
+  if @roster.retry(at, @now, @settings.retry_window) is some(supplier) { [supplier] } else { [] }
 }
 
 // Whether all that has changed in a roster is that these suppliers were asked, each for the first

@@ -24,7 +24,12 @@ pub data Settings {
 
   // How many routes to remember. The one that was searched longest ago is forgotten first.
   max_routes: Count = 10_000,
+
+  // A supplier whose first question fails in less than this time is asked once more, if the budget
+  // can pay for that. At 0, nobody is asked twice.
+  retry_window: Duration = 0s,
 }
   where wave_gap > 0s, "the wave gap has to be positive",
     update_gap >= 0s and timer_margin >= 0s, "a gap or a margin can't be negative",
+    retry_window >= 0s, "the retry window can't be negative",
     0.0 <= tolerance <= 1.0, "the tolerance has to be from 0 to 1"

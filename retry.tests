@@ -1,0 +1,146 @@
+// What happens when a supplier drops a question.
+
+import ./fanout { Planner }
+import ./forecast { Timing }
+import ./lesson { Showing }
+import ./market {
+  Market, Script, Trial, flights, hangs, lessons, offers, offers_from, prices, questions, span,
+  steps_from,
+}
+import ./roster { Budget }
+import ./samples { answer, free_suppliers, names_of, request }
+import ./search { Event, Search }
+import ./settings { Settings }
+
+const retrying = Settings { retry_window: 200ms }
+
+fn dropping(script: Script, after: Duration = 50ms) -> Script {
+  Script { ..script, drops_after: after }
+}
+
+fn market_of(scripts: [(Text, Script)], settings: Settings = retrying) -> Market {
+  var market = Market.new(scripts, settings)
+  market.wanted.budget = Budget { queries: 10, fees: 10 }
+  market
+}
+
+// Returns a search that has asked its first wave, at 0 ms.
+fn search_of(names: [Str], settings: Settings = retrying) -> Search {
+  var search = Planner.new(free_suppliers(names), settings).start(request())
+  _ = search.report(0s, :tick)
+  search
+}
+
+fn showings(trial: Trial) -> List<Showing> { lessons(trial).flat_map(each => each.showings) }
+
+fn failure(supplier: Str, took: Duration) -> Showing {
+  Showing { supplier, timing: Timing { is_answer: false, took }, share: 0.0 }
+}
+
+test "a dropped question is asked again at once, and its answer is the supplier's" {
+  var market = market_of([("A", dropping(offers(10, 100)))])
+  trial = market.search()
+  expect questions(trial) == [(0s, "A"), (50ms, "A")] and trial.published_at == [150ms]
+  page = trial.last_page()
+  expect flights(page) == span(0, 9) and prices(page) == span(100, 109)
+  expect page.is_final and not page.is_incomplete and page.missing == []
+  timing = Timing { is_answer: true, took: 150ms }
+  expect showings(trial) == [Showing { supplier: "A", timing, share: 1.0, offers: 10 }]
+}
+
+test "a second failure is the end of it, however quick" {
+  var search = search_of(["A"])
+  expect names_of(search.report(50ms, :failed("A")).ask) == ["A"]
+  at = each(50ms, 100ms)
+  step = search.report(at, :failed("A"))
+  expect step.ask == [] and step.lesson?.showings == [failure("A", at)]
+  page = step.publish else panic("the search is over")
+  expect page.rows == [] and page.is_final and page.is_incomplete and not page.has_more
+  expect page.missing == ["A"]
+  expect search.report(120ms, each(Event.failed("A"), answer("A", []))) fails :already_reported("A")
+}
+
+test "a failure just within the window brings a second question" {
+  var market = market_of([("A", dropping(offers(10, 100), after: 199ms))])
+  expect questions(market.search()) == [(0s, "A"), (199ms, "A")]
+}
+
+test "a slower one doesn't, nor an empty answer, nor any failure by default" {
+  (script, settings, ends_at) = each(
+    (dropping(offers(10, 100), after: 200ms), retrying, 200ms),
+    (offers(0, 100, takes: 50ms), retrying, 50ms),
+    (dropping(offers(10, 100), after: 0s), Settings {}, 0s),
+  )
+
+  var market = market_of([("A", script)], settings)
+  trial = market.search()
+  expect trial.asked == ["A"] and trial.published_at == [ends_at] and trial.last_page().is_final
+}
+
+test "nor does a failure at the time limit" {
+  var market = market_of([("A", dropping(offers(10, 100), after: 100ms))])
+  market.wanted.deadline = 100ms
+  market.wanted.time_limit = 100ms
+  trial = market.search()
+  expect trial.asked == ["A"] and trial.published_at.last() == 100ms and trial.last_page().is_final
+  expect trial.steps.all(((_, step)) => step.cancel == [])
+}
+
+test "the supplier is missing until its second question is answered" {
+  var market = market_of([
+    ("A", dropping(offers(10, 100, takes: 1450ms))),
+    ("B", offers(10, 200, takes: 20ms)),
+  ])
+
+  trial = market.search()
+  expect questions(trial) == [(0s, "A"), (0s, "B"), (50ms, "A")]
+  expect trial.published_at == [980ms, 1.5s]
+  [first, last] = trial.pages else panic("there are two pages")
+  expect prices(first) == span(200, 209) and first.is_incomplete and first.missing == ["A"]
+  expect flights(last) == flights(first) and prices(last) == span(100, 109)
+  expect last.is_final and not last.is_incomplete
+}
+
+test "a second question that hangs is canceled once, and is timed from the first asking" {
+  var market = market_of([("A", dropping(hangs))])
+  (leaves_at, ends_at) = each((1h, 5s), (1s, 1s))
+  market.leaves_at = leaves_at
+  trial = market.search()
+  expect trial.steps.flat_map(((at, step)) => step.cancel.map(each => (at, each.name)))
+    == [(ends_at, "A")]
+  expect showings(trial) == [failure("A", ends_at)]
+}
+
+test "a canceled question gets no second try, whether it's the first or the second" {
+  var search = search_of(["A"])
+  if each(false, true) {
+    expect names_of(search.report(50ms, :failed("A")).ask) == ["A"]
+  }
+
+  stop = search.report(100ms, :stop)
+  expect names_of(stop.cancel) == ["A"] and stop.lesson is none
+  late = search.report(120ms, :failed("A"))
+  expect late.ask == [] and late.publish is none and late.wake_at is none
+}
+
+test "a reopened search tries again too, with the window running from its own question" {
+  var market = market_of([("A", offers(6, 200)), ("B", dropping(offers_from(4, 9, 100)))])
+  market.wanted.reserve = Budget { queries: 9, fees: 0 }
+  market.actions = [(8s, :more)]
+  trial = market.search()
+  expect questions(trial) == [(0s, "A"), (8s, "B"), (8.05s, "B")]
+  expect trial.published_at == [100ms, 8s, 8.15s] and lessons(trial).size == 1
+  page = trial.last_page()
+  expect flights(page) == span(0, 9) and prices(page) == span(200, 203) + span(104, 109)
+  expect page.is_final and not page.is_incomplete
+}
+
+test "a second question has to fit the budget, and leaves the reserve alone even after a more" {
+  var market = market_of([("A", dropping(Script { ..offers(10, 100), fee: 3 }))])
+  (queries, fees) = (each(1, 2), each(5, 6))
+  spare = each(0, 4)
+  market.wanted.budget = Budget { queries: queries + spare, fees: fees + spare }
+  market.wanted.reserve = Budget { queries: spare, fees: spare }
+  market.actions = [(60ms, :more)]
+  expect market.search().asked.size == if queries == 2 and fees == 6 { 2 } else { 1 }
+}
