@@ -34,8 +34,14 @@ type Frontend {
   // How many flights each of the route's learned searches found, oldest first.
   found_before: List<Int>,
 
+  // There's an entry for each question.
   asked: List<Supplier> = [],
+
+  // When each supplier was first asked, and how long after that its last question ended.
   asked_at: Map<Text, Duration> = Map(),
+  took: Map<Text, Duration> = Map(),
+
+  // Those whose latest question has had its reply.
   replied: Set<Text> = Set(),
   answered: Set<Text> = Set(),
   canceled: Set<Text> = Set(),
@@ -133,11 +139,25 @@ fn Frontend.could_ask_further(self) -> Bool {
 }
 
 fn Frontend.take_reply(edit self, pick: Int) -> Text? {
-  open = @asked.filter(each => not @replied.has(each.name))
+  open = @asked_at.keys().filter(name => not @replied.has(name))
   if open.is_empty() { return none }
-  name = open[pick % open.size].name
+  name = open[pick % open.size]
   @replied.add(name)
   name
+}
+
+// Returns the supplier that this report has to bring a second question to.
+fn Frontend.retry_due(self, now: Duration, event: Event) -> Supplier? {
+  :failed(name) = event else return none
+  [supplier] = @asked.filter(each => each.name == name) else return none
+  is_quick = now - @asked_at[name] < @settings.retry_window
+  is_affordable = @asked.size + 1 <= @open_budget().queries
+    and @asked.sum(each => each.fee) + supplier.fee <= @open_budget().fees
+  if is_quick and is_affordable and not @canceled.has(name) and now < @ends_at() {
+    supplier
+  } else {
+    none
+  }
 }
 
 fn Frontend.check_step(edit self, now: Duration, event: Event, step: Step) {
@@ -149,13 +169,24 @@ fn Frontend.check_step(edit self, now: Duration, event: Event, step: Step) {
     expect (step.wake_at is not none) == reopens and step.ask.is_empty() == not reopens
   }
 
-  for supplier in step.ask {
+  if event is :answered(Answer { supplier: name, .. }) | :failed(name) {
+    @took[name] = now - @asked_at[name]
+  }
+
+  var wave = copy step.ask
+  if @retry_due(now, event) is some(supplier) {
+    expect wave.remove(0) == supplier
+    @asked.push(supplier)
+    _ = @replied.swap_remove(supplier.name)
+  }
+
+  for supplier in wave {
     expect @suppliers.has(supplier) and not @asked.has(supplier)
     @asked.push(supplier)
     @asked_at[supplier.name] = now
   }
 
-  expect step.ask.size <= @settings.wave_size
+  expect wave.size <= @settings.wave_size
   expect @asked.size <= @open_budget().queries
   expect @asked.sum(each => each.fee) <= @open_budget().fees
 
@@ -164,6 +195,7 @@ fn Frontend.check_step(edit self, now: Duration, event: Event, step: Step) {
     expect @asked.has(supplier) and not @replied.has(supplier.name)
     expect not @canceled.has(supplier.name)
     @canceled.add(supplier.name)
+    @took[supplier.name] = now - @asked_at[supplier.name]
   }
 
   if (@is_thin() or @is_short()) and step.publish is some(page) {
@@ -229,11 +261,12 @@ fn Frontend.check_lesson(self, now: Duration, event: Event, step: Step) {
   })
 
   expect Set.of(lesson.showings.map(each => each.supplier)) == @replied.union(Set.of(timed_out))
+  expect lesson.showings.size == @replied.size + timed_out.size
   expect lesson.found == @best_offers.size
   for showing in lesson.showings {
     name = showing.supplier
     expect showing.timing.is_answer == @answered.has(name)
-    if timed_out.has(name) { expect showing.timing.took == now - @asked_at[name] }
+    expect showing.timing.took == @took[name]
   }
 }
 
@@ -254,7 +287,7 @@ fn Frontend.is_up_to_date(self, page: Page) -> Bool {
 }
 
 fn Frontend.check_page(edit self, page: Page) {
-  missing = @asked.map(each => each.name).filter(name => not @answered.has(name))
+  missing = @asked_at.keys().filter(name => not @answered.has(name))
   expect page.missing.sorted() == missing.sorted()
   if not missing.is_empty() { expect page.is_incomplete }
   if missing.is_empty() and not page.rows.is_empty() { expect not page.is_incomplete }
@@ -295,6 +328,7 @@ type Setup {
   wave_size: Few,
   spare_queries: Few,
   spare_fees: Few,
+  retry_window: Few,
 }
 
 fn without_has_more(step: Step) -> Step {
@@ -363,7 +397,13 @@ fn run_search(edit planner: Planner, take frontend: Frontend, actions: [(Pause, 
 
 fn run_searches(setup: Setup, searches: [List<(Pause, Action)>]) {
   suppliers = List.filled_by(6, at => Supplier { name: "s{at}", fee: setup.fees[at] })
-  settings = Settings { wave_size: setup.wave_size + 1, update_gap: 100ms, probe_after: 2 }
+  settings = Settings {
+    wave_size: setup.wave_size + 1,
+    update_gap: 100ms,
+    probe_after: 2,
+    retry_window: setup.retry_window * 100ms,
+  }
+
   var planner = Planner.new(suppliers, settings)
   reserve = Budget { queries: setup.spare_queries, fees: setup.spare_fees * 2 }
   budget = Budget {
@@ -384,7 +424,7 @@ test "every search keeps the rules" (setup: Setup, searches: List<List<(Pause, A
 }
 
 fn busy_action(edit rng: random.Rng) -> Action {
-  match rng.below(18) {
+  match rng.below(20) {
     0..=6 => :answer(
       rng.below(6),
       List.filled_by(rng.below(4), _ => {
@@ -392,15 +432,21 @@ fn busy_action(edit rng: random.Rng) -> Action {
       }),
     )
     7..=12 => :view(rng.below(6), rng.below(3))
-    13 => :break_down(rng.below(6))
-    14 => :refresh
-    15..=16 => :more
+    13..=15 => :break_down(rng.below(6))
+    16 => :refresh
+    17..=18 => :more
     else => if rng.chance(0.25) { :stop } else { :sleep }
   }
 }
 
 // Generated searches seldom get as far as a view and then a cheaper answer, and these often do.
-test "so does every busy search" (seed: u32, page_size: Few, wave_size: Few, reserved: Few) {
+test "so does every busy search" (
+  seed: u32,
+  page_size: Few,
+  wave_size: Few,
+  reserved: Few,
+  retry_window: Few,
+) {
   var rng = random.new(seed)
   searches =
     List.filled_by(8, _ => List.filled_by(20, _ => (Pause(rng.below(400)), busy_action(edit rng))))
@@ -413,6 +459,7 @@ test "so does every busy search" (seed: u32, page_size: Few, wave_size: Few, res
       wave_size,
       spare_queries: reserved,
       spare_fees: 0,
+      retry_window,
     },
     searches,
   )

@@ -8,7 +8,7 @@ import ./market {
   steps_from,
 }
 import ./roster { Budget }
-import ./samples { answer, free_suppliers, names_of, request }
+import ./samples { answer, free_suppliers, names_of, request, usually }
 import ./search { Event, Search }
 import ./settings { Settings }
 
@@ -143,4 +143,50 @@ test "a second question has to fit the budget, and leaves the reserve alone even
   market.wanted.reserve = Budget { queries: spare, fees: spare }
   market.actions = [(60ms, :more)]
   expect market.search().asked.size == if queries == 2 and fees == 6 { 2 } else { 1 }
+}
+
+test "a second question doesn't wait for the wave gap, restart it or fill a wave" {
+  var search = search_of(["A", "B", "C"], Settings { ..retrying, wave_size: 1 })
+  var late = copy search
+  expect names_of(search.report(50ms, :failed("A")).ask) == ["A"]
+  expect search.report(149ms, :tick).ask == []
+  expect names_of(search.report(150ms, :tick).ask) == ["B"]
+
+  expect names_of(late.report(160ms, :failed("A")).ask) == ["A", "B"]
+}
+
+test "it's paid for ahead of a wave that's due" {
+  var market = market_of(
+    [("A", dropping(offers(10, 100), after: 150ms)), ("B", offers(10, 200))],
+    Settings { ..retrying, wave_size: 1 },
+  )
+
+  market.wanted.budget.queries = 2
+  expect questions(market.search()) == [(0s, "A"), (150ms, "A")]
+}
+
+test "it gets as long as any question before a backup is asked" {
+  forecasts = [usually("best", 0.99, 100ms), usually("poor", 0.001, 100ms)]
+  var search = Search.new(request(), retrying, forecasts)
+  expect names_of(search.report(0s, :tick).ask) == ["best"]
+  expect names_of(search.report(90ms, :failed("best")).ask) == ["best"]
+  expect search.report(150ms, :tick).ask == []
+  expect names_of(search.report(300ms, :tick).ask) == ["poor"]
+}
+
+test "one that doesn't matter is only canceled once more offers have come in" {
+  straggler = usually("straggler", 0.02, 500ms)
+  forecasts = [straggler, usually("best", 0.6, 100ms), usually("good", 0.38, 120ms)]
+  var search = Search.new(request(), retrying, forecasts)
+  expect search.report(0s, :tick).ask.size == 3
+  _ = search.report(100ms, answer("best", [(1, 100)]))
+  expect names_of(search.report(110ms, :failed("straggler")).ask) == ["straggler"]
+
+  var empty_handed = copy search
+  expect empty_handed.report(120ms, answer("good", [])).cancel == []
+
+  step = search.report(120ms, answer("good", [(2, 100)]))
+  expect names_of(step.cancel) == ["straggler"] and step.publish?.missing == ["straggler"]
+  expect step.lesson is some(taught)
+    and taught.showings.map(each => each.supplier) == ["best", "good"]
 }
