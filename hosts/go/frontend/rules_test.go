@@ -20,12 +20,30 @@ type crowd struct {
 	t      *testing.T
 	search *fanout.Search
 	offers map[string][]fanout.Offer // A supplier that isn't here fails.
+	drops  map[string]bool           // These fail their first question, and may be asked again.
 	busy   sync.WaitGroup
 
 	mu       sync.Mutex
 	asked    []fanout.Supplier
 	canceled []fanout.Supplier
 	pages    []fanout.Page
+}
+
+func count(suppliers []fanout.Supplier, wanted fanout.Supplier) (n int) {
+	for _, supplier := range suppliers {
+		if supplier == wanted {
+			n++
+		}
+	}
+	return n
+}
+
+// tries returns how many questions it takes to get a supplier's real reply.
+func (c *crowd) tries(supplier fanout.Supplier) int {
+	if c.drops[supplier.Name] {
+		return 2
+	}
+	return 1
 }
 
 func (c *crowd) report(elapsed time.Duration, event fanout.Event) {
@@ -41,7 +59,7 @@ func (c *crowd) report(elapsed time.Duration, event fanout.Event) {
 	c.canceled = append(c.canceled, step.Cancel...)
 	for n, supplier := range step.Ask {
 		var reply fanout.Event = fanout.EventFailed{Value: supplier.Name}
-		if offers, ok := c.offers[supplier.Name]; ok {
+		if offers, ok := c.offers[supplier.Name]; ok && count(c.asked, supplier) == c.tries(supplier) {
 			reply = fanout.EventAnswered{Value: fanout.Answer{Supplier: supplier.Name, Offers: offers}}
 		}
 		c.busy.Go(func() { c.report(elapsed+time.Duration(n)*20*ms, reply) })
@@ -90,10 +108,10 @@ func TestReportsAtTheSameTimeKeepTheRules(t *testing.T) {
 
 func (c *crowd) checkBudget(suppliers []fanout.Supplier, budget fanout.Budget) {
 	fees := 0
-	for n, supplier := range c.asked {
+	for _, supplier := range c.asked {
 		fees += supplier.Fee
-		if !slices.Contains(suppliers, supplier) || slices.Contains(c.asked[:n], supplier) {
-			c.t.Error("a stranger was asked, or someone twice:", supplier)
+		if !slices.Contains(suppliers, supplier) || count(c.asked, supplier) > c.tries(supplier) {
+			c.t.Error("a stranger was asked, or someone too often:", supplier)
 		}
 	}
 	if len(c.asked) > budget.Queries || fees > budget.Fees {
@@ -145,9 +163,12 @@ func (c *crowd) checkRows() {
 func (c *crowd) checkFinalPage(supplierCount, pageSize int) {
 	page := c.pages[len(c.pages)-1]
 	var missing []string
-	for _, supplier := range c.asked {
+	for n, supplier := range c.asked {
+		if slices.Contains(c.asked[:n], supplier) {
+			continue
+		}
 		offers, hasAnswer := c.offers[supplier.Name]
-		if !hasAnswer || slices.Contains(c.canceled, supplier) {
+		if !hasAnswer || count(c.asked, supplier) < c.tries(supplier) || slices.Contains(c.canceled, supplier) {
 			missing = append(missing, supplier.Name)
 			continue
 		}
@@ -198,6 +219,7 @@ func TestArgumentsOutOfRangeAreRefused(t *testing.T) {
 	for name, err := range map[string]error{
 		"a negative fee":            create([]fanout.Supplier{{Name: "a", Fee: -1}}, func(*fanout.Settings) {}),
 		"a negative timer margin":   create(suppliers, func(s *fanout.Settings) { s.TimerMargin = -ms }),
+		"a negative retry window":   create(suppliers, func(s *fanout.Settings) { s.RetryWindow = -ms }),
 		"no gap between waves":      create(suppliers, func(s *fanout.Settings) { s.WaveGap = 0 }),
 		"a negative query budget":   start(func(r *fanout.Request) { r.Budget.Queries = -1 }),
 		"a negative fee budget":     start(func(r *fanout.Request) { r.Budget.Fees = -1 }),

@@ -1,0 +1,98 @@
+package frontend
+
+import (
+	"context"
+	"errors"
+	"fmt"
+	"math"
+	"testing"
+	"testing/synctest"
+	"time"
+
+	"stet/fanout"
+)
+
+func retrying(window time.Duration) fanout.Settings {
+	settings := fanout.DefaultSettings()
+	settings.RetryWindow = window
+	return settings
+}
+
+// dropOnce runs a search whose only supplier drops its first question after 50 ms, and answers the
+// next after delay. It returns the last page, and when the frontend hung up, if it did.
+func dropOnce(t *testing.T, delay time.Duration) (published, time.Duration) {
+	started, questions := time.Now(), 0
+	var hungUpAt time.Duration
+	f := &Frontend{
+		Planner: must(fanout.NewPlanner([]fanout.Supplier{{Name: "a", Fee: 1}}, retrying(200*ms))),
+		Ask: func(ctx context.Context, _ string, _ fanout.Request) ([]fanout.Offer, error) {
+			if questions++; questions == 1 {
+				time.Sleep(50 * ms)
+				return nil, errors.New("connection reset")
+			}
+			select {
+			case <-time.After(delay):
+				return []fanout.Offer{offer(1, 100)}, nil
+			case <-ctx.Done():
+				hungUpAt = time.Since(started)
+				return nil, ctx.Err()
+			}
+		},
+	}
+
+	// The page stays open, so that only a step's cancel can hang up in time.
+	traveler := make(chan fanout.Event)
+	time.AfterFunc(time.Minute, func() { close(traveler) })
+	pages := must(run(t.Context(), f, traveler))
+	synctest.Wait()
+	if questions != 2 {
+		t.Error("wanted two questions, and got", questions)
+	}
+	return pages[len(pages)-1], hungUpAt
+}
+
+func TestADroppedQuestionIsSentAgain(t *testing.T) {
+	synctest.Test(t, func(t *testing.T) {
+		page, _ := dropOnce(t, 100*ms)
+		page.expect(t, 150*ms, []int{1})
+	})
+}
+
+func TestACancelReachesTheSecondQuestion(t *testing.T) {
+	synctest.Test(t, func(t *testing.T) {
+		page, hungUpAt := dropOnce(t, time.Hour)
+		page.expect(t, 5*time.Second, nil, "a")
+		if hungUpAt != 5*time.Second {
+			t.Error("hung up at", hungUpAt)
+		}
+	})
+}
+
+func TestDropsAtTheSameTimeKeepTheRules(t *testing.T) {
+	for queries := range 70 {
+		c := &crowd{t: t, offers: map[string][]fanout.Offer{}, drops: map[string]bool{}}
+		var suppliers []fanout.Supplier
+		for n := range 40 {
+			name := fmt.Sprint("s", n)
+			suppliers = append(suppliers, fanout.Supplier{Name: name, Fee: n % 3})
+			c.drops[name] = n%2 == 0
+			if n%4 != 0 {
+				c.offers[name] = []fanout.Offer{offer(n, 100-n), offer(n+1, 200-n)}
+			}
+		}
+		settings := retrying(math.MaxInt64)
+		settings.Tolerance = 0
+		wanted := request
+		wanted.Budget = fanout.Budget{Queries: queries, Fees: 40 + queries%2*40}
+		c.search = must(must(fanout.NewPlanner(suppliers, settings)).Start(wanted))
+		c.report(0, fanout.EventTick{})
+		c.busy.Wait()
+
+		c.checkBudget(suppliers, wanted.Budget)
+		c.checkPages()
+		c.checkFinalPage(len(suppliers), wanted.PageSize)
+		if wanted.Budget.Fees == 80 && len(c.asked) != min(queries, 60) {
+			t.Error("a question that could be paid for wasn't asked:", queries, c.asked)
+		}
+	}
+}
