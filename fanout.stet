@@ -18,11 +18,14 @@ pub type Planner { history: History, settings: Settings }
   claim @history.listed().all_distinct(supplier => supplier.name)
 
 pub spec fn Planner.suppliers(self) -> [Supplier] { @history.listed() }
+pub spec fn Planner.retry_window(self) -> Duration { @settings.retry_window }
 
 export fn Planner.new(suppliers: [Supplier], settings: Settings) -> Planner
     fails DuplicateSupplier {
   claim succeeds == suppliers.all_distinct(supplier => supplier.name)
-  claim if succeeds { result.suppliers() == suppliers }
+  claim if succeeds {
+    result.suppliers() == suppliers and result.retry_window() == settings.retry_window
+  }
 
   var names = Set<Text>()
   for done, supplier in suppliers {
@@ -44,7 +47,7 @@ pub fn Planner.usual_count(self, request: Request) -> Size {
 
 // Plans a search. Report a tick to it at once, to get its first wave.
 export fn Planner.start(self, request: Request) -> Search {
-  claim result.is_new(request, @usual_count(request))
+  claim result.is_new(request, @usual_count(request)) and result.retry_window() == @retry_window()
 
   // The search has each of the planner's suppliers once, at the fee that the planner was given.
   claim is_permutation(result.suppliers(), @suppliers())
@@ -55,7 +58,7 @@ export fn Planner.start(self, request: Request) -> Search {
 
 // Takes in the lesson of a search's step, for the sake of later searches.
 export fn Planner.learn(edit self, finished: Lesson) fails UnknownSupplier {
-  claim @suppliers() == (old self).suppliers()
+  claim @suppliers() == (old self).suppliers() and @retry_window() == (old self).retry_window()
 
   @history.learn(
     Route.new(finished.origin, finished.destination),

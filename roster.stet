@@ -36,6 +36,11 @@ pub spec fn Seat.stage(self) -> Stage {
   }
 }
 
+// How many questions the supplier has been asked.
+pub spec fn Seat.questions(self) -> Int {
+  if @standing is :unasked { 0 } else if @dropped_after is none { 1 } else { 2 }
+}
+
 // Whether the supplier was asked and hasn't given an answer.
 pub fn Seat.is_missing(self) -> Bool { @standing is :waiting(_) | :ended(:failed | :canceled, _) }
 
@@ -47,8 +52,11 @@ pub type Roster {
 }
   claim @spent.queries <= @budget.queries and @spent.fees <= @budget.fees
 
-  // Each question that's paid for is to a supplier of its own, which never again counts as unasked.
-  claim @spent.queries == @seats.count(seat => seat.standing is not :unasked)
+  // Each question that's paid for is some supplier's first or second.
+  claim @spent.queries == @seats.sum(seat => seat.questions())
+  claim every seat in @seats {
+    if seat.standing is :unasked { seat.dropped_after is none }
+  }
 
   // A reply names its supplier, so it can't be taken for another's.
   claim @seats.all_distinct(seat => seat.supplier.name)
@@ -71,6 +79,10 @@ pub spec fn Roster.is_out_of_reach(self, seat: Seat, budget: Budget) -> Bool {
   seat.stage() is not :unasked
     or @spent.queries + 1 > budget.queries
     or @spent.fees + seat.supplier.fee > budget.fees
+}
+
+pub spec fn Roster.can_afford(self, supplier: Supplier) -> Bool {
+  @spent.queries + 1 <= @budget.queries and @spent.fees + supplier.fee <= @budget.fees
 }
 
 pub spec fn Roster.is_exhausted(self, budget: Budget) -> Bool {
@@ -125,7 +137,8 @@ pub fn Roster.ask(edit self, at: Size, now: Duration) -> Supplier? {
 
 // Pays for a second question to a supplier whose first has failed just now, and returns whom to
 // send it to. Returns none unless that took less than `window`, and the budget has room.
-pub fn Roster.retry(edit self, at: Size, now: Duration, window: Duration) -> Supplier? {
+pub fn Roster.retry(edit self, name: Str, now: Duration, window: Duration) -> Supplier? {
+  at = try @find(name)
   :ended(:failed, took) = @seats[at].standing else return none
   if @seats[at].dropped_after is not none or took >= window { return none }
   if not @has_room_for(@seats[at].supplier, @budget) { return none }
@@ -148,6 +161,7 @@ pub fn Roster.cancel_all(edit self, now: Duration) -> List<Supplier> {
   claim @suppliers() == (old self).suppliers()
   claim result == (old @seats).filter(seat => seat.stage() is :waiting).map(seat => seat.supplier)
   claim every seat in @seats { seat.stage() is not :waiting }
+  claim every at, seat in old @seats { @seats[at].questions() == seat.questions() }
   claim every at, seat in old @seats {
     @seats[at].stage() == if seat.stage() is :waiting { :canceled } else { seat.stage() }
   }

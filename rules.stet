@@ -7,10 +7,13 @@ import ./roster { Budget, Supplier }
 import ./search { Answer, Event, Page, Request, Step, View, is_thin }
 import ./trips { Leg }
 
+pub spec data Question { supplier: Text, asked_at: Duration }
+
 // What a frontend has said to a search, and what it has been told.
 pub spec data Transcript {
   // What the planner was made with, and what the search was started with.
   suppliers: List<Supplier>,
+  retry_window: Duration,
   request: Request,
 
   // The route's usual count, as the planner had it when the search started.
@@ -24,7 +27,10 @@ pub spec data Transcript {
   // The length that the latest more set, if one has followed a page.
   length: Int? = none,
 
+  // These two have an entry for each question, so a supplier may come twice.
   asked: List<Supplier> = [],
+  questions: List<Question> = [],
+
   canceled: List<Supplier> = [],
 
   // Those that were asked after the latest offers came in.
@@ -51,6 +57,7 @@ pub spec fn Transcript.after(self, elapsed: Duration, event: Event, step: Step) 
     is_stopped: @is_stopped or event is :stop,
     length,
     asked: @asked + step.ask,
+    questions: @questions + step.ask.map(each => Question { supplier: each.name, asked_at: now }),
     canceled: @canceled + step.cancel,
     asked_since_offers: (if @brings_offers(event) { [] } else { @asked_since_offers }) + step.ask,
     answers: if event is :answered(answer) and @is_open(answer.supplier) {
@@ -102,12 +109,16 @@ pub spec fn Transcript.has_answered(self, name: Str) -> Bool {
   any answer in @answers { answer.supplier == name }
 }
 
-pub spec fn Transcript.has_failed(self, name: Str) -> Bool {
-  any each in @failures { each == name }
+pub spec fn Transcript.times_asked(self, name: Str) -> Int {
+  @asked.count(each => each.name == name)
+}
+
+pub spec fn Transcript.times_failed(self, name: Str) -> Int {
+  @failures.count(each => each == name)
 }
 
 pub spec fn Transcript.owes_reply(self, name: Str) -> Bool {
-  @was_asked(name) and not @has_answered(name) and not @has_failed(name)
+  @times_failed(name) < @times_asked(name) and not @has_answered(name)
 }
 
 pub spec fn Transcript.is_open(self, name: Str) -> Bool {
@@ -151,18 +162,18 @@ pub spec fn Transcript.is_marked_truly(self, page: Page) -> Bool {
 }
 
 pub spec fn Transcript.names_the_missing(self, page: Page) -> Bool {
-  every name in page.missing { @was_asked(name) and not @has_answered(name) }
+  page.missing.all_distinct(name => name)
+    and every name in page.missing { @was_asked(name) and not @has_answered(name) }
     and every supplier in @asked {
       @has_answered(supplier.name) or page.missing.has(supplier.name)
     }
 }
 
-// Rule 3, at the fees that the planner was given. Nobody is asked twice.
+// Rule 3, at the fees that the planner was given. A second question counts like any other.
 pub spec fn Transcript.keeps_budget(self) -> Bool {
   @asked.size <= @request.budget.queries
     and @asked.sum(supplier => supplier.fee) <= @request.budget.fees
     and @asked.all(supplier => @suppliers.has(supplier))
-    and @asked.all_distinct(supplier => supplier.name)
 }
 
 // Rule 8, along with rule 3.
@@ -175,12 +186,15 @@ pub spec fn Transcript.held_back(self) -> Budget {
   if @length is none { @request.reserve } else { Budget { queries: 0, fees: 0 } }
 }
 
-// Whether the budget can pay for a supplier that hasn't been asked, and still leave this much.
+// Whether the budget can pay for a question to this supplier, and still leave this much.
+pub spec fn Transcript.can_pay_for(self, supplier: Supplier, leaving: Budget) -> Bool {
+  @asked.size + 1 + leaving.queries <= @request.budget.queries
+    and @asked.sum(each => each.fee) + supplier.fee + leaving.fees <= @request.budget.fees
+}
+
 pub spec fn Transcript.can_pay_for_another(self, leaving: Budget) -> Bool {
   any supplier in @suppliers {
-    not @was_asked(supplier.name)
-      and @asked.size + 1 + leaving.queries <= @request.budget.queries
-      and @asked.sum(each => each.fee) + supplier.fee + leaving.fees <= @request.budget.fees
+    not @was_asked(supplier.name) and @can_pay_for(supplier, leaving)
   }
 }
 
@@ -274,6 +288,36 @@ pub spec fn Transcript.keeps_last_word(self, event: Event, step: Step) -> Bool {
   if not step.ask.is_empty() { return false }
   page = step.publish else return true
   event is :refresh or (is_last_word(page) and page.rows == @rows())
+}
+
+// Rule 11. All of a supplier's questions but one have failed, so two are never open at once.
+pub spec fn Transcript.pesters_nobody(self) -> Bool {
+  every supplier in @suppliers {
+    @times_asked(supplier.name) <= min(2, @times_failed(supplier.name) + 1)
+  }
+}
+
+// Whether a report is that a supplier's first question has failed within the window.
+pub spec fn Transcript.is_drop(self, name: Str, now: Duration, event: Event) -> Bool {
+  event is :failed(failed)
+    and failed == name
+    and @is_open(name)
+    and @times_asked(name) == 1
+    and any each in @questions {
+      each.supplier == name and now - each.asked_at < @retry_window
+    }
+}
+
+// Rule 12, for the step that comes next, and that only the time limit or the budget can cost a
+// supplier its second try.
+pub spec fn Transcript.retries_truly(self, elapsed: Duration, event: Event, step: Step) -> Bool {
+  now = max(@now, elapsed)
+  every supplier in @asked {
+    step.ask.has(supplier)
+      == (@is_drop(supplier.name, now, event)
+        and now < @ends_at()
+        and @can_pay_for(supplier, @held_back()))
+  }
 }
 
 pub spec fn Transcript.has_ended(self) -> Bool { @pages.last() is some(page) and page.is_final }

@@ -7,7 +7,7 @@ import ./board { Board }
 import ./catalog { Catalog, Length, Quote, Row, RowId }
 import ./forecast { Forecast, Gains, gains, has_backup, is_enough_coming }
 import ./lesson { Lesson, showing, showings }
-import ./roster { Budget, Outcome, Roster, Stage, Supplier }
+import ./roster { Budget, Outcome, Roster, Seat, Stage, Supplier }
 import ./settings { Count, Settings }
 import ./trips { Code, Offer, standard_code }
 
@@ -205,6 +205,7 @@ pub spec fn Search.is_new(self, request: Request, usual_count: Size) -> Bool {
 }
 
 pub spec fn Search.suppliers(self) -> [Supplier] { @roster.suppliers() }
+pub spec fn Search.retry_window(self) -> Duration { @settings.retry_window }
 
 spec fn Search.is_short(self) -> Bool { @is_extended and @catalog.quotes.size < @length }
 
@@ -220,7 +221,7 @@ pub fn Search.new(
 ) -> Search {
   proved require forecasts.all_distinct(forecast => forecast.supplier.name)
   proved require usual_count <= request.page_size
-  claim result.is_new(request, usual_count)
+  claim result.is_new(request, usual_count) and result.retry_window() == settings.retry_window
   claim result.suppliers() == forecasts.map(forecast => forecast.supplier)
 
   roster = Roster.new(forecasts.map(forecast => forecast.supplier), request.opening_budget())
@@ -249,6 +250,25 @@ spec fn stage_after_reply(before: Stage, supplier: Supplier, event: Event) -> St
     :failed(name) if before is :waiting and name == supplier.name => :failed
     else => before
   }
+}
+
+// Whether a report is that a supplier's first question has failed, within the window.
+spec fn is_dropped(seat: Seat, event: Event, now: Duration, window: Duration) -> Bool {
+  event is :failed(name)
+    and name == seat.supplier.name
+    and seat.questions() == 1
+    and seat.standing is :waiting(since)
+    and now - since < window
+}
+
+// Whether a seat has one more question exactly if it was asked, and times an open one from then.
+spec fn keeps_count(before: Seat, after: Seat, is_asked: Bool, now: Duration) -> Bool {
+  if is_asked {
+    return after.questions() == before.questions() + 1 and after.standing == :waiting(now)
+  }
+
+  after.questions() == before.questions()
+    and (after.stage() is not :waiting or after.standing == before.standing)
 }
 
 spec fn brings_offers(event: Event, before: Roster) -> Bool {
@@ -281,7 +301,7 @@ export fn Search.report(edit self, elapsed: Duration, event: Event) -> Step fail
 
   // The budget, the deadline and the suppliers are always the ones that the search started with.
   claim @request == old @request and @suppliers() == (old self).suppliers()
-  claim @usual_count == old @usual_count
+  claim @usual_count == old @usual_count and @retry_window() == (old self).retry_window()
 
   // **More.** One that follows a page publishes at once, with that page's rows at the top. Only
   // such a more changes the length, opens the reserve or, if the search is short, restarts its time
@@ -423,10 +443,30 @@ export fn Search.report(edit self, elapsed: Duration, event: Event) -> Step fail
     }
   }
 
-  // A step only asks the search's own suppliers, and asks none of them twice.
+  claim if succeeds {
+    every at, seat in old @roster.seats {
+      keeps_count(seat, @roster.seats[at], result.ask.has(seat.supplier), @now)
+    }
+  }
+
+  // A step only asks the search's own suppliers, and names none of them twice.
   claim if succeeds {
     result.ask.all_distinct(supplier => supplier.name) and every supplier in result.ask {
-      any seat in old @roster.seats { seat.supplier == supplier and seat.standing is :unasked }
+      any seat in old @roster.seats { seat.supplier == supplier }
+    }
+  }
+
+  // **Second try.** A supplier is asked again exactly when this report is that it has dropped its
+  // first question, and there's time and budget left.
+  claim if succeeds {
+    every seat in old @roster.seats {
+      if seat.standing is not :unasked {
+        result.ask.has(seat.supplier)
+          == (is_dropped(seat, event, @now, @retry_window())
+            and not @is_stopped
+            and @now < @ends_at
+            and (old @roster).can_afford(seat.supplier))
+      }
     }
   }
 
@@ -506,11 +546,13 @@ export fn Search.report(edit self, elapsed: Duration, event: Event) -> Step fail
   @record(event, now)
   @now = now
 
-  // Without this step, the proof of when a search is over needs the prover's longest search.
+  // Without these steps, the proofs of when a search is over and of what a more marks as seen need
+  // the prover's longest search.
   prove @is_over == (old @is_over and not reopens)
+  prove if is_more { @board.seen == old @rows.size }
 
   must_end = @is_stopped or now >= @ends_at
-  ask = if @is_over or must_end { [] } else { @ask_again(event) + @ask_wave() }
+  ask = if @is_over or must_end { [] } else { @ask(event) }
   @asked_since_offers.extend(ask)
 
   prove every supplier in ask {
@@ -532,6 +574,14 @@ fn Search.record(edit self, event: Event, now: Duration) fails BadReport {
   claim if succeeds {
     every at, seat in old @roster.seats {
       @roster.seats[at].stage() == stage_after_reply(seat.stage(), seat.supplier, event)
+        and keeps_count(seat, @roster.seats[at], false, now)
+    }
+  }
+
+  claim if succeeds {
+    every at, seat in old @roster.seats {
+      has_just_dropped(@roster.seats[at], event, @retry_window())
+        == is_dropped(seat, event, now, @retry_window())
     }
   }
 
@@ -601,32 +651,65 @@ fn end_question(edit roster: Roster, name: Str, outcome: Outcome, now: Duration)
   }
 }
 
-// Gives a second try to the supplier whose failure has just been recorded, if it's due one.
-fn Search.ask_again(edit self, event: Event) -> List<Supplier> {
-  :failed(name) = event else return []
-  at = @roster.find(name) else panic("a stranger's failure is refused")
-  if @roster.retry(at, @now, @settings.retry_window) is some(supplier) { [supplier] } else { [] }
-}
-
-// Whether all that has changed in a roster is that these suppliers were asked, each for the first
-// time.
-spec fn is_wave(wave: [Supplier], before: Roster, after: Roster) -> Bool {
+// Whether all that has changed in a roster is that these suppliers were asked, once each.
+spec fn has_asked(asked: [Supplier], before: Roster, after: Roster, now: Duration) -> Bool {
   after.suppliers() == before.suppliers()
-    and after.spent.queries == before.spent.queries + wave.size
-    and after.spent.fees == before.spent.fees + wave.sum(supplier => supplier.fee)
-    and wave.all_distinct(supplier => supplier.name)
-    and every supplier in wave {
-      any seat in before.seats { seat.supplier == supplier and seat.standing is :unasked }
+    and after.spent.queries == before.spent.queries + asked.size
+    and after.spent.fees == before.spent.fees + asked.sum(supplier => supplier.fee)
+    and asked.all_distinct(supplier => supplier.name)
+    and every supplier in asked {
+      any seat in before.seats { seat.supplier == supplier }
     }
     and every at, seat in before.seats {
-      after.seats[at].stage() == if wave.has(seat.supplier) { :waiting } else { seat.stage() }
+      after.seats[at].stage() == if asked.has(seat.supplier) { :waiting } else { seat.stage() }
+        and keeps_count(seat, after.seats[at], asked.has(seat.supplier), now)
     }
+}
+
+// The same, where each was asked for the first time.
+spec fn is_wave(wave: [Supplier], before: Roster, after: Roster, now: Duration) -> Bool {
+  has_asked(wave, before, after, now) and every supplier in wave {
+    any seat in before.seats { seat.supplier == supplier and seat.standing is :unasked }
+  }
+}
+
+// Whether a report that has been recorded was of a first question's failure, within the window.
+spec fn has_just_dropped(seat: Seat, event: Event, window: Duration) -> Bool {
+  event is :failed(name)
+    and name == seat.supplier.name
+    and seat.questions() == 1
+    and seat.standing is :ended(:failed, took)
+    and took < window
+}
+
+// Returns whom to ask after a report. A second question goes first, and is no part of a wave.
+fn Search.ask(edit self, event: Event) -> List<Supplier> {
+  proved require not @is_over
+  claim has_asked(result, old @roster, @roster, @now)
+  claim every seat in old @roster.seats {
+    if seat.standing is not :unasked {
+      result.has(seat.supplier)
+        == (has_just_dropped(seat, event, @retry_window())
+          and (old @roster).can_afford(seat.supplier))
+    }
+  }
+
+  claim @roster.is_waiting() == ((old @roster).is_waiting() or not result.is_empty())
+  claim if @has_too_little() and not @roster.is_waiting() { @roster.is_exhausted(@roster.budget) }
+
+  if event is :failed(name)
+      and @roster.retry(name, @now, @settings.retry_window) is some(supplier) {
+    prove has_asked([supplier], old @roster, @roster, @now)
+    return [supplier] + @ask_wave()
+  }
+
+  @ask_wave()
 }
 
 // Asks more suppliers, once the earlier ones have replied or had their time.
 fn Search.ask_wave(edit self) -> List<Supplier> {
   proved require not @is_over
-  claim is_wave(result, old @roster, @roster)
+  claim is_wave(result, old @roster, @roster, @now)
   claim @roster.is_waiting() == ((old @roster).is_waiting() or not result.is_empty())
   claim if @has_too_little() and not @roster.is_waiting() { @roster.is_exhausted(@roster.budget) }
 
@@ -636,7 +719,7 @@ fn Search.ask_wave(edit self) -> List<Supplier> {
   var wants_more = @wants_more_suppliers()
   for at in 0..@roster.seats.size {
     // So far, all that has happened is that the wave's suppliers were asked.
-    invariant is_wave(wave, old @roster, @roster)
+    invariant is_wave(wave, old @roster, @roster, @now)
     invariant @roster.seats[at..] == (old @roster.seats)[at..]
     invariant if @has_too_little() and not @roster.is_waiting() {
       wave.is_empty()

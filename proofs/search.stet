@@ -4,13 +4,13 @@
 part of search
 
 import /fanout { Planner }
-import /roster { Seat }
 import /rules { Transcript, has_no_repeats, ids, is_last_word }
 import /trips { Leg, one_spelling }
 
 // The claims tie each of the search's own accounts to the transcript.
 pub type Watched { search: Search, transcript: ProofOnly<Transcript> }
   claim @search.request == @transcript.request and @search.usual_count == @transcript.usual_count
+  claim @search.retry_window() == @transcript.retry_window
   claim @search.is_over == @transcript.has_ended()
   claim @search.is_over or @search.is_reopened or @transcript.canceled.is_empty()
   claim @search.asked_since_offers == @transcript.asked_since_offers
@@ -25,12 +25,14 @@ pub type Watched { search: Search, transcript: ProofOnly<Transcript> }
   }
 
   claim roster_agrees(@search.roster, @transcript)
+  claim every seat in @search.roster.seats { times_agree(seat, @transcript) }
   claim pages_agree(@search, @transcript)
   claim catalog_agrees(@search.catalog, @transcript)
 
 pub fn Watched.start(planner: Planner, request: Request) -> Watched {
   spec blank = Transcript {
     suppliers: planner.suppliers(),
+    retry_window: planner.retry_window(),
     request,
     usual_count: planner.usual_count(request),
   }
@@ -48,6 +50,8 @@ pub fn Watched.report(edit self, elapsed: Duration, event: Event) -> Step fails 
     == if succeeds { (old @transcript).after(elapsed, event, result) } else { old @transcript }
 
   claim @transcript.keeps_budget() and @transcript.keeps_reserve()
+  claim @transcript.pesters_nobody()
+  claim if succeeds { (old @transcript).retries_truly(elapsed, event, result) }
   claim if succeeds and @transcript.is_stopped { result.ask.is_empty() }
   claim if succeeds and not @transcript.is_cut_short(elapsed, event) {
     @transcript.has_no_hasty_cancel(result)
@@ -84,7 +88,30 @@ pub fn Watched.report(edit self, elapsed: Duration, event: Event) -> Step fails 
 
   step = @search.report(elapsed, event)
   @transcript = proof_only(@transcript.after(elapsed, event, step))
+  prove every at, _ in old @search.roster.seats {
+    seat_agrees(@search.roster.seats[at], @transcript)
+      and times_agree(@search.roster.seats[at], @transcript)
+  } by {
+    seat_follows(
+      old @search.roster,
+      at,
+      @search.roster.seats[at],
+      old @transcript,
+      elapsed,
+      event,
+      step,
+    )
+  }
+
   prove roster_agrees(@search.roster, @transcript)
+  prove every seat in old @search.roster.seats {
+    is_dropped(seat, event, @search.now, @search.retry_window())
+      == (old @transcript).is_drop(seat.supplier.name, @search.now, event)
+  } by {
+    drop_agrees(seat, old @transcript, event, @search.now)
+  }
+
+  prove (old @transcript).retries_truly(elapsed, event, step)
   prove catalog_agrees(@search.catalog, @transcript)
   proof if step.publish is some(page) {
     page_agrees(@search.roster, @transcript, page)
@@ -108,7 +135,6 @@ spec fn has_latest_prices(search: Search) -> Bool {
 spec fn roster_agrees(roster: Roster, transcript: Transcript) -> Bool {
   roster.spent.queries == transcript.asked.size
     and roster.spent.fees == transcript.asked.sum(supplier => supplier.fee)
-    and transcript.asked.all_distinct(supplier => supplier.name)
     and every supplier in transcript.suppliers {
       any seat in roster.seats { seat.supplier == supplier }
     }
@@ -124,8 +150,25 @@ spec fn seat_agrees(seat: Seat, transcript: Transcript) -> Bool {
   name = seat.supplier.name
   transcript.was_asked(name) == (seat.stage() is not :unasked)
     and transcript.has_answered(name) == (seat.stage() is :answered)
-    and transcript.has_failed(name) == (seat.stage() is :failed)
+    and transcript.times_asked(name) == seat.questions()
+    and transcript.times_failed(name)
+      == seat.questions() - if seat.stage() is :unasked | :failed { 0 } else { 1 }
     and transcript.was_canceled(name) == (seat.stage() is :canceled)
+}
+
+// An open first question is timed from when the frontend was told to ask it.
+spec fn times_agree(seat: Seat, transcript: Transcript) -> Bool {
+  name = seat.supplier.name
+  match seat.standing {
+    :unasked => every each in transcript.questions { each.supplier != name }
+    :waiting(since) if seat.questions() == 1 => any each in transcript.questions {
+      each.supplier == name
+    }
+      and every each in transcript.questions {
+        if each.supplier == name { each.asked_at == since }
+      }
+    else => true
+  }
 }
 
 // The transcript's pages are just those whose views still count, and the latest is the board's.
@@ -154,6 +197,69 @@ spec fn catalog_agrees(catalog: Catalog, transcript: Transcript) -> Bool {
     and every legs, quote in catalog.quotes {
       transcript.was_offered(legs, quote.price, quote.supplier, quote.reference)
     }
+}
+
+proof fn drop_agrees(seat: Seat, transcript: Transcript, event: Event, now: Duration) {
+  require seat_agrees(seat, transcript), times_agree(seat, transcript)
+  claim is_dropped(seat, event, now, transcript.retry_window)
+    == transcript.is_drop(seat.supplier.name, now, event)
+}
+
+proof fn counts_once(suppliers: [Supplier], supplier: Supplier) {
+  require suppliers.all_distinct(each => each.name)
+  require every each in suppliers {
+    if each.name == supplier.name { each == supplier }
+  }
+
+  claim suppliers.count(each => each.name == supplier.name) == Int(suppliers.has(supplier))
+}
+
+// `next` is what a report has made of the seat at `at`, and is required to be as that claims.
+proof fn seat_follows(
+  roster: Roster,
+  at: Size,
+  next: Seat,
+  transcript: Transcript,
+  elapsed: Duration,
+  event: Event,
+  step: Step,
+) {
+  require at < roster.seats.size
+
+  spec seat = roster.seats[at]
+  spec now = max(transcript.now, elapsed)
+  spec later = transcript.after(elapsed, event, step)
+
+  require seat_agrees(seat, transcript), times_agree(seat, transcript)
+  require next.supplier == seat.supplier
+  require next.stage() == next_stage(seat.stage(), seat.supplier, event, step)
+  require keeps_count(seat, next, step.ask.has(seat.supplier), now)
+  require step.ask.all_distinct(each => each.name)
+  require every supplier in step.ask {
+    any each in roster.seats { each.supplier == supplier }
+  }
+
+  require every supplier in step.cancel {
+    any each in roster.seats {
+      each.supplier == supplier and stage_after_reply(each.stage(), supplier, event) is :waiting
+    }
+  }
+
+  require step.ask.is_empty() or step.cancel.is_empty()
+  require if step.ask.has(seat.supplier) {
+    seat.standing is :unasked or is_dropped(seat, event, now, transcript.retry_window)
+  }
+
+  claim seat_agrees(next, later)
+  claim times_agree(next, later)
+
+  spec name = seat.supplier.name
+  counts_once(step.ask, seat.supplier)
+  prove transcript.is_open(name) == (seat.stage() is :waiting)
+  prove later.times_asked(name) == transcript.times_asked(name) + Int(step.ask.has(seat.supplier))
+  prove later.times_failed(name)
+    == transcript.times_failed(name)
+      + Int(event is :failed(failed) and failed == name and seat.stage() is :waiting)
 }
 
 proof fn page_agrees(roster: Roster, transcript: Transcript, page: Page) {
