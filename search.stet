@@ -810,6 +810,7 @@ fn Search.is_done(self) -> Bool {
 fn Search.next_page(edit self, is_ending: Bool, event: Event) -> Page? {
   proved require if is_ending { not @roster.is_waiting() }
   claim @is_over == (old @is_over or is_ending)
+  claim if @now >= @request.deadline { @version > 0 }
   claim if result is some(page) {
     page.is_incomplete == any seat in @roster.seats {
       seat.standing is not :ended(:answered, _)

@@ -88,6 +88,8 @@ pub fn Watched.report(edit self, elapsed: Duration, event: Event) -> Step fails 
 
   step = @search.report(elapsed, event)
   @transcript = proof_only(@transcript.after(elapsed, event, step))
+
+  // Each seat still agrees with the transcript, whether it was asked, asked again or left alone.
   prove every at, _ in old @search.roster.seats {
     seat_agrees(@search.roster.seats[at], @transcript)
       and times_agree(@search.roster.seats[at], @transcript)
@@ -253,13 +255,7 @@ proof fn seat_follows(
   claim seat_agrees(next, later)
   claim times_agree(next, later)
 
-  spec name = seat.supplier.name
   counts_once(step.ask, seat.supplier)
-  prove transcript.is_open(name) == (seat.stage() is :waiting)
-  prove later.times_asked(name) == transcript.times_asked(name) + Int(step.ask.has(seat.supplier))
-  prove later.times_failed(name)
-    == transcript.times_failed(name)
-      + Int(event is :failed(failed) and failed == name and seat.stage() is :waiting)
 }
 
 proof fn page_agrees(roster: Roster, transcript: Transcript, page: Page) {
