@@ -94,31 +94,40 @@ A supplier that answers after ten or more failures in a row has that outage forg
 [settings.stet](settings.stet) has what you can tune, and [NOTES.md](NOTES.md) has the finer rules. What's learned is kept only in memory.
 
 ## What's proved
-These hold for any suppliers, settings and lessons, and for any reports in any order. [rules.stet](rules.stet) states them in terms of what a frontend says and is told, so they don't rest on a search's own accounts.
-- **Deadline.** Until the first page is out, the timer is set for the deadline or earlier. After any accepted report at or past the deadline, the first page is out. Sending the tick on time is the frontend's job.
-- **Incomplete.** A page with rows is marked incomplete exactly when a supplier that a step asked hasn't answered, and it names just those suppliers, once each. An empty page is marked unless all of the planner's suppliers have answered.
-- **Budget.** The questions that a search gives out never add up to more than its budget, in number or in the fees that the planner was given. That counts second questions, and each goes to one of the planner's suppliers. Until a more follows a page, they leave the whole reserve unspent, and from a stop on nobody is asked.
-- **Second try.** No supplier is asked more than twice, or has two questions open at once. A step asks a supplier again exactly when its report is that the supplier's first question, which was still open, has failed within the retry window and before the time limit, and what's left of the budget can pay. That leaves out the reserve until a more.
-- **No giving up.** Unless it's stopped or reaches the time limit, a search only ends with fewer rows than half of the usual count, or after a more with fewer than its length, once every question has had its reply, and what's left of the budget can't pay for someone who hasn't been asked. That leaves out the reserve until a more, and any question that was canceled before the search was reopened. Working out the usual count from the lessons is only tested.
+These hold for any suppliers, settings and lessons, and for any reports in any order. [rules.stet](rules.stet) states them in terms of what a frontend says and is told, so they don't rest on a search's own accounts. They use these words:
+- A search's *length* is how many of the cheapest itineraries it shows. It starts as the page size.
+- A route's *usual count* is the most itineraries that any of its last five learned searches found, or the page size if that's less. So it's 0 on a new route, and after five searches that found nothing. Working it out is only tested.
+- A search *can pay* for a question if what's left of its budget covers it. The reserve only counts once a more has followed a page.
+
+The rules are:
+- **Deadline.** Until the first page is out, the timer is set for the deadline or earlier. After any accepted report at or past the deadline, the first page is out, though it may be empty. Sending the tick on time is the frontend's job.
+- **Incomplete.** A page with rows is marked incomplete exactly when a supplier that was asked hasn't answered, and it names just those suppliers, once each. So an unmarked page may lack the prices of a supplier that wasn't asked. An empty page is marked unless all of the planner's suppliers have answered.
+- **Budget.** A search's questions, second ones included, never go over its budget, in number or in the fees that the planner was given. Each goes to one of the planner's suppliers. The whole reserve stays unspent until a more follows a page, and from a stop on nobody is asked.
+- **Second try.** No supplier is asked more than twice, or has two questions open at once. A supplier is asked again exactly when its open first question is reported to have failed, within the retry window and before the time limit, and the search can pay. That report's step asks it.
+- **No giving up.** A search keeps going while it has fewer rows than half of the usual count, or after a more, fewer than its length. It only ends like that by a stop, by the time limit, or when no question is open and it can't pay for anyone who hasn't been asked.
 - **No hasty cancels.** A question is only canceled by a stop, by the time limit, or after more offers have come in since it was asked.
-- **Order.** Until a refresh, every published row stays, in the same order, and no row comes in above one that was reported as seen. That goes for a view of any page from the latest refresh on, and a more counts as seeing every row.
-- **More.** A more that follows a page always publishes one, which begins with that page's rows, in the same order. It sets the search's *length*, which starts as the page size, to that page's rows plus the page size.
-- **Has more.** A page has more exactly when an itinerary that was offered isn't on it, or there has been no stop and what's left of the whole budget can pay for someone who hasn't been asked. While the latest page is final and has no more, nobody is asked, and only a refresh can change its rows. A refresh cuts a page back to the length, so it may have more again.
+- **Order.** Until a refresh, every published row stays, in the same order, and no row comes in above one that was reported as seen. A more counts as seeing every row. A view of a page from before the latest refresh doesn't count.
+- **More.** A more that follows a page always publishes a new one, which begins with the old page's rows, in the same order. The length becomes the old page's rows plus the page size.
+- **Has more.** A page has more in just two cases: an itinerary that was offered isn't on it, or there has been no stop and what's left of the budget, reserve included, covers someone who hasn't been asked. While the latest page is final and has no more, nobody is asked, and only a refresh can change its rows. A refresh cuts a page back to the length, so it may have more again.
 - **Once.** No two rows of a page are the same itinerary, even if suppliers write its codes' ASCII letters in another case, or put any Unicode white space around them. Other look-alike characters, such as a Cyrillic "В", a full-width letter or a zero-width space, still make different codes.
 - **Price.** A row's price, supplier and reference all come from one offer that the supplier made for that itinerary. When the page is published, no offer for it is lower.
-- **No hidden bargains.** An itinerary that has been offered is only left off a page that has the search's length in rows that cost no more.
-- **True reports are accepted.** That's any tick, refresh, more or stop, the first reply to each question, and a view of a row that was published.
+- **No hidden bargains.** An itinerary that has been offered is only left off a page if enough rows to fill the length cost the same or less.
+- **True reports are accepted.** That's any tick, refresh, more or stop, the first well-formed reply to each question, and a view of a row that was published.
 
-An answer that comes after its question was canceled is accepted and ignored, so it doesn't count for any of these.
+The rules share three gaps:
+- A canceled supplier is never asked again, even after a more, and its late answer is accepted and ignored. So a search can end short, with no more and with budget to spare, though that supplier has further flights or lower prices.
+- One malformed offer, such as one with a negative price or with text that isn't UTF-8, gets its whole answer refused. None of that answer's offers count.
+- A question is open until its reply is reported, or it's canceled. So a first failure that's reported twice closes the second question too, and the real answer is then refused.
 
 These are proved of each call of `Search.report`, in [search.stet](search.stet):
 - A report that's refused changes nothing. A reply from a supplier that wasn't asked, or has already answered, or has failed and wasn't asked again, is refused.
-- The first page, and the one that a refresh brings, have just the cheapest itineraries, in order of price.
-- A stop, or an accepted report at or past the time limit, ends the search. Only a more that leaves it with fewer itineraries than its length restarts that limit, and does so even if it has just passed. However a search ends, it publishes a final page, leaves no question open and asks nobody unless it's reopened.
-- Such a more reopens a search that's over, and asks someone, exactly when there has been no stop and the budget can pay for someone who hasn't been asked.
-- Unless it's stopped or reaches the time limit, a search only ends with an empty page once every question has had its reply, and what's left of the budget can't pay for someone who hasn't been asked, with the same exceptions as above.
+- The first page, and the one that a refresh brings, have just the cheapest itineraries found so far, in order of price.
+- A stop, or an accepted report at or past the time limit, ends the search. However a search ends, it publishes a final page, leaves no question open and asks nobody unless it's reopened.
+- The time limit only restarts at a more that leaves the search with fewer itineraries than its length. It then restarts even if it has just passed.
+- If the search is over, such a more reopens it and asks someone, exactly when there has been no stop and it can pay for someone who hasn't been asked.
+- "No giving up" also holds while a search has no rows at all, even on a new route.
 - A thin first page only goes out as the final one, or once the deadline is no further off than `timer_margin`.
-- A search gives just one lesson, as it first ends, unless it has asked nobody by then or is stopped before its deadline, when it gives none.
+- A search gives just one lesson, as it first ends. It gives none if it has asked nobody by then, or if it's ended by a stop before its deadline.
 - A search only goes on while a question is open, so every page but a final one is marked incomplete.
 - A step only cancels open questions, and never both asks and cancels.
 - A report doesn't panic, apart from three checks that are made at run time: that a lesson's share is from 0 to 1, that a code isn't blank once it's trimmed, and that there are no more than 2^56 pages.
