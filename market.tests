@@ -54,6 +54,13 @@ pub fn Market.new(scripts: [(Text, Script)], settings: Settings = Settings {}) -
   Market { planner: Planner.new(suppliers, settings), scripts: Map.of_pairs(scripts) }
 }
 
+// Returns a market whose searches can pay for ten questions, at the usual fee.
+pub fn tight_market(scripts: [(Text, Script)], settings: Settings = Settings {}) -> Market {
+  var market = Market.new(scripts, settings)
+  market.wanted.budget = Budget { queries: 10, fees: 10 }
+  market
+}
+
 // How a search went.
 pub data Trial {
   asked: List<Text> = [],
@@ -63,6 +70,10 @@ pub data Trial {
 }
 
 pub fn Trial.last_page(self) -> Page { @pages.last() else panic("nothing was published") }
+
+// Whether the last page has flights 0 to 9, each at `price` plus its number.
+pub fn Trial.ends_with(self, price: Size) -> Bool { prices(@last_page()) == span(price, price + 9) }
+
 pub fn prices(page: Page) -> List<Int> { page.rows.map(row => Int(row.price)) }
 pub fn flights(page: Page) -> List<Int> { page.rows.map(row => Int(row.legs[0].number)) }
 

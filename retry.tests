@@ -5,7 +5,7 @@ import ./forecast { Timing }
 import ./lesson { Showing }
 import ./market {
   Market, Script, Trial, flights, hangs, lessons, offers, offers_from, prices, questions, span,
-  steps_from,
+  steps_from, tight_market,
 }
 import ./roster { Budget }
 import ./samples { answer, free_suppliers, names_of, request, usually }
@@ -19,9 +19,7 @@ fn dropping(script: Script, after: Duration = 50ms) -> Script {
 }
 
 fn market_of(scripts: [(Text, Script)], settings: Settings = retrying) -> Market {
-  var market = Market.new(scripts, settings)
-  market.wanted.budget = Budget { queries: 10, fees: 10 }
-  market
+  tight_market(scripts, settings)
 }
 
 // Returns a search that has asked its first wave, at 0 ms.
