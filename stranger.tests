@@ -1,7 +1,9 @@
 // What happens on a route that some suppliers don't fly.
 
-import ./market { Script, flights, offers, span, tight_market }
+import ./market { Script, Trial, flights, hangs, lessons, offers, questions, span, tight_market }
 import ./roster { Budget }
+import ./search { Request }
+import ./settings { Settings }
 
 const empty = offers(0, 0)
 const slow_winner = offers(10, 100, takes: 2s)
@@ -84,4 +86,106 @@ test "ordinary searches need few questions, though half of the suppliers have no
   }
 
   expect questions <= 1500
+}
+
+type Few = Int where 0 <= it <= 5
+type Habit = flies | flies_slowly | has_nothing | errs | stalls | drops_and_has_nothing
+
+// A supplier has a habit on each of two routes, and a third on both once the market has changed.
+type Seller { habits: [Habit; 3], price: Few, flights: Few, fee: Few }
+
+fn Seller.script(self, habit: Habit) -> Script {
+  flying = offers(2 * @flights + 1, 100 * @price)
+  script = match habit {
+    :flies => flying
+    :flies_slowly => Script { ..flying, takes: 2s }
+    :has_nothing => empty
+    :errs => Script { flights: none, takes: 50ms }
+    :stalls => hangs
+    :drops_and_has_nothing => Script { ..empty, drops_after: 50ms }
+  }
+
+  Script { ..script, fee: @fee }
+}
+
+// What the lessons have said of one supplier on one route.
+type Record { offers: Int = 0, answers: Int = 0, failures: Int = 0, unheard_for: Int = 0 }
+
+fn Record.is_stranger(self) -> Bool { @offers == 0 and (@answers >= 3 or @failures >= 10) }
+
+// Returns the strangers that a search turned to while it could pay for someone else.
+fn out_of_turn(
+  trial: Trial,
+  wanted: Request,
+  more_at: Duration,
+  fees: Map<Text, Int>,
+  records: Map<Text, Record>,
+) -> List<Text> {
+  var asked = List<Text>(), found = List<Text>()
+  for (at, name) in questions(trial) {
+    held_back = if at < more_at { wanted.reserve.fees } else { 0 }
+    left = wanted.budget.fees - held_back - asked.sum(each => fees[each])
+    has_choice = records.any((other, record) => {
+      not record.is_stranger() and not asked.has(other) and fees[other] <= left
+    })
+
+    if has_choice and records[name].is_stranger() and not asked.has(name) { found.push(name) }
+    asked.push(name)
+  }
+
+  found
+}
+
+type Limits { queries: Few, fees: Few, spare: Few, wave_size: Few, tolerance: Few }
+
+test "only a probe goes to a stranger while someone else can be paid for" (
+  sellers: [Seller; 6],
+  limits: Limits,
+) {
+  names = List.filled_by(6, at => "s{at}")
+  settings = Settings {
+    wave_size: limits.wave_size + 1,
+    tolerance: F64(limits.tolerance) / 20.0,
+    probe_after: 8,
+    retry_window: 200ms,
+  }
+
+  scripts = List.filled_by(6, at => (names[at], sellers[at].script(:flies)))
+  fees = Map.of(scripts, ((name, script)) => (name, Int(script.fee)))
+  var market = tight_market(scripts, settings)
+  spare = limits.spare
+  market.wanted.budget = Budget {
+    queries: limits.queries + 1 + spare,
+    fees: 3 * limits.fees + spare,
+  }
+
+  market.wanted.reserve = Budget { queries: spare, fees: spare }
+
+  // No tick or reply comes at just this time.
+  more_at = 3001ms
+  market.actions = [(more_at, :more)]
+
+  var routes = List.filled(2, Map.of(names, name => (name, Record {})))
+  for round in 0..80 {
+    route = round % 2
+    market.wanted.destination = "place {route}"
+    for at, seller in sellers {
+      market.scripts[names[at]] = seller.script(seller.habits[if round < 50 { route } else { 2 }])
+    }
+
+    trial = market.search()
+    edit records = routes[route]
+    probes = out_of_turn(trial, market.wanted, more_at, fees, records)
+    expect probes.size <= 1 and probes.all(name => records[name].unheard_for >= 8)
+
+    for lesson in lessons(trial) {
+      for name in names { records[name].unheard_for += 1 }
+      for showing in lesson.showings {
+        edit record = records[showing.supplier]
+        record.unheard_for = 0
+        record.offers += showing.offers
+        if showing.timing.is_answer { record.answers += 1 } else { record.failures += 1 }
+      }
+    }
+  }
 }
