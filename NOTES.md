@@ -1,7 +1,7 @@
 # Notes
 
 ## Open questions about the spec
-- **Should a second question be able to take the last of the budget?** It's paid for ahead of anyone who hasn't been asked, since the ticket asks for it at once. So with a budget of two questions, a favorite that's down and fails quickly gets both, and the page is empty where a backup would have filled it. That lasts until the planner has learned of the outage.
+- **Should a supplier that stops flying a route ever become a stranger?** One offer counts for as long as the route is remembered. So a quick supplier that once had a flight there, and now always answers empty, is asked ahead of a slow one that has flights, and of one that has never been asked. If the budget can't pay for both, every search ends empty.
 
 ## Rules that must always hold
 1. I get my first page by the deadline, however slow the suppliers are.
@@ -16,6 +16,7 @@
 10. If a final page says that it has no more, everything that was found is on it, and asking again would bring nothing new.
 11. No supplier is asked more than twice in my search, or has two questions open at once.
 12. A supplier is only asked again straight after its first question has failed within the retry window.
+13. Apart from one probe, my search never turns to a stranger while it could pay for an unasked supplier that isn't one.
 
 ## Other rules
 - A route's usual count is the most distinct itineraries that any of its last five learned searches found, or this search's page size if that's less. A search is thin while it has found fewer than half of that. A route with nothing learned has no thin searches.
@@ -37,6 +38,7 @@
 - A budget of one question, not counting the reserve, never goes to a probe, so a planner whose searches all have that budget, and get no more, stays with the first supplier that answers reliably.
 - When a supplier's first question fails, less than the retry window after it was asked, that report's step asks it again. The window is zero by default, which turns this off, and a negative one is refused. There's no second try after an empty answer, for a canceled question, or for a failure that's reported at or past the time limit.
 - A second question counts against the budget, in number and in fees. By rules 3 and 8 it isn't sent if the budget can't pay for it, leaving out the reserve until a more. The failure then stands, even after a more.
+- A second question is paid for ahead of anyone who hasn't been asked, so it may take the last of the budget. A stranger gets one like anyone else.
 - A second question is no part of a wave, so it neither waits for the wave gap nor restarts it, and doesn't count toward the wave size. A wave that's due goes out in the same step, with what's left of the budget.
 - A second question is waited for and canceled like any other, going by when it was itself asked, and its reply is the supplier's reply. Until it answers, the supplier is missing, and is named once. If it answers, the first failure doesn't mark the page.
 - In a lesson a supplier's two questions count as one, timed from the first asking, with the second one's outcome.
@@ -48,7 +50,9 @@
 - A refresh sorts the offers that are known and cuts the page back to the search's length. It asks nobody, still works after the search is over, and does nothing before the first page.
 - Every report, even a refresh, also does what a tick would have done at that time, such as sending a wave that's due.
 - A view of a page from before the latest refresh is ignored.
-- The best supplier that's likely to make the deadline is asked first, even if slower ones win more.
+- The best supplier that's likely to make the deadline is asked first, even if slower ones win more. That's the best that has had offers on the route, if any has. A stranger isn't asked first for being quick, even if the first page is then empty.
+- Who is a stranger goes by the lessons that had been learned when the search started, so an offer in a search that teaches nothing doesn't count. Timeouts count as failures, and answers and failures are counted apart. A route that's forgotten has no strangers.
+- The reserve only counts toward what a search could pay for in place of a stranger once there has been a more. Until a stranger may be asked, what it might bring is no reason to ask anyone else, or to wait.
 - On a new route a supplier is expected to do as it does elsewhere, and its results there soon outweigh that.
 - When a supplier answers after ten or more failures in a row, on any routes, that run is forgotten, and it's judged on its record from before. Timeouts count as failures, and shorter runs count against it.
 - A search probes at most one supplier that's new to the route or long unheard from, and only if its budget reaches past that first supplier and the best one that it can still pay for. Searches that run at the same time may probe the same one.

@@ -89,6 +89,8 @@ When a supplier's first question fails less than that long after it was asked, t
 ## How it decides
 The planner learns how much of the page each supplier wins on each route, with the top rows counting most, and how fast and how reliably it answers. A search asks the likeliest winners first, in waves, until the rest are expected to change no more than 5% of the page. It asks more if a favorite fails, has nothing or is running late. It also asks more while it's *thin*, with fewer than half of the route's usual count of itineraries, unless its open questions are likely to be enough. The first page goes out as soon as it isn't thin, and waiting until the deadline is expected to change no more than 5% of it. Slower answers come as updates, which add rows below those that have been seen, and lower prices in place. Now and then a search also asks a supplier that it had given up on.
 
+A supplier is a *stranger* on a route if it has never had an offer there, and has given three answers or ten failures there. Its first offer there ends that. Apart from its probe, a search only asks a stranger when it can't pay for any unasked supplier that isn't one. So a stranger that starts to fly a route may have to wait for a probe, and until then travelers miss its flights.
+
 A supplier that answers after ten or more failures in a row has that outage forgotten. But once it has been given up on, it may have to wait for a probe to be asked at all. That comes after `probe_after` (100) learned searches on a route without a result from it, or later if other suppliers are more overdue, since a search sends only one probe and needs the budget for it. Until then, travelers miss its prices.
 
 [settings.stet](settings.stet) has what you can tune, and [NOTES.md](NOTES.md) has the finer rules. What's learned is kept only in memory.

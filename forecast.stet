@@ -1,7 +1,7 @@
 // Estimates how much a page would gain from asking more suppliers, or from waiting for them.
 //
 // A *share* is the part of a page that a supplier wins, and a *gain* is the part that's expected to
-// change. These are only guesses, so no rule in NOTES.md depends on them.
+// change. These are only guesses, so no rule that must always hold depends on them.
 
 import ./catalog { Length }
 import ./roster { Roster, Supplier }
@@ -26,7 +26,25 @@ pub data Forecast {
   // Whether to hear it out if it's asked. A canceled question teaches nothing, so without this an
   // overrated supplier could be paid for and canceled in every search.
   is_stale: Bool = false,
+
+  // Whether it has had its chances on the route, and has never had an offer there.
+  is_stranger: Bool = false,
 } where share > 0.0
+
+// Whether it has to wait until the others have been asked. Until then nothing is expected of it,
+// or a search would pay for all of them for the sake of a stranger's share.
+pub fn Forecast.is_held_back(self, takes_strangers: Bool) -> Bool {
+  @is_stranger and not @is_probe and not takes_strangers
+}
+
+// Whether the budget can't pay for any unasked supplier that isn't a stranger.
+pub fn is_down_to_strangers(forecasts: [Forecast], roster: Roster) -> Bool {
+  for at, forecast in forecasts {
+    if not forecast.is_stranger and roster.can_ask(at) { return false }
+  }
+
+  true
+}
 
 // Returns the chance that a question which has been open for `waited` is answered within `more`.
 pub fn Forecast.answer_chance(self, waited: Duration, more: Duration) -> F64 {
@@ -69,8 +87,10 @@ pub fn has_backup(
   wanted: Length,
   time_left: Duration,
 ) -> Bool {
+  takes_strangers = is_down_to_strangers(forecasts, roster)
   for at, forecast in forecasts {
-    if not roster.can_ask(at) or forecast.may_bring(wanted) < wanted { continue }
+    if not roster.can_ask(at) or forecast.is_held_back(takes_strangers) { continue }
+    if forecast.may_bring(wanted) < wanted { continue }
     if forecast.answer_chance(0s, time_left) > 0.5 { return true }
   }
 
@@ -103,8 +123,9 @@ pub fn gains(
   }
 
   var by_asking = 0.0, best_chance = 0.0
+  takes_strangers = is_down_to_strangers(forecasts, roster)
   for at, forecast in forecasts {
-    if not roster.can_ask(at) { continue }
+    if not roster.can_ask(at) or forecast.is_held_back(takes_strangers) { continue }
     chance = forecast.answer_chance(0s, until - now)
     by_asking += chance * forecast.share / (held + coming + forecast.share)
     best_chance = max(best_chance, chance)

@@ -18,6 +18,10 @@ const outage_after = 10
 // A supplier's record on a route is stale after this many searches there without a result from it.
 const stale_after = 3
 
+// A supplier that has never had an offer on a route is a stranger there after either of these.
+const stranger_after_answers = 3
+const stranger_after_failures = 10
+
 // How many results a first guess counts for.
 const guess_weight = 0.5
 
@@ -88,6 +92,16 @@ type RouteResult {
   share: Average = Average {},
   heard_in: Int? = none,
   offers: RecentCounts? = none,
+
+  // These three cover all of its results there, however old.
+  has_had_offers: Bool = false,
+  answers: Int = 0,
+  failures: Int = 0,
+}
+
+fn RouteResult.is_stranger(self) -> Bool {
+  not @has_had_offers
+    and (@answers >= stranger_after_answers or @failures >= stranger_after_failures)
 }
 
 // A supplier is mostly asked where it wins, so its overall share flatters it, and has to give way
@@ -149,6 +163,10 @@ pub fn History.learn(edit self, route: Route, showings: [Showing], found: Size =
       var offers = result.offers else RecentCounts {}
       offers.add(showing.offers)
       result.offers = offers
+      result.answers += 1
+      if showing.offers > 0 { result.has_had_offers = true }
+    } else {
+      result.failures += 1
     }
   }
 
@@ -168,7 +186,7 @@ pub fn History.most_found(self, route: Route) -> Size {
 }
 
 // `unheard_for` counts the route's searches since the supplier's last result, if it has had one.
-pub data Candidate { forecast: Forecast, unheard_for: Int? }
+pub data Candidate { forecast: Forecast, unheard_for: Int?, has_had_offers: Bool = false }
 
 // Until a supplier has results on a route, it's expected to do there as it does elsewhere.
 pub fn History.candidates(self, route: Route) -> List<Candidate> {
@@ -187,8 +205,9 @@ pub fn History.candidates(self, route: Route) -> List<Candidate> {
       timings: overall.latest_timings(),
       usual_offers: result.offers.map(offers => offers.most()),
       is_stale,
+      is_stranger: result.is_stranger(),
     }
 
-    Candidate { forecast, unheard_for }
+    Candidate { forecast, unheard_for, has_had_offers: result.has_had_offers }
   })
 }

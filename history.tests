@@ -132,3 +132,31 @@ test "a supplier is judged on its latest timings, without any outage that it has
     expect history.candidates(to("JFK"))[0].forecast.timings == counted.last_items(32)
   }
 }
+
+fn History.learn_failures(edit self, route: Route, count: Size) {
+  failure = Showing { supplier: "a", timing: Timing { is_answer: false, took: 50ms }, share: 0.0 }
+  for _ in 0..count { @learn(route, [failure]) }
+}
+
+fn History.is_a_stranger(self, route: Route) -> Bool { @candidates(route)[0].forecast.is_stranger }
+
+test "three answers or ten failures make a stranger on one route, until its first offer there" {
+  var history = new_history()
+  for _ in 0..2 { history.learn(to("JFK"), [won("a", 0.0)]) }
+  history.learn_failures(to("JFK"), 9)
+  expect not history.is_a_stranger(to("JFK"))
+
+  if each(false, true) {
+    history.learn(to("JFK"), [won("a", 0.0)])
+  } else {
+    history.learn_failures(to("JFK"), 1)
+  }
+
+  expect history.is_a_stranger(to("JFK")) and not history.is_a_stranger(to("CDG"))
+
+  // The offer needn't win anything, and no later run of results undoes it.
+  history.learn(to("JFK"), [Showing { ..won("a", 0.0), offers: 1 }])
+  for _ in 0..50 { history.learn(to("JFK"), [won("a", 0.0)]) }
+  history.learn_failures(to("JFK"), 50)
+  expect not history.is_a_stranger(to("JFK"))
+}

@@ -6,23 +6,25 @@ import ./roster { Supplier }
 import ./search { Request, first_page_due }
 import ./settings { Settings }
 
-// The most promising come first, with two exceptions. The best that's likely to make the deadline
-// leads, so that slow favorites can't use up the budget and leave the first page empty. And one
-// supplier that hasn't been heard from lately moves up as a probe, or else an early loser would
-// never get another chance.
+// The most promising come first and strangers last, with two exceptions. The best that's likely to
+// make the deadline leads, so that slow favorites can't use up the budget and leave the first page
+// empty. And one supplier that hasn't been heard from lately moves up as a probe, or else an early
+// loser would never get another chance.
 pub fn plan(candidates: [Candidate], request: Request, settings: Settings) -> List<Forecast> {
   claim is_permutation(result.map(each => each.supplier), suppliers_of(candidates))
 
   var queue = candidates.sorted_by(each => {
     forecast = each.forecast
-    (-forecast.share * forecast.answer_chance(0s, request.time_limit), forecast.supplier.fee)
+    promise = forecast.share * forecast.answer_chance(0s, request.time_limit)
+    (forecast.is_stranger, -promise, forecast.supplier.fee)
   })
 
   due = first_page_due(request, settings)
   fees = request.opening_budget().fees
-  opener = queue.find_where(each => {
-    each.forecast.supplier.fee <= fees and each.forecast.answer_chance(0s, due) >= 0.5
-  })
+
+  // One that has had offers on the route is surer to fill the page than any that hasn't.
+  opener = queue.find_where(each => each.has_had_offers and can_open(each.forecast, fees, due))
+    else queue.find_where(each => can_open(each.forecast, fees, due))
 
   // A probe never takes the place or the fee of the opener or the favorite. The favorite is the
   // best that can still be paid for, unless the opener is better.
@@ -52,6 +54,12 @@ pub fn plan(candidates: [Candidate], request: Request, settings: Settings) -> Li
 
   prove queue.map(each => each.forecast).map(each => each.supplier) == suppliers_of(queue)
   queue.map(each => each.forecast)
+}
+
+fn can_open(forecast: Forecast, fees: Int, due: Duration) -> Bool {
+  not forecast.is_stranger
+    and forecast.supplier.fee <= fees
+    and forecast.answer_chance(0s, due) >= 0.5
 }
 
 spec fn suppliers_of(candidates: [Candidate]) -> [Supplier] {

@@ -41,6 +41,34 @@ test "the best that can make the deadline, and the budget, goes ahead of slow fa
   ]) == "quick slow forgotten? slower dear"
 }
 
+test "of those that can make the deadline, the best that has had offers on the route leads" {
+  expect planned([
+    Candidate { ..candidate("slow", 0.5, took: 3s), has_had_offers: true },
+    candidate("untried", 0.3),
+    Candidate { ..candidate("good", 0.1), has_had_offers: true },
+    Candidate { ..candidate("poor", 0.01), has_had_offers: true },
+  ]) == "good slow untried poor"
+}
+
+fn stranger(take known: Candidate) -> Candidate {
+  known.forecast.is_stranger = true
+  known
+}
+
+test "a stranger comes last, however quick or promising, unless it's the probe" {
+  slow = candidate("slow", 0.1, took: 3s)
+  poor = candidate("poor", 0.01, took: 3s)
+  expect planned([stranger(candidate("x", 0.9)), poor, slow]) == "slow poor x"
+  expect planned([stranger(candidate("x", 0.9, unheard_for: 100)), poor, slow]) == "slow x? poor"
+}
+
+test "among strangers alone, a probe still isn't first" {
+  expect planned([
+    stranger(candidate("a", 0.1, unheard_for: 100)),
+    stranger(candidate("b", 0.2, took: 3s)),
+  ]) == "b a?"
+}
+
 test "the supplier that has gone unheard longest is probed, once it's overdue" {
   best = candidate("best", 0.7)
   good = candidate("good", 0.2)

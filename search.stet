@@ -5,7 +5,7 @@ part proofs/search
 
 import ./board { Board }
 import ./catalog { Catalog, Length, Quote, Row, RowId }
-import ./forecast { Forecast, Gains, gains, has_backup, is_enough_coming }
+import ./forecast { Forecast, Gains, gains, has_backup, is_down_to_strangers, is_enough_coming }
 import ./lesson { Lesson, showing, showings }
 import ./roster { Budget, Outcome, Roster, Seat, Stage, Supplier }
 import ./settings { Count, Settings }
@@ -717,6 +717,7 @@ fn Search.ask_wave(edit self) -> List<Supplier> {
   if @now < @next_wave_at and @roster.is_waiting() { return wave }
 
   var wants_more = @wants_more_suppliers()
+  var takes_strangers = is_down_to_strangers(@forecasts, @roster)
   for at in 0..@roster.seats.size {
     // So far, all that has happened is that the wave's suppliers were asked.
     invariant is_wave(wave, old @roster, @roster, @now)
@@ -729,8 +730,12 @@ fn Search.ask_wave(edit self) -> List<Supplier> {
 
     if wave.size >= @settings.wave_size { break }
     if not wants_more and not @forecasts[at].is_probe { continue }
+
+    // The plan's order isn't enough, since a more can bring others within reach.
+    if @forecasts[at].is_held_back(takes_strangers) { continue }
     wave.push(@roster.ask(at, @now) else continue)
     wants_more = @wants_more_suppliers()
+    takes_strangers = is_down_to_strangers(@forecasts, @roster)
   }
 
   // Hopes fade as time passes, so it's worth looking again even if nobody was asked.

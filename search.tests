@@ -236,6 +236,39 @@ test "while there's nothing to show, even a long shot is asked and waited for" {
   expect not search.report(4s, :tick).page().is_final
 }
 
+fn stranger(name: Str, share: F64) -> Forecast {
+  Forecast { ..usually(name, share, 100ms), is_stranger: true }
+}
+
+test "nobody is paid for the sake of a stranger's share, which it has from other routes" {
+  var search = informed_search([
+    usually("best", 0.98, 100ms),
+    usually("poor", 0.01, 100ms),
+    stranger("x", 0.9),
+  ])
+  expect names_of(search.report(0s, :tick).ask) == ["best"]
+  expect search.report(100ms, answer("best", [(1, 100)])).page().is_final
+}
+
+test "a stranger is asked once there's nobody else, and gets its second try" {
+  var search = informed_search([usually("best", 0.98, 100ms), stranger("x", 0.001)], Settings {
+    retry_window: 200ms,
+  })
+
+  expect names_of(search.report(0s, :tick).ask) == ["best"]
+  expect names_of(search.report(100ms, answer("best", [])).ask) == ["x"]
+  expect names_of(search.report(150ms, :failed("x")).ask) == ["x"]
+}
+
+test "a stranger that led the plan gives way to a supplier that a more can pay for" {
+  dear = Forecast { ..usually("dear", 0.5, 100ms), supplier: Supplier { name: "dear", fee: 1 } }
+  budget = Budget { queries: 1, fees: 1 }
+  wanted = Request { ..request(), budget, reserve: budget }
+  var search = Search.new(wanted, Settings {}, [stranger("x", 0.5), dear])
+  expect search.report(0s, :tick).page().is_final
+  expect names_of(search.report(1s, :more).ask) == ["dear"]
+}
+
 fn Step.showings(self) -> List<Showing> { (@lesson else panic("there's no lesson")).showings }
 
 test "a lesson credits the cheapest offers, whatever order the page was in" {
