@@ -1,0 +1,42 @@
+// What failures teach, and where that counts.
+
+import ./market { Market, Script, offers, tight_market }
+
+const errs = Script { flights: none, takes: 50ms }
+
+fn three_suppliers() -> Market {
+  tight_market([("A", offers(10, 100)), ("B", offers(10, 200)), ("C", offers(10, 200))])
+}
+
+test "errors on routes that a supplier doesn't fly don't cost it the one that it wins" {
+  var market = three_suppliers(), won = 0, filled = 0, asked_in_vain = 0
+  for round in 0..300 {
+    market.wanted.destination = "JFK"
+    market.scripts["A"] = offers(10, 100)
+    if market.search().ends_with(100) { won += 1 }
+
+    market.scripts["A"] = errs
+    for at in 0..50 {
+      market.wanted.destination = "place {(50 * round + at) % 200}"
+      trial = market.search()
+      if trial.last_page().rows.size == 10 { filled += 1 }
+      if trial.asked.has("A") { asked_in_vain += 1 }
+    }
+  }
+
+  expect won == 300
+  expect filled == 15_000 and asked_in_vain < 3000
+}
+
+test "an outage on one route that it flies carries over to another" {
+  var market = three_suppliers()
+  for destination in ["CDG", "JFK"] {
+    market.wanted.destination = destination
+    _ = market.searches(50)
+  }
+
+  market.scripts["A"] = errs
+  _ = market.searches(40)
+  market.wanted.destination = "CDG"
+  expect market.search().asked[0] != "A"
+}
