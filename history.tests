@@ -160,3 +160,37 @@ test "three answers or ten failures make a stranger on one route, until its firs
   history.learn_failures(to("JFK"), 50)
   expect not history.is_a_stranger(to("JFK"))
 }
+
+type Town = Int where 0 <= it <= 2
+type Reply = failures(Run) | nothing | offer
+
+// A timing, and whether its supplier had had an offer on its route when it was learned.
+type Learned { timing: Timing, had_offers: Bool }
+
+test "where it has had offers, only failures on routes where it hadn't are left out" (
+  replies: List<(Town, Reply)>,
+) {
+  var history = new_history(), learned = List<Learned>(), flown = Set<Int>(), clock = 0, run = 0
+  for (town, reply) in replies {
+    is_answer = reply is not :failures(_)
+    offers = if reply is :offer { 1 } else { 0 }
+    for _ in 0..if reply is :failures(count) { count } else { 1 } {
+      clock += 1
+      timing = Timing { is_answer, took: clock * 1ms }
+      history.learn(to("town {town}"), [Showing { supplier: "a", timing, share: 0.0, offers }])
+
+      // An outage is ten failures in a row, on any routes.
+      if is_answer and run >= 10 { learned.truncate(learned.size - run) }
+      run = if is_answer { 0 } else { run + 1 }
+      learned.push(Learned { timing, had_offers: flown.has(town) })
+    }
+
+    if reply is :offer { flown.add(town) }
+    for at in 0..3 {
+      counted =
+        learned.filter(each => each.timing.is_answer or each.had_offers or not flown.has(at))
+      expect history.candidates(to("town {at}"))[0].forecast.timings
+        == counted.last_items(32).map(each => each.timing)
+    }
+  }
+}
