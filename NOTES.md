@@ -54,6 +54,7 @@
 - Who is a stranger goes by the lessons that had been learned when the search started, so an offer in a search that teaches nothing doesn't count. Timeouts count as failures, and answers and failures are counted apart. A route that's forgotten has no strangers.
 - The reserve only counts toward what a search could pay for in place of a stranger once there has been a more. Until a stranger may be asked, what it might bring is no reason to ask anyone else, or to wait.
 - On a new route a supplier is expected to do as it does elsewhere, and its results there soon outweigh that.
+- A failure on a route where a supplier has never had an offer, as of when it's learned, doesn't count against it on routes where it has had one. It does count on all other routes, and toward the length of an outage. Any other failure counts everywhere.
 - When a supplier answers after ten or more failures in a row, on any routes, that run is forgotten, and it's judged on its record from before. Timeouts count as failures, and shorter runs count against it.
 - A search probes at most one supplier that's new to the route or long unheard from, and only if its budget reaches past that first supplier and the best one that it can still pay for. Searches that run at the same time may probe the same one.
 - A reopened search still probes, and hears out a supplier that it knows little about, though it teaches nothing.

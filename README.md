@@ -91,7 +91,7 @@ The planner learns how much of the page each supplier wins on each route, with t
 
 A supplier is a *stranger* on a route if it has never had an offer there, and has given three answers or ten failures there. Its first offer there ends that. Apart from its probe, a search only asks a stranger when it can't pay for any unasked supplier that isn't one. So a stranger that starts to fly a route may have to wait for a probe, and until then travelers miss its flights.
 
-A supplier that answers after ten or more failures in a row has that outage forgotten. But once it has been given up on, it may have to wait for a probe to be asked at all. That comes after `probe_after` (100) learned searches on a route without a result from it, or later if other suppliers are more overdue, since a search sends only one probe and needs the budget for it. Until then, travelers miss its prices.
+Failures on routes where a supplier has never had an offer don't count against it where it has had one. Other failures count on every route. A supplier that answers after ten or more failures in a row has that outage forgotten. But once it has been given up on, it may have to wait for a probe to be asked at all. That comes after `probe_after` (100) learned searches on a route without a result from it, or later if other suppliers are more overdue, since a search sends only one probe and needs the budget for it. Until then, travelers miss its prices.
 
 [settings.stet](settings.stet) has what you can tune, and [NOTES.md](NOTES.md) has the finer rules. What's learned is kept only in memory.
 

@@ -57,19 +57,13 @@ pub fn Route.new(origin: Code, destination: Code) -> Route {
   Route { origin: standard_code(origin), destination: standard_code(destination) }
 }
 
-type SupplierRecord {
-  supplier: Supplier,
-  share: Average = Average {},
+// The timings up to a supplier's latest answer, and the failures since. They're kept apart so that
+// an outage can't push out what was known before it.
+type TimingLog { timings: List<Timing> = [], failures: List<Timing> = [] }
 
-  // The timings up to its latest answer, and the failures since. They're kept apart so that an
-  // outage can't push out what was known before it.
-  timings: List<Timing> = [],
-  failures: List<Timing> = [],
-}
-
-fn SupplierRecord.add_timing(edit self, timing: Timing) {
+fn TimingLog.add(edit self, timing: Timing, is_outage: Bool) {
   if timing.is_answer {
-    if @failures.size < outage_after { @timings.extend(@failures) }
+    if not is_outage { @timings.extend(@failures) }
     @failures.clear()
     push_timing(edit @timings, timing)
   } else {
@@ -82,8 +76,28 @@ fn push_timing(edit timings: List<Timing>, timing: Timing) {
   if timings.size > timing_memory { timings.remove_range(0, timings.size - timing_memory) }
 }
 
-fn SupplierRecord.latest_timings(self) -> List<Timing> {
+fn TimingLog.latest(self) -> List<Timing> {
   @timings.last_items(timing_memory - @failures.size) + @failures
+}
+
+type SupplierRecord {
+  supplier: Supplier,
+  share: Average = Average {},
+
+  // Some suppliers give an error where they don't fly. So on routes where it has had offers, it's
+  // judged by a log without its failures on the others.
+  full_log: TimingLog = TimingLog {},
+  flown_log: TimingLog = TimingLog {},
+}
+
+fn SupplierRecord.add_timing(edit self, timing: Timing, has_had_offers: Bool) {
+  is_outage = @full_log.failures.size >= outage_after
+  @full_log.add(timing, is_outage)
+  if timing.is_answer or has_had_offers { @flown_log.add(timing, is_outage) }
+}
+
+fn SupplierRecord.latest_timings(self, has_had_offers: Bool) -> List<Timing> {
+  if has_had_offers { @flown_log.latest() } else { @full_log.latest() }
 }
 
 // `heard_in` is the number of the route's latest search that had a result from the supplier.
@@ -151,9 +165,8 @@ pub fn History.learn(edit self, route: Route, showings: [Showing], found: Size =
   record.found.add(found)
   for n, showing in showings {
     edit overall = @suppliers[positions[n]]
-    overall.add_timing(showing.timing)
-
     edit result = record.results[positions[n]]
+    overall.add_timing(showing.timing, result.has_had_offers)
     result.heard_in = record.searches
 
     // A failure counts against the chance of an answer, so it mustn't lower the share as well.
@@ -202,7 +215,7 @@ pub fn History.candidates(self, route: Route) -> List<Candidate> {
     forecast = Forecast {
       supplier: overall.supplier,
       share,
-      timings: overall.latest_timings(),
+      timings: overall.latest_timings(result.has_had_offers),
       usual_offers: result.offers.map(offers => offers.most()),
       is_stale,
       is_stranger: result.is_stranger(),
