@@ -188,3 +188,40 @@ test "one that doesn't matter is only canceled once more offers have come in" {
   expect step.lesson is some(taught)
     and taught.showings.map(each => each.supplier) == ["best", "good"]
 }
+
+test "a second question that always answers in time is waited for" {
+  var market = market_of([
+    ("A", dropping(offers(10, 100, takes: 750ms), after: 150ms)),
+    ("B", offers(10, 200)),
+  ])
+
+  market.wanted.time_limit = each(5s, 1s)
+  for trial in market.searches(1000) {
+    expect trial.published_at[0] == 900ms and prices(trial.pages[0]) == span(100, 109)
+    expect trial.steps.all(((_, step)) => not names_of(step.cancel).has("A"))
+  }
+}
+
+test "so is one that takes as long as its supplier's first questions, when those are answered" {
+  var market = market_of([("A", hangs), ("B", offers(10, 200))])
+  for at in 0..100 {
+    market.scripts["A"] = if at % 4 == 0 { hangs } else { offers(10, 100) }
+    _ = market.search()
+  }
+
+  market.scripts["A"] = dropping(offers(10, 100), after: 150ms)
+  market.scripts["B"] = offers(10, 200, takes: 20ms)
+  trial = market.search()
+  expect trial.published_at[0] == 250ms and prices(trial.pages[0]) == span(100, 109)
+  expect trial.steps.all(((_, step)) => not names_of(step.cancel).has("A"))
+}
+
+test "one that a drop has made too late for the first page gets a backup, and isn't waited for" {
+  winner = offers(10, 100, takes: 900ms)
+  var market = market_of([("A", winner), ("B", offers(10, 200))])
+  _ = market.searches(50)
+  market.scripts["A"] = dropping(winner, after: 150ms)
+  trial = market.search()
+  expect trial.published_at == [250ms, 1050ms] and trial.ends_with(100)
+  expect prices(trial.pages[0]) == span(200, 209)
+}
