@@ -225,3 +225,21 @@ test "one that a drop has made too late for the first page gets a backup, and is
   expect trial.published_at == [250ms, 1050ms] and trial.ends_with(100)
   expect prices(trial.pages[0]) == span(200, 209)
 }
+
+type Millis = Int where 1 <= it <= 780
+type DropTime = Int where 0 <= it <= 199
+
+// The drops repeat, so that the planner has plenty to learn from.
+test "a winner that's always in time fills every first page, whenever it drops its questions" (
+  drops: [DropTime?; 4],
+  takes: Millis,
+  has_time_to_spare: Bool,
+) {
+  winner = offers(10, 100, takes: takes * 1ms)
+  var market = market_of([("A", winner), ("B", offers(10, 200))])
+  market.wanted.time_limit = if has_time_to_spare { 5s } else { 1s }
+  for at in 0..60 {
+    market.scripts["A"] = Script { ..winner, drops_after: drops[at % 4].map(ms => ms * 1ms) }
+    expect prices(market.search().pages[0]) == span(100, 109)
+  }
+}
