@@ -40,8 +40,8 @@
 - A second question counts against the budget, in number and in fees. By rules 3 and 8 it isn't sent if the budget can't pay for it, leaving out the reserve until a more. The failure then stands, even after a more.
 - A second question is paid for ahead of anyone who hasn't been asked, so it may take the last of the budget. A stranger gets one like anyone else.
 - A second question is no part of a wave, so it neither waits for the wave gap nor restarts it, and doesn't count toward the wave size. A wave that's due goes out in the same step, with what's left of the budget.
-- A second question is waited for and canceled like any other, going by when it was itself asked, and its reply is the supplier's reply. Until it answers, the supplier is missing, and is named once. If it answers, the first failure doesn't mark the page.
-- In a lesson a supplier's two questions count as one, timed from the first asking, with the second one's outcome.
+- A second question is waited for and canceled like any other, going by when it was itself asked and by how long its supplier's last question took in earlier searches. Its reply is the supplier's reply. Until it answers, the supplier is missing, and is named once. If it answers, the first failure doesn't mark the page.
+- In a lesson a supplier's two questions count as one, timed from the first asking, with the second one's outcome. The timing also says when the first was dropped.
 - No fee is refunded if a question fails or is canceled.
 - Any reply to a canceled question is ignored. A reply from a supplier that wasn't asked, or has already answered, or has failed and wasn't asked again, is refused.
 - One malformed offer gets its whole answer refused, and the frontend should then report a failure, which may bring a second question like any other.

@@ -84,7 +84,7 @@ settings := fanout.DefaultSettings()
 settings.RetryWindow = 200 * time.Millisecond
 ```
 
-When a supplier's first question fails less than that long after it was asked, the step for that `EventFailed` has the supplier in `Ask` again, outside any wave. Send it like any other question, and report each failure just once, since a repeat would be taken for the second question's. Both questions are charged to the budget, so there's no second try if it can't pay, or if only a reserve that's still held back could. A tight budget may go on a supplier that's down, and leave nothing for a backup. In the lesson the two count as one question, timed from the first asking.
+When a supplier's first question fails less than that long after it was asked, the step for that `EventFailed` has the supplier in `Ask` again, outside any wave. Send it like any other question, and report each failure just once, since a repeat would be taken for the second question's. Both questions are charged to the budget, so there's no second try if it can't pay, or if only a reserve that's still held back could. A tight budget may go on a supplier that's down, and leave nothing for a backup. In the lesson the two count as one question, timed from the first asking, and its `DroppedAfter` tells the planner how long to wait for later second questions.
 
 ## How it decides
 The planner learns how much of the page each supplier wins on each route, with the top rows counting most, and how fast and how reliably it answers. A search asks the likeliest winners first, in waves, until the rest are expected to change no more than 5% of the page. It asks more if a favorite fails, has nothing or is running late. It also asks more while it's *thin*, with fewer than half of the route's usual count of itineraries, unless its open questions are likely to be enough. The first page goes out as soon as it isn't thin, and waiting until the deadline is expected to change no more than 5% of it. Slower answers come as updates, which add rows below those that have been seen, and lower prices in place. Now and then a search also asks a supplier that it had given up on.

@@ -4,10 +4,22 @@
 // change. These are only guesses, so no rule that must always hold depends on them.
 
 import ./catalog { Length }
-import ./roster { Roster, Supplier }
+import ./roster { Roster, Seat, Supplier }
 
 // How long an earlier question took to be answered, or else to fail or time out.
-pub data Timing { is_answer: Bool, took: Duration }
+pub data Timing {
+  is_answer: Bool,
+  took: Duration,
+
+  // If the supplier was asked again, the part of `took` that went on its first question.
+  dropped_after: Duration = 0s,
+}
+
+// A first question may yet be dropped, so it's compared with the whole of an earlier time. A second
+// can't be, so it's compared with just the last question of that time.
+fn Timing.took_for(self, is_second: Bool) -> Duration {
+  if is_second { @took - @dropped_after } else { @took }
+}
 
 // What's expected of a supplier in one search.
 pub data Forecast {
@@ -47,13 +59,26 @@ pub fn is_down_to_strangers(forecasts: [Forecast], roster: Roster) -> Bool {
 }
 
 // Returns the chance that a question which has been open for `waited` is answered within `more`.
-pub fn Forecast.answer_chance(self, waited: Duration, more: Duration) -> F64 {
+pub fn Forecast.answer_chance(
+  self,
+  waited: Duration,
+  more: Duration,
+  is_second: Bool = false,
+) -> F64 {
   if more <= 0s { return 0.0 }
-  as_slow = @timings.count(timing => timing.took >= waited)
-  in_time = @timings.count(timing => timing.is_answer and waited <= timing.took <= waited + more)
+  as_slow = @timings.count(timing => timing.took_for(is_second) >= waited)
+  in_time = @timings.count(
+    timing => timing.is_answer and waited <= timing.took_for(is_second) <= waited + more
+  )
 
   // This is Laplace's rule, which gives even odds when there's nothing to go by.
   (F64(in_time) + 1.0) / (F64(as_slow) + 2.0)
+}
+
+// Returns the chance that a seat's open question is answered by `until`, or none if it has none.
+fn Forecast.open_chance(self, seat: Seat, now: Duration, until: Duration) -> F64? {
+  :waiting(since) = seat.standing else return none
+  @answer_chance(now - since, until - now, is_second: seat.dropped_after is not none)
 }
 
 // Returns how many of `wanted` itineraries an answer may bring. It hopes for the best, since a
@@ -71,10 +96,8 @@ pub fn is_enough_coming(
 ) -> Bool {
   var lacking = wanted
   for at, forecast in forecasts {
-    :waiting(since) = roster.seats[at].standing else continue
-    if forecast.answer_chance(now - since, until - now) > 0.5 {
-      lacking -= forecast.may_bring(lacking)
-    }
+    chance = forecast.open_chance(roster.seats[at], now, until) else continue
+    if chance > 0.5 { lacking -= forecast.may_bring(lacking) }
   }
 
   lacking == 0
@@ -115,8 +138,7 @@ pub fn gains(
   var by_waiting = 0.0, coming = 0.0
   var risk_of_empty_page = if contributors.is_empty() { 1.0 } else { 0.0 }
   for at, forecast in forecasts {
-    :waiting(since) = roster.seats[at].standing else continue
-    chance = forecast.answer_chance(now - since, until - now)
+    chance = forecast.open_chance(roster.seats[at], now, until) else continue
     by_waiting += chance * forecast.share / (held + forecast.share)
     coming += chance * forecast.share
     risk_of_empty_page *= 1.0 - chance

@@ -43,7 +43,7 @@ pub fn showings(
     share = if won.get(name) is some(weight) { weight / total } else { 0.0 }
     showing(
       name,
-      Timing { is_answer: outcome is :answered, took },
+      Timing { is_answer: outcome is :answered, took, dropped_after: seat.dropped_after else 0s },
       share,
       contributors.get(name) else 0,
     )

@@ -41,6 +41,9 @@ type Frontend {
   asked_at: Map<Text, Duration> = Map(),
   took: Map<Text, Duration> = Map(),
 
+  // How long after that it was asked again, if it was.
+  dropped_after: Map<Text, Duration> = Map(),
+
   // Those whose latest question has had its reply.
   replied: Set<Text> = Set(),
   answered: Set<Text> = Set(),
@@ -177,6 +180,7 @@ fn Frontend.check_step(edit self, now: Duration, event: Event, step: Step) {
   if @retry_due(now, event) is some(supplier) {
     expect wave.remove(0) == supplier
     @asked.push(supplier)
+    @dropped_after[supplier.name] = now - @asked_at[supplier.name]
     _ = @replied.swap_remove(supplier.name)
   }
 
@@ -267,6 +271,7 @@ fn Frontend.check_lesson(self, now: Duration, event: Event, step: Step) {
     name = showing.supplier
     expect showing.timing.is_answer == @answered.has(name)
     expect showing.timing.took == @took[name]
+    expect showing.timing.dropped_after == (@dropped_after.get(name) else 0s)
   }
 }
 

@@ -31,8 +31,9 @@ fn search_of(names: [Str], settings: Settings = retrying) -> Search {
 
 fn showings(trial: Trial) -> List<Showing> { lessons(trial).flat_map(each => each.showings) }
 
+// Returns the showing of a supplier that dropped its first question at 50 ms, and then failed.
 fn failure(supplier: Str, took: Duration) -> Showing {
-  Showing { supplier, timing: Timing { is_answer: false, took }, share: 0.0 }
+  Showing { supplier, timing: Timing { is_answer: false, took, dropped_after: 50ms }, share: 0.0 }
 }
 
 test "a dropped question is asked again at once, and its answer is the supplier's" {
@@ -42,7 +43,7 @@ test "a dropped question is asked again at once, and its answer is the supplier'
   page = trial.last_page()
   expect flights(page) == span(0, 9) and prices(page) == span(100, 109)
   expect page.is_final and not page.is_incomplete and page.missing == []
-  timing = Timing { is_answer: true, took: 150ms }
+  timing = Timing { is_answer: true, took: 150ms, dropped_after: 50ms }
   expect showings(trial) == [Showing { supplier: "A", timing, share: 1.0, offers: 10 }]
 }
 
