@@ -1,6 +1,6 @@
 // What failures teach, and where that counts.
 
-import ./market { Market, Script, offers, tight_market }
+import ./market { Market, Script, hangs, lessons, offers, tight_market }
 
 const errs = Script { flights: none, takes: 50ms }
 
@@ -39,4 +39,27 @@ test "an outage on one route that it flies carries over to another" {
   _ = market.searches(40)
   market.wanted.destination = "CDG"
   expect market.search().asked[0] != "A"
+}
+
+// Returns a market that has had 50 good searches, and then these, in which everyone did the same.
+fn market_after(script: Script, searches: Size) -> Market {
+  var market = three_suppliers()
+  _ = market.searches(50)
+  usual = copy market.scripts
+  for name in usual.keys() { market.scripts[name] = script }
+  expect market.searches(searches).all(trial => lessons(trial).size == 1)
+  market.scripts = usual
+  market
+}
+
+test "after everyone has been down, a search doesn't settle for the favorite's one flight" {
+  (script, searches) = each((errs, 5), (errs, 30), (hangs, 5))
+  var market = market_after(script, searches)
+  market.scripts["A"] = offers(1, 100)
+  expect market.searches(20).count(trial => trial.last_page().rows.size == 10) == 20
+}
+
+test "empty answers do lower the usual count" {
+  market = market_after(offers(0, 100), 5)
+  expect market.planner.usual_count(market.wanted) == 0
 }
