@@ -1,6 +1,6 @@
 // Remembers how suppliers have done: what they win on each route, and how fast they answer on all.
 
-import lru { Lru }
+import lru { Lru, is_well_formed, never_expires }
 import ./forecast { Forecast, Timing }
 import ./lesson { Showing }
 import ./roster { Supplier }
@@ -133,6 +133,9 @@ type RouteRecord {
 }
 
 pub type History { suppliers: List<SupplierRecord>, routes: Lru<Route, RouteRecord> }
+  // A route's record can always be stored, and is only lost to make room for another.
+  claim is_well_formed(@routes) and @routes.max_weight >= 1
+  claim every entry in @routes.entries { never_expires(entry) }
 
 pub spec fn History.listed(self) -> [Supplier] { @suppliers.map(record => record.supplier) }
 
@@ -154,6 +157,9 @@ pub UnknownSupplier is Shown {
 pub fn History.learn(edit self, route: Route, showings: [Showing], found: Size = 0)
     fails UnknownSupplier {
   claim @listed() == (old self).listed()
+  claim if not showings.any(showing => showing.timing.is_answer) {
+    @most_found(route) == (old self).most_found(route)
+  }
 
   positions = showings.map(showing => {
     name = showing.supplier

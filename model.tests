@@ -31,7 +31,7 @@ type Frontend {
   settings: Settings,
   wanted: Request,
 
-  // How many flights each of the route's learned searches found, oldest first.
+  // How many flights each of the route's learned searches found, oldest first, if anyone answered.
   found_before: List<Int>,
 
   // There's an entry for each question.
@@ -340,7 +340,7 @@ fn without_has_more(step: Step) -> Step {
   Step { ..step, publish: step.publish.map(page => Page { ..page, has_more: false }) }
 }
 
-// Returns how many flights it found, if it was learned.
+// Returns how many flights it found, if it was learned and somebody answered.
 fn run_search(edit planner: Planner, take frontend: Frontend, actions: [(Pause, Action)]) -> Int? {
   var search = planner.start(frontend.wanted), now = 0s, done = 0, found: Int? = none
 
@@ -393,7 +393,7 @@ fn run_search(edit planner: Planner, take frontend: Frontend, actions: [(Pause, 
 
     if step.lesson is some(lesson) {
       planner.learn(lesson)
-      found = frontend.best_offers.size
+      if not frontend.answered.is_empty() { found = frontend.best_offers.size }
     }
   }
 
@@ -421,6 +421,8 @@ fn run_searches(setup: Setup, searches: [List<(Pause, Action)>]) {
   for actions in searches {
     frontend = Frontend { suppliers, settings, wanted, found_before }
     if run_search(edit planner, frontend, actions) is some(found) { found_before.push(found) }
+    most = found_before.last_items(5).max() else 0
+    expect planner.usual_count(wanted) == min(most, wanted.page_size)
   }
 }
 
