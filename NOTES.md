@@ -2,6 +2,7 @@
 
 ## Open questions about the spec
 - **Should a supplier that stops flying a route ever become a stranger?** One offer counts for as long as the route is remembered. So a quick supplier that once had a flight there, and now always answers empty, is asked ahead of a slow one that has flights, and of one that has never been asked. If the budget can't pay for both, every search ends empty.
+- **Should a search in which nobody answered be able to push another route out of memory?** It still teaches its failures, so on a new route it takes a place among the `max_routes`. If those are full, the route that was searched longest ago is forgotten, usual count and all, as after any search. Rule 14 is taken to be about the route that was searched.
 
 ## Rules that must always hold
 1. I get my first page by the deadline, however slow the suppliers are.
@@ -17,9 +18,10 @@
 11. No supplier is asked more than twice in my search, or has two questions open at once.
 12. A supplier is only asked again straight after its first question has failed within the retry window.
 13. Apart from one probe, my search never turns to a stranger while it could pay for an unasked supplier that isn't one.
+14. A search in which nobody answered never lowers its route's usual count.
 
 ## Other rules
-- A route's usual count is the most distinct itineraries that any of its last five learned searches found, or this search's page size if that's less. A search is thin while it has found fewer than half of that. A route with nothing learned has no thin searches.
+- A route's usual count is the most distinct itineraries that any of its last five learned searches found, or this search's page size if that's less. A search in which nobody answered isn't one of the five, though it still teaches its failures. An empty answer is an answer. A search is thin while it has found fewer than half of that. A route with nothing learned has no thin searches.
 - A thin search asks more, in waves, when its open questions aren't likely to be enough, going by how their suppliers have answered and how many offers they've lately had on the route. If those questions are only too slow for the first page, it asks more only if some supplier is likely to fill that page in time.
 - A thin search only ends by a stop, by the time limit, or when no question is open and the budget can't pay for another. Its first page waits until it's no longer thin, it ends, or the deadline requires the page. Being thin doesn't mark a page as incomplete.
 - A thin search asks more even on a route that always has few flights.

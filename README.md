@@ -98,7 +98,7 @@ Failures on routes where a supplier has never had an offer don't count against i
 ## What's proved
 These hold for any suppliers, settings and lessons, and for any reports in any order. [rules.stet](rules.stet) states them in terms of what a frontend says and is told, so they don't rest on a search's own accounts. They use these words:
 - A search's *length* is how many of the cheapest itineraries it shows. It starts as the page size.
-- A route's *usual count* is the most itineraries that any of its last five learned searches found, or the page size if that's less. So it's 0 on a new route, and after five searches that found nothing. Working it out is only tested.
+- A route's *usual count* is the most itineraries that any of its last five learned searches found, or the page size if that's less. A search in which nobody answered isn't one of the five. So it's 0 on a new route, and after five searches whose answers were all empty. Working it out is only tested.
 - A search *can pay* for a question if what's left of its budget covers it. The reserve only counts once a more has followed a page.
 
 The rules are:

@@ -168,7 +168,9 @@ pub fn History.learn(edit self, route: Route, showings: [Showing], found: Size =
 
   var record = @route_record(route)
   record.searches += 1
-  record.found.add(found)
+
+  // If nobody answered, finding nothing says nothing of how many flights the route has.
+  if showings.any(showing => showing.timing.is_answer) { record.found.add(found) }
   for n, showing in showings {
     edit overall = @suppliers[positions[n]]
     edit result = record.results[positions[n]]
@@ -197,8 +199,8 @@ fn History.route_record(self, route: Route) -> RouteRecord {
   RouteRecord { results: List.filled(@suppliers.size, RouteResult {}) }
 }
 
-// Returns the most itineraries that any of a route's last five searches found, or 0 for a new
-// route.
+// Returns the most itineraries that any of a route's last five searches with an answer found, or 0
+// for a new route.
 pub fn History.most_found(self, route: Route) -> Size {
   at = @routes.peek_index(route) else return 0
   @routes.value(at).found.most()

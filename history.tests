@@ -34,8 +34,8 @@ test "a route is told from another by its origin and by its direction" {
 
 test "each route has its own count of itineraries, and a new one has none" {
   var history = new_history()
-  history.learn(to("JFK"), [], found: 10)
-  for _ in 0..5 { history.learn(to("CDG"), [], found: 3) }
+  history.learn(to("JFK"), [won("a", 1.0)], found: 10)
+  for _ in 0..5 { history.learn(to("CDG"), [won("a", 1.0)], found: 3) }
   expect history.most_found(to("JFK")) == 10 and history.most_found(to("CDG")) == 3
   expect history.most_found(to("SIN")) == 0
 }
