@@ -722,10 +722,15 @@ fn Search.ask_wave(edit self) -> List<Supplier> {
     // So far, all that has happened is that the wave's suppliers were asked.
     invariant is_wave(wave, old @roster, @roster, @now)
     invariant @roster.seats[at..] == (old @roster.seats)[at..]
+    invariant takes_strangers == every n, forecast in @forecasts {
+      forecast.is_stranger or @roster.is_out_of_reach(@roster.seats[n], @roster.budget)
+    }
+
     invariant if @has_too_little() and not @roster.is_waiting() {
-      wave.is_empty()
-        and wants_more
-        and every seat in @roster.seats[..at] { @roster.is_out_of_reach(seat, @roster.budget) }
+      wave.is_empty() and wants_more and every n in 0..at {
+        @forecasts[n].is_held_back(takes_strangers)
+          or @roster.is_out_of_reach(@roster.seats[n], @roster.budget)
+      }
     }
 
     if wave.size >= @settings.wave_size { break }
