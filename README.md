@@ -87,7 +87,7 @@ settings.RetryWindow = 200 * time.Millisecond
 When a supplier's first question fails less than that long after it was asked, the step for that `EventFailed` has the supplier in `Ask` again, outside any wave. Send it like any other question, and report each failure just once, since a repeat would be taken for the second question's. Both questions are charged to the budget, so there's no second try if it can't pay, or if only a reserve that's still held back could. A tight budget may go on a supplier that's down, and leave nothing for a backup. In the lesson the two count as one question, timed from the first asking, and its `DroppedAfter` tells the planner how long to wait for later second questions.
 
 ## How it decides
-The planner learns how much of the page each supplier wins on each route, with the top rows counting most, and how fast and how reliably it answers. A search asks the likeliest winners first, in waves, until the rest are expected to change no more than 5% of the page. It asks more if a favorite fails, has nothing or is running late. It also asks more while it's *thin*, with fewer than half of the route's usual count of itineraries, unless its open questions are likely to be enough. The first page goes out as soon as it isn't thin, and waiting until the deadline is expected to change no more than 5% of it. Slower answers come as updates, which add rows below those that have been seen, and lower prices in place. Now and then a search also asks a supplier that it had given up on.
+The planner learns how much of the page each supplier wins on each route, with the top rows counting most, and how fast and how reliably it answers. A search asks the likeliest winners first, in waves, until the rest are expected to change no more than 5% of the page. It opens with one that's likely to make the deadline, and prefers one that has had offers on the route. It asks more if a favorite fails, has nothing or is running late. It also asks more while it's *thin*, with fewer than half of the route's usual count of itineraries, unless its open questions are likely to be enough. The first page goes out as soon as it isn't thin, and waiting until the deadline is expected to change no more than 5% of it. Slower answers come as updates, which add rows below those that have been seen, and lower prices in place. Now and then a search also asks a supplier that it had given up on.
 
 A supplier is a *stranger* on a route if it has never had an offer there, and has given three answers or ten failures there. Its first offer there ends that. Apart from its probe, a search only asks a stranger when it can't pay for any unasked supplier that isn't one. So a stranger that starts to fly a route may have to wait for a probe, and until then travelers miss its flights.
 
@@ -98,7 +98,7 @@ Failures on routes where a supplier has never had an offer don't count against i
 ## What's proved
 These hold for any suppliers, settings and lessons, and for any reports in any order. [rules.stet](rules.stet) states them in terms of what a frontend says and is told, so they don't rest on a search's own accounts. They use these words:
 - A search's *length* is how many of the cheapest itineraries it shows. It starts as the page size.
-- A route's *usual count* is the most itineraries that any of its last five learned searches found, or the page size if that's less. A search in which nobody answered isn't one of the five. So it's 0 on a new route, and after five searches whose answers were all empty. Working it out is only tested.
+- A route's *usual count* is the most itineraries that any of its last five learned searches found, or the page size if that's less. A search in which nobody answered isn't one of the five. So it's 0 on a new route, and after five searches whose answers were all empty. Apart from the rule on no answers, working it out is only tested.
 - A search *can pay* for a question if what's left of its budget covers it. The reserve only counts once a more has followed a page.
 
 The rules are:
@@ -106,6 +106,8 @@ The rules are:
 - **Incomplete.** A page with rows is marked incomplete exactly when a supplier that was asked hasn't answered, and it names just those suppliers, once each. So an unmarked page may lack the prices of a supplier that wasn't asked. An empty page is marked unless all of the planner's suppliers have answered.
 - **Budget.** A search's questions, second ones included, never go over its budget, in number or in the fees that the planner was given. Each goes to one of the planner's suppliers. The whole reserve stays unspent until a more follows a page, and from a stop on nobody is asked.
 - **Second try.** No supplier is asked more than twice, or has two questions open at once. A supplier is asked again exactly when its open first question is reported to have failed, within the retry window and before the time limit, and the search can pay. That report's step asks it.
+- **Strangers last.** Apart from one probe, and from second questions, a step only asks strangers if it couldn't have paid for any other supplier that's still unasked in their place. The strangers are those that the planner had for the route when the search started. Working out who they are is only tested.
+- **No answers.** If nobody has answered a search, learning its lesson leaves its route's usual count as it was. Like any lesson on a new route, it can make the planner forget the route that was searched longest ago, once there are `max_routes` of them.
 - **No giving up.** A search keeps going while it has fewer rows than half of the usual count, or after a more, fewer than its length. It only ends like that by a stop, by the time limit, or when no question is open and it can't pay for anyone who hasn't been asked.
 - **No hasty cancels.** A question is only canceled by a stop, by the time limit, or after more offers have come in since it was asked.
 - **Order.** Until a refresh, every published row stays, in the same order, and no row comes in above one that was reported as seen. A more counts as seeing every row. A view of a page from before the latest refresh doesn't count.
@@ -140,7 +142,7 @@ They're about the Stet source, and about calls that return. They assume that mem
 Arguments' ranges are checked at run time, as are the planner's own indexes and arithmetic.
 
 ## What's only tested
-- Whom to ask, how long to wait and what's learned, including what a stop's lesson holds and the forgetting of outages, and that a lesson's shares go by the page size. A search that ended as soon as it had some offers and wasn't thin or short would keep every rule above, and so would one that always spent all that it may.
+- Whom to ask, apart from leaving strangers until last, how long to wait and what's learned. That includes who is asked first, which failures count on which routes, what a stop's lesson holds, the forgetting of outages, and that a lesson's shares go by the page size. A search that ended as soon as it had some offers and wasn't thin or short would keep every rule above, and so would one that always spent all that it may.
 - That a second question is no part of a wave, and that a lesson counts a supplier's two questions as one, timed from the first asking.
 - That a search with a reserve acts just as one with a smaller budget would until a more, and that a more before the first page does just what a tick would.
 - That a more adds no rows beyond the cheapest for its length.

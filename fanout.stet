@@ -45,12 +45,19 @@ pub fn Planner.usual_count(self, request: Request) -> Size {
   min(@history.most_found(Route.new(request.origin, request.destination)), request.page_size)
 }
 
+pub spec fn Planner.is_stranger(self, request: Request, supplier: Supplier) -> Bool {
+  @history.is_stranger(Route.new(request.origin, request.destination), supplier)
+}
+
 // Plans a search. Report a tick to it at once, to get its first wave.
 export fn Planner.start(self, request: Request) -> Search {
   claim result.is_new(request, @usual_count(request)) and result.retry_window() == @retry_window()
 
   // The search has each of the planner's suppliers once, at the fee that the planner was given.
   claim is_permutation(result.suppliers(), @suppliers())
+  claim every supplier: Supplier {
+    result.strangers().has(supplier) == @is_stranger(request, supplier)
+  }
 
   candidates = @history.candidates(Route.new(request.origin, request.destination))
   Search.new(request, @settings, plan(candidates, request, @settings), @usual_count(request))

@@ -43,6 +43,22 @@ pub data Forecast {
   is_stranger: Bool = false,
 } where share > 0.0
 
+pub spec fn strangers_of(forecasts: [Forecast]) -> [Supplier] {
+  forecasts.filter(each => each.is_stranger).map(each => each.supplier)
+}
+
+pub spec fn probe_of(forecasts: [Forecast]) -> Supplier? {
+  forecasts.find_where(each => each.is_probe).map(at => forecasts[at].supplier)
+}
+
+pub spec fn has_one_probe_at_most(forecasts: [Forecast]) -> Bool {
+  every a in forecasts {
+    every b in forecasts {
+      if a.is_probe and b.is_probe { a.supplier == b.supplier }
+    }
+  }
+}
+
 // Whether it has to wait until the others have been asked. Until then nothing is expected of it,
 // or a search would pay for all of them for the sake of a stranger's share.
 pub fn Forecast.is_held_back(self, takes_strangers: Bool) -> Bool {
@@ -51,6 +67,12 @@ pub fn Forecast.is_held_back(self, takes_strangers: Bool) -> Bool {
 
 // Whether the budget can't pay for any unasked supplier that isn't a stranger.
 pub fn is_down_to_strangers(forecasts: [Forecast], roster: Roster) -> Bool {
+  claim if forecasts.size == roster.seats.size {
+    result == every at, forecast in forecasts {
+      forecast.is_stranger or roster.is_out_of_reach(roster.seats[at], roster.budget)
+    }
+  }
+
   for at, forecast in forecasts {
     if not forecast.is_stranger and roster.can_ask(at) { return false }
   }

@@ -206,12 +206,25 @@ pub fn History.most_found(self, route: Route) -> Size {
   @routes.value(at).found.most()
 }
 
+pub spec fn History.is_stranger(self, route: Route, supplier: Supplier) -> Bool {
+  found = @routes.peek_index(route) else return false
+  any at, result in @routes.value(found).results {
+    at < @suppliers.size and @suppliers[at].supplier == supplier and result.is_stranger()
+  }
+}
+
 // `unheard_for` counts the route's searches since the supplier's last result, if it has had one.
 pub data Candidate { forecast: Forecast, unheard_for: Int?, has_had_offers: Bool = false }
 
 // Until a supplier has results on a route, it's expected to do there as it does elsewhere.
 pub fn History.candidates(self, route: Route) -> List<Candidate> {
   claim result.map(each => each.forecast.supplier) == @listed()
+  claim every each in result { not each.forecast.is_probe }
+  claim every supplier: Supplier {
+    @is_stranger(route, supplier) == any each in result {
+      each.forecast.supplier == supplier and each.forecast.is_stranger
+    }
+  }
 
   record = @route_record(route)
   List.filled_by(@suppliers.size, at => {

@@ -1,6 +1,6 @@
 // Puts a search's suppliers in the order to ask them. The budget may run out anywhere in it.
 
-import ./forecast { Forecast }
+import ./forecast { Forecast, has_one_probe_at_most, strangers_of }
 import ./history { Candidate }
 import ./roster { Supplier }
 import ./search { Request, first_page_due }
@@ -12,6 +12,12 @@ import ./settings { Settings }
 // loser would never get another chance.
 pub fn plan(candidates: [Candidate], request: Request, settings: Settings) -> List<Forecast> {
   claim is_permutation(result.map(each => each.supplier), suppliers_of(candidates))
+  claim if candidates.all(each => not each.forecast.is_probe) { has_one_probe_at_most(result) }
+  claim every supplier: Supplier {
+    strangers_of(result).has(supplier) == any each in candidates {
+      each.forecast.supplier == supplier and each.forecast.is_stranger
+    }
+  }
 
   var queue = candidates.sorted_by(each => {
     forecast = each.forecast
@@ -42,18 +48,18 @@ pub fn plan(candidates: [Candidate], request: Request, settings: Settings) -> Li
     leaders += 1
   }
 
+  probe = most_overdue(queue[leaders..], fees_left, settings.probe_after)
+  if probe is some(at) { move_up(edit queue, leaders + at, leaders) }
   prove is_permutation(queue, candidates)
-  proof permutation_map(queue, candidates, each => each.forecast.supplier)
-  if most_overdue(queue[leaders..], fees_left, settings.probe_after) is some(at) {
-    move_up(edit queue, leaders + at, leaders)
-    prove is_permutation(queue, candidates)
-    spec moved = queue
-    queue[leaders].forecast.is_probe = true
-    prove suppliers_of(queue) == suppliers_of(moved)
+
+  var forecasts = queue.map(each => each.forecast)
+  prove if candidates.all(each => not each.forecast.is_probe) {
+    every each in forecasts { not each.is_probe }
   }
 
-  prove queue.map(each => each.forecast).map(each => each.supplier) == suppliers_of(queue)
-  queue.map(each => each.forecast)
+  if probe is not none { forecasts[leaders].is_probe = true }
+  proof same_suppliers(forecasts, queue, candidates)
+  forecasts
 }
 
 fn can_open(forecast: Forecast, fees: Int, due: Duration) -> Bool {
@@ -64,6 +70,24 @@ fn can_open(forecast: Forecast, fees: Int, due: Duration) -> Bool {
 
 spec fn suppliers_of(candidates: [Candidate]) -> [Supplier] {
   candidates.map(each => each.forecast.supplier)
+}
+
+proof fn same_suppliers(forecasts: [Forecast], queue: [Candidate], candidates: [Candidate]) {
+  require is_permutation(queue, candidates) and forecasts.size == queue.size
+  require every at, each in forecasts {
+    each.supplier == queue[at].forecast.supplier
+      and each.is_stranger == queue[at].forecast.is_stranger
+  }
+
+  claim is_permutation(forecasts.map(each => each.supplier), suppliers_of(candidates))
+  claim every supplier: Supplier {
+    strangers_of(forecasts).has(supplier) == any each in candidates {
+      each.forecast.supplier == supplier and each.forecast.is_stranger
+    }
+  }
+
+  permutation_map(queue, candidates, each => each.forecast.supplier)
+  prove forecasts.map(each => each.supplier) == suppliers_of(queue)
 }
 
 fn move_up(edit queue: List<Candidate>, from: Size, to: Size) {

@@ -4,7 +4,7 @@
 
 import ./catalog { Row, RowId }
 import ./roster { Budget, Supplier }
-import ./search { Answer, Event, Page, Request, Step, View, is_thin }
+import ./search { Answer, Event, Page, Request, Step, View, is_thin, turned_to }
 import ./trips { Leg }
 
 pub spec data Question { supplier: Text, asked_at: Duration }
@@ -18,6 +18,10 @@ pub spec data Transcript {
 
   // The route's usual count, as the planner had it when the search started.
   usual_count: Size,
+
+  // The route's strangers at that time, and the one supplier that the search may probe.
+  strangers: List<Supplier>,
+  probe: Supplier?,
 
   // The latest time that was reported, and when the time limit last started.
   now: Duration = 0s,
@@ -318,6 +322,26 @@ pub spec fn Transcript.retries_truly(self, elapsed: Duration, event: Event, step
         and now < @ends_at()
         and @can_pay_for(supplier, @held_back()))
   }
+}
+
+// Rule 13, for the latest step. If it turned to strangers, then nobody else who is still unasked
+// could have been paid for in their place.
+pub spec fn Transcript.keeps_strangers_last(self, event: Event, step: Step) -> Bool {
+  turned = turned_to(step.ask, event, @strangers, @probe)
+  other_fees = @asked.sum(each => each.fee) - turned.sum(each => each.fee)
+  turned.is_empty() or every supplier in @suppliers {
+    @strangers.has(supplier)
+      or @was_asked(supplier.name)
+      or other_fees + supplier.fee + @held_back().fees > @request.budget.fees
+  }
+}
+
+// The search's half of rule 14. `Planner.learn` claims that such a lesson leaves the count alone.
+pub spec fn Transcript.invents_no_answer(self, step: Step) -> Bool {
+  lesson = step.lesson else return true
+  lesson.origin == @request.origin
+    and lesson.destination == @request.destination
+    and not (@answers.is_empty() and lesson.showings.any(showing => showing.timing.is_answer))
 }
 
 pub spec fn Transcript.has_ended(self) -> Bool { @pages.last() is some(page) and page.is_final }

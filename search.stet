@@ -5,7 +5,10 @@ part proofs/search
 
 import ./board { Board }
 import ./catalog { Catalog, Length, Quote, Row, RowId }
-import ./forecast { Forecast, Gains, gains, has_backup, is_down_to_strangers, is_enough_coming }
+import ./forecast {
+  Forecast, Gains, gains, has_backup, has_one_probe_at_most, is_down_to_strangers, is_enough_coming,
+  probe_of, strangers_of,
+}
 import ./lesson { Lesson, showing, showings }
 import ./roster { Budget, Outcome, Roster, Seat, Stage, Supplier }
 import ./settings { Count, Settings }
@@ -165,6 +168,7 @@ pub type Search {
 }
   // There's a forecast for each seat, in the same order.
   claim @forecasts.map(forecast => forecast.supplier) == @roster.suppliers()
+  claim has_one_probe_at_most(@forecasts)
 
   // **Budget.** The roster's own claim keeps what's spent within this.
   claim @roster.budget == if @is_extended { @request.budget } else { @request.opening_budget() }
@@ -206,6 +210,9 @@ pub spec fn Search.is_new(self, request: Request, usual_count: Size) -> Bool {
 
 pub spec fn Search.suppliers(self) -> [Supplier] { @roster.suppliers() }
 pub spec fn Search.retry_window(self) -> Duration { @settings.retry_window }
+pub spec fn Search.strangers(self) -> [Supplier] { strangers_of(@forecasts) }
+
+spec fn Search.probe(self) -> Supplier? { probe_of(@forecasts) }
 
 spec fn Search.is_short(self) -> Bool { @is_extended and @catalog.quotes.size < @length }
 
@@ -220,7 +227,8 @@ pub fn Search.new(
   usual_count: Size = 0,
 ) -> Search {
   proved require forecasts.all_distinct(forecast => forecast.supplier.name)
-  proved require usual_count <= request.page_size
+  proved require usual_count <= request.page_size and has_one_probe_at_most(forecasts)
+  claim result.strangers() == strangers_of(forecasts)
   claim result.is_new(request, usual_count) and result.retry_window() == settings.retry_window
   claim result.suppliers() == forecasts.map(forecast => forecast.supplier)
 
@@ -275,6 +283,29 @@ spec fn brings_offers(event: Event, before: Roster) -> Bool {
   event is :answered(answer)
     and before.is_waiting_for(answer.supplier)
     and not answer.offers.is_empty()
+}
+
+// Returns the strangers that a report's step turns to. A probe doesn't count, and nor does a second
+// question, which goes to the supplier whose failure was reported.
+pub spec fn turned_to(
+  asked: [Supplier],
+  event: Event,
+  strangers: [Supplier],
+  probe: Supplier?,
+) -> [Supplier] {
+  asked.filter(each => {
+    strangers.has(each) and probe != each and not (event is :failed(name) and name == each.name)
+  })
+}
+
+// Whether, even without the fees of the strangers that were turned to, the budget couldn't pay for
+// anyone else who is still unasked.
+spec fn Search.had_no_choice(self, asked: [Supplier], event: Event) -> Bool {
+  turned = turned_to(asked, event, @strangers(), @probe())
+  fees_left = @roster.budget.fees - @roster.spent.fees + turned.sum(each => each.fee)
+  turned.is_empty() or every at, seat in @roster.seats {
+    @forecasts[at].is_stranger or seat.standing is not :unasked or seat.supplier.fee > fees_left
+  }
 }
 
 // Reports an event that happened `elapsed` after the search started. Begin with a tick. A time
@@ -415,6 +446,17 @@ export fn Search.report(edit self, elapsed: Duration, event: Event) -> Step fail
         and (not @is_stopped or @now >= @request.deadline))
   }
 
+  // The lesson is of this route, and only has an answer if there was one.
+  claim if succeeds and result.lesson is some(taught) {
+    taught.origin == @request.origin and taught.destination == @request.destination
+  }
+
+  claim if succeeds and result.lesson is some(taught) {
+    if taught.showings.any(showing => showing.timing.is_answer) {
+      any seat in @roster.seats { seat.stage() is :answered }
+    }
+  }
+
   // **Incomplete.** Only a final page can be unmarked, and a more that asks again replaces it, so
   // no later question can make that untrue.
   claim if succeeds and result.publish is some(page) { page.is_final or page.is_incomplete }
@@ -469,6 +511,10 @@ export fn Search.report(edit self, elapsed: Duration, event: Event) -> Step fail
       }
     }
   }
+
+  // **Strangers.** Apart from the probe, they only get what nobody else could be paid with.
+  claim identical(@forecasts, old @forecasts)
+  claim if succeeds { @had_no_choice(result.ask, event) }
 
   // A supplier only counts as having answered once its answer is reported.
   claim every at, seat in @roster.seats {
@@ -685,7 +731,7 @@ spec fn has_just_dropped(seat: Seat, event: Event, window: Duration) -> Bool {
 // Returns whom to ask after a report. A second question goes first, and is no part of a wave.
 fn Search.ask(edit self, event: Event) -> List<Supplier> {
   proved require not @is_over
-  claim has_asked(result, old @roster, @roster, @now)
+  claim has_asked(result, old @roster, @roster, @now) and @had_no_choice(result, event)
   claim every seat in old @roster.seats {
     if seat.standing is not :unasked {
       result.has(seat.supplier)
@@ -700,16 +746,21 @@ fn Search.ask(edit self, event: Event) -> List<Supplier> {
   if event is :failed(name)
       and @roster.retry(name, @now, @settings.retry_window) is some(supplier) {
     prove has_asked([supplier], old @roster, @roster, @now)
-    return [supplier] + @ask_wave()
+    wave = @ask_wave()
+    proof fewer_turns(wave, event, @strangers(), @probe())
+    return [supplier] + wave
   }
 
-  @ask_wave()
+  wave = @ask_wave()
+  proof fewer_turns(wave, event, @strangers(), @probe())
+  wave
 }
 
 // Asks more suppliers, once the earlier ones have replied or had their time.
 fn Search.ask_wave(edit self) -> List<Supplier> {
   proved require not @is_over
   claim is_wave(result, old @roster, @roster, @now)
+  claim @had_no_choice(result, :tick)
   claim @roster.is_waiting() == ((old @roster).is_waiting() or not result.is_empty())
   claim if @has_too_little() and not @roster.is_waiting() { @roster.is_exhausted(@roster.budget) }
 
@@ -721,6 +772,7 @@ fn Search.ask_wave(edit self) -> List<Supplier> {
   for at in 0..@roster.seats.size {
     // So far, all that has happened is that the wave's suppliers were asked.
     invariant is_wave(wave, old @roster, @roster, @now)
+    invariant @had_no_choice(wave, :tick)
     invariant @roster.seats[at..] == (old @roster.seats)[at..]
     invariant takes_strangers == every n, forecast in @forecasts {
       forecast.is_stranger or @roster.is_out_of_reach(@roster.seats[n], @roster.budget)
@@ -738,7 +790,9 @@ fn Search.ask_wave(edit self) -> List<Supplier> {
 
     // The plan's order isn't enough, since a more can bring others within reach.
     if @forecasts[at].is_held_back(takes_strangers) { continue }
+    spec earlier = wave
     wave.push(@roster.ask(at, @now) else continue)
+    proof one_more_turn(earlier, @forecasts, at)
     wants_more = @wants_more_suppliers()
     takes_strangers = is_down_to_strangers(@forecasts, @roster)
   }

@@ -11,6 +11,7 @@ import /trips { Leg, one_spelling }
 pub type Watched { search: Search, transcript: ProofOnly<Transcript> }
   claim @search.request == @transcript.request and @search.usual_count == @transcript.usual_count
   claim @search.retry_window() == @transcript.retry_window
+  claim @search.strangers() == @transcript.strangers and @search.probe() == @transcript.probe
   claim @search.is_over == @transcript.has_ended()
   claim @search.is_over or @search.is_reopened or @transcript.canceled.is_empty()
   claim @search.asked_since_offers == @transcript.asked_since_offers
@@ -30,17 +31,25 @@ pub type Watched { search: Search, transcript: ProofOnly<Transcript> }
   claim catalog_agrees(@search.catalog, @transcript)
 
 pub fn Watched.start(planner: Planner, request: Request) -> Watched {
-  spec blank = Transcript {
+  claim result.transcript == blank_transcript(planner, request, result.search)
+  claim every supplier: Supplier {
+    result.transcript.strangers.has(supplier) == planner.is_stranger(request, supplier)
+  }
+
+  search = planner.start(request)
+  Watched { search, transcript: proof_only(blank_transcript(planner, request, search)) }
+}
+
+// A frontend isn't told who the probe is, so the rules only ask that it's the same one throughout.
+spec fn blank_transcript(planner: Planner, request: Request, search: Search) -> Transcript {
+  Transcript {
     suppliers: planner.suppliers(),
     retry_window: planner.retry_window(),
     request,
     usual_count: planner.usual_count(request),
+    strangers: search.strangers(),
+    probe: search.probe(),
   }
-
-  claim result.transcript == blank
-
-  search = planner.start(request)
-  Watched { search, transcript: proof_only(blank) }
 }
 
 // No search calls this. Its claims are the rules, and it only exists to have them proved.
@@ -52,6 +61,8 @@ pub fn Watched.report(edit self, elapsed: Duration, event: Event) -> Step fails 
   claim @transcript.keeps_budget() and @transcript.keeps_reserve()
   claim @transcript.pesters_nobody()
   claim if succeeds { (old @transcript).retries_truly(elapsed, event, result) }
+  claim if succeeds { @transcript.keeps_strangers_last(event, result) }
+  claim if succeeds { @transcript.invents_no_answer(result) }
   claim if succeeds and @transcript.is_stopped { result.ask.is_empty() }
   claim if succeeds and not @transcript.is_cut_short(elapsed, event) {
     @transcript.has_no_hasty_cancel(result)
@@ -353,4 +364,26 @@ proof fn all_shown_agrees(search: Search, transcript: Transcript, page: Page) {
   rows_fit(search)
   prove (page.rows.size == quotes.size)
     == every legs, _ in quotes { page.rows.any(row => row.legs == legs) }
+}
+
+proof fn one_more_turn(wave: [Supplier], forecasts: [Forecast], at: Size) {
+  require at < forecasts.size and has_one_probe_at_most(forecasts)
+  require forecasts.all_distinct(each => each.supplier.name)
+
+  spec next = forecasts[at]
+  spec before = turned_to(wave, :tick, strangers_of(forecasts), probe_of(forecasts))
+  spec after =
+    turned_to(wave + [next.supplier], :tick, strangers_of(forecasts), probe_of(forecasts))
+
+  claim after
+    == if next.is_stranger and not next.is_probe { before + [next.supplier] } else { before }
+}
+
+// Leaving a second question out can only leave fewer strangers, and less in fees.
+proof fn fewer_turns(asked: [Supplier], event: Event, strangers: [Supplier], probe: Supplier?) {
+  spec some_of = turned_to(asked, event, strangers, probe)
+  spec all_of = turned_to(asked, :tick, strangers, probe)
+
+  claim some_of.size <= all_of.size
+    and some_of.sum(each => each.fee) <= all_of.sum(each => each.fee)
 }
