@@ -68,6 +68,31 @@ func TestACancelReachesTheSecondQuestion(t *testing.T) {
 	})
 }
 
+// The time of each drop has to reach the planner, in a lesson that passes through Go.
+func TestASecondQuestionThatIsAlwaysInTimeIsWaitedFor(t *testing.T) {
+	synctest.Test(t, func(t *testing.T) {
+		questions := 0
+		f := &Frontend{
+			Planner: must(fanout.NewPlanner([]fanout.Supplier{{Name: "a"}, {Name: "b"}}, retrying(200*ms))),
+			Ask: func(_ context.Context, supplier string, _ fanout.Request) ([]fanout.Offer, error) {
+				if supplier == "b" {
+					time.Sleep(100 * ms)
+					return []fanout.Offer{offer(1, 200)}, nil
+				}
+				if questions++; questions%2 == 1 {
+					time.Sleep(150 * ms)
+					return nil, errors.New("connection reset")
+				}
+				time.Sleep(750 * ms)
+				return []fanout.Offer{offer(1, 100)}, nil
+			},
+		}
+		for range 100 {
+			must(run(t.Context(), f, nil))[0].expect(t, 900*ms, []int{1})
+		}
+	})
+}
+
 func TestDropsAtTheSameTimeKeepTheRules(t *testing.T) {
 	for queries := range 70 {
 		c := &crowd{t: t, offers: map[string][]fanout.Offer{}, drops: map[string]bool{}}
