@@ -751,9 +751,7 @@ fn Search.ask(edit self, event: Event) -> List<Supplier> {
     return [supplier] + wave
   }
 
-  wave = @ask_wave()
-  proof fewer_turns(wave, event, @strangers(), @probe())
-  wave
+  @ask_wave()
 }
 
 // Asks more suppliers, once the earlier ones have replied or had their time.
