@@ -21,7 +21,8 @@
 14. A search in which nobody answered never lowers its route's usual count.
 
 ## Other rules
-- A route's usual count is the most distinct itineraries that any of its last five learned searches found, or this search's page size if that's less. A search in which nobody answered isn't one of the five, though it still teaches its failures. An empty answer is an answer. A search is thin while it has found fewer than half of that. A route with nothing learned has no thin searches.
+- A route's usual count is the most distinct itineraries that any of its last five learned searches found, or this search's page size if that's less. A search is thin while it has found fewer than half of that. A route with nothing learned has no thin searches.
+- A search in which nobody answered isn't one of those five, though it still teaches its failures. An empty answer is an answer.
 - A thin search asks more, in waves, when its open questions aren't likely to be enough, going by how their suppliers have answered and how many offers they've lately had on the route. If those questions are only too slow for the first page, it asks more only if some supplier is likely to fill that page in time.
 - A thin search only ends by a stop, by the time limit, or when no question is open and the budget can't pay for another. Its first page waits until it's no longer thin, it ends, or the deadline requires the page. Being thin doesn't mark a page as incomplete.
 - A thin search asks more even on a route that always has few flights.
@@ -42,7 +43,7 @@
 - A second question counts against the budget, in number and in fees. By rules 3 and 8 it isn't sent if the budget can't pay for it, leaving out the reserve until a more. The failure then stands, even after a more.
 - A second question is paid for ahead of anyone who hasn't been asked, so it may take the last of the budget. A stranger gets one like anyone else.
 - A second question is no part of a wave, so it neither waits for the wave gap nor restarts it, and doesn't count toward the wave size. A wave that's due goes out in the same step, with what's left of the budget.
-- A second question is waited for and canceled like any other, going by when it was itself asked and by how long its supplier's last question took in earlier searches. Its reply is the supplier's reply. Until it answers, the supplier is missing, and is named once. If it answers, the first failure doesn't mark the page.
+- A second question is waited for and canceled like any other, going by when it was itself asked and by how long its supplier's questions have taken, leaving out first ones that were asked again. Its reply is the supplier's reply. Until it answers, the supplier is missing, and is named once. If it answers, the first failure doesn't mark the page.
 - In a lesson a supplier's two questions count as one, timed from the first asking, with the second one's outcome. The timing also says when the first was dropped.
 - No fee is refunded if a question fails or is canceled.
 - Any reply to a canceled question is ignored. A reply from a supplier that wasn't asked, or has already answered, or has failed and wasn't asked again, is refused.

@@ -106,7 +106,7 @@ The rules are:
 - **Incomplete.** A page with rows is marked incomplete exactly when a supplier that was asked hasn't answered, and it names just those suppliers, once each. So an unmarked page may lack the prices of a supplier that wasn't asked. An empty page is marked unless all of the planner's suppliers have answered.
 - **Budget.** A search's questions, second ones included, never go over its budget, in number or in the fees that the planner was given. Each goes to one of the planner's suppliers. The whole reserve stays unspent until a more follows a page, and from a stop on nobody is asked.
 - **Second try.** No supplier is asked more than twice, or has two questions open at once. A supplier is asked again exactly when its open first question is reported to have failed, within the retry window and before the time limit, and the search can pay. That report's step asks it.
-- **Strangers last.** Apart from one probe, and from second questions, a step only asks strangers if it couldn't have paid for any other supplier that's still unasked in their place. The strangers are those that the planner had for the route when the search started. Working out who they are is only tested.
+- **Strangers last.** Apart from one probe, and from second questions, a step only asks strangers if, even without them, the search couldn't pay for any unasked supplier that isn't one. The strangers are those that the planner had for the route when the search started. Working out who they are is only tested.
 - **No answers.** If nobody has answered a search, learning its lesson leaves its route's usual count as it was. Like any lesson on a new route, it can make the planner forget the route that was searched longest ago, once there are `max_routes` of them.
 - **No giving up.** A search keeps going while it has fewer rows than half of the usual count, or after a more, fewer than its length. It only ends like that by a stop, by the time limit, or when no question is open and it can't pay for anyone who hasn't been asked.
 - **No hasty cancels.** A question is only canceled by a stop, by the time limit, or after more offers have come in since it was asked.
@@ -151,4 +151,4 @@ Arguments' ranges are checked at run time, as are the planner's own indexes and 
 - Which of two equal offers keeps a row, and the `IsOutOfOrder` flag.
 - The Go caller.
 
-The tests include generated searches that are checked against the rules from the outside, and 40 answers of 2,000 offers each. Under Go's race detector, several searches share a planner, and many goroutines report to one search while the rules are checked again.
+The tests include generated searches that are checked against the rules from the outside, generated markets in which every question to a stranger is checked, and 40 answers of 2,000 offers each. Under Go's race detector, several searches share a planner, and many goroutines report to one search while the rules are checked again.
