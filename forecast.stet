@@ -88,10 +88,14 @@ pub fn Forecast.answer_chance(
   is_second: Bool = false,
 ) -> F64 {
   if more <= 0s { return 0.0 }
-  as_slow = @timings.count(timing => timing.took_for(is_second) >= waited)
-  in_time = @timings.count(
-    timing => timing.is_answer and waited <= timing.took_for(is_second) <= waited + more
-  )
+  latest = waited + more
+  var as_slow = 0, in_time = 0
+  for timing in @timings {
+    took = timing.took_for(is_second)
+    if took < waited { continue }
+    as_slow += 1
+    if timing.is_answer and took <= latest { in_time += 1 }
+  }
 
   // This is Laplace's rule, which gives even odds when there's nothing to go by.
   (F64(in_time) + 1.0) / (F64(as_slow) + 2.0)
