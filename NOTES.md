@@ -1,9 +1,5 @@
 # Notes
 
-## Open questions about the spec
-- **Should a supplier that stops flying a route ever become a stranger?** One offer counts for as long as the route is remembered. So a quick supplier that once had a flight there, and now always answers empty, is asked ahead of a slow one that has flights, and of one that has never been asked. If the budget can't pay for both, every search ends empty.
-- **Should a search in which nobody answered be able to push another route out of memory?** It still teaches its failures, so on a new route it takes a place among the `max_routes`. If those are full, the route that was searched longest ago is forgotten, usual count and all, as after any search. Rule 14 is taken to be about the route that was searched.
-
 ## Rules that must always hold
 1. I get my first page by the deadline, however slow the suppliers are.
 2. A page that's missing an answer says so.
@@ -37,8 +33,6 @@
 - Itineraries are identical if they have the same carriers, numbers, places and departure times, in the same order. The frontend has to name a codeshare by its operating carrier, and run one search for each cabin.
 - Everything that Unicode counts as white space is ignored around a code, in legs and in a request's origin and destination. A code with nothing else in it is refused, as is one with only zero-width spaces or joiners.
 - The lower price wins. The frontend gives all of a search's prices in one currency.
-- A planner serves searches with similar time limits, since silence at a short limit counts as a failure for all of them. Use a planner for each kind of search.
-- A budget of one question, not counting the reserve, never goes to a probe, so a planner whose searches all have that budget, and get no more, stays with the first supplier that answers reliably.
 - When a supplier's first question fails, less than the retry window after it was asked, that report's step asks it again. The window is zero by default, which turns this off, and a negative one is refused. There's no second try after an empty answer, for a canceled question, or for a failure that's reported at or past the time limit.
 - A second question counts against the budget, in number and in fees. By rules 3 and 8 it isn't sent if the budget can't pay for it, leaving out the reserve until a more. The failure then stands, even after a more.
 - A second question is paid for ahead of anyone who hasn't been asked, so it may take the last of the budget. A stranger gets one like anyone else.

@@ -84,16 +84,35 @@ settings := fanout.DefaultSettings()
 settings.RetryWindow = 200 * time.Millisecond
 ```
 
-When a supplier's first question fails less than that long after it was asked, the step for that `EventFailed` has the supplier in `Ask` again, outside any wave. Send it like any other question, and report each failure just once, since a repeat would be taken for the second question's. Both questions are charged to the budget, so there's no second try if it can't pay, or if only a reserve that's still held back could. A tight budget may go on a supplier that's down, and leave nothing for a backup. In the lesson the two count as one question, timed from the first asking, and its `DroppedAfter` tells the planner how long to wait for later second questions.
+When a supplier's first question fails less than that long after it was asked, the step for that `EventFailed` has the supplier in `Ask` again, outside any wave. Send it like any other question, and report each failure just once, since a repeat would be taken for the second question's. Both questions are charged to the budget, so there's no second try if it can't pay, or if only a reserve that's still held back could. In the lesson the two count as one question, timed from the first asking, and its `DroppedAfter` tells the planner how long to wait for later second questions.
 
 ## How it decides
 The planner learns how much of the page each supplier wins on each route, with the top rows counting most, and how fast and how reliably it answers. A search asks the likeliest winners first, in waves, until the rest are expected to change no more than 5% of the page. It opens with one that's likely to make the deadline, and prefers one that has had offers on the route. It asks more if a favorite fails, has nothing or is running late. It also asks more while it's *thin*, with fewer than half of the route's usual count of itineraries, unless its open questions are likely to be enough. The first page goes out as soon as it isn't thin, and waiting until the deadline is expected to change no more than 5% of it. Slower answers come as updates, which add rows below those that have been seen, and lower prices in place. Now and then a search also asks a supplier that it had given up on.
 
-A supplier is a *stranger* on a route if it has never had an offer there, and has given three answers or ten failures there. Its first offer there ends that. Apart from its probe, a search only asks a stranger when it can't pay for any unasked supplier that isn't one. So a stranger that starts to fly a route may have to wait for a probe, and until then travelers miss its flights.
+A supplier is a *stranger* on a route if it has never had an offer there, and has given three answers or ten failures there. Its first offer there ends that. Apart from its probe, a search only asks a stranger when it can't pay for any unasked supplier that isn't one.
 
-Failures on routes where a supplier has never had an offer don't count against it where it has had one. Other failures count on every route. A supplier that answers after ten or more failures in a row has that outage forgotten. But once it has been given up on, it may have to wait for a probe to be asked at all. That comes after `probe_after` (100) learned searches on a route without a result from it, or later if other suppliers are more overdue, since a search sends only one probe and needs the budget for it. Until then, travelers miss its prices.
+Failures on routes where a supplier has never had an offer don't count against it where it has had one. Other failures count on every route. A supplier that answers after ten or more failures in a row has that outage forgotten.
 
-[settings.stet](settings.stet) has what you can tune, and [NOTES.md](NOTES.md) has the finer rules. What's learned is kept only in memory.
+[settings.stet](settings.stet) has what you can tune, and [NOTES.md](NOTES.md) has the finer rules.
+
+## Limits
+Some limits are on what a planner can learn:
+- It keeps what it learns only in memory, and for at most `MaxRoutes` routes. A lesson on a further route pushes out the one that was searched longest ago, even if nobody answered.
+- Silence at a stop is learned as a failure, so a slow winner can be lost if most travelers leave before it answers.
+- A frontend that stops at the first page teaches nothing, unless it holds the stop until the deadline.
+- Very different page sizes need a planner each, since small pages teach it to starve large ones. So do very different time limits, since silence at a short one counts as a failure for all.
+- A supplier that has been given up on, such as a stranger that starts to fly or a winner that's back from an outage, may have to wait for a probe. That takes `ProbeAfter` (100) learned searches on the route, or more if others are overdue too, and until then travelers miss its flights.
+- A long-time loser that starts to win one row can need several probes.
+- A budget of one question, not counting the reserve, never goes to a probe. If all searches have that budget and get no more, the planner stays with the first supplier that answers reliably.
+- A supplier that stops flying a route never becomes a stranger there. Such suppliers can still take the budget, and leave a page empty, until the route is forgotten.
+
+Others are on a single search:
+- The rows that a more adds may be dearer than an unasked supplier's.
+- A canceled supplier is never asked again, even after a more, and its late reply is ignored. So a search can end short, with no more and with budget to spare, though that supplier has further flights or lower prices.
+- Second questions can spend a tight budget on a supplier that's down, and leave nothing for a backup.
+- One malformed offer, such as one with a negative price or with text that isn't UTF-8, gets its whole answer refused.
+- A first failure that's reported twice closes the second question too, and the real answer is then refused.
+- Look-alike characters, such as a Cyrillic "В", a full-width letter or a zero-width space, make different codes.
 
 ## What's proved
 These hold for any suppliers, settings and lessons, and for any reports in any order. [rules.stet](rules.stet) states them in terms of what a frontend says and is told, so they don't rest on a search's own accounts. They use these words:
@@ -107,21 +126,16 @@ The rules are:
 - **Budget.** A search's questions, second ones included, never go over its budget, in number or in the fees that the planner was given. Each goes to one of the planner's suppliers. The whole reserve stays unspent until a more follows a page, and from a stop on nobody is asked.
 - **Second try.** No supplier is asked more than twice, or has two questions open at once. A supplier is asked again exactly when its open first question is reported to have failed, within the retry window and before the time limit, and the search can pay. That report's step asks it.
 - **Strangers last.** Apart from one probe, and from second questions, a step only asks strangers if, even without them, the search couldn't pay for any unasked supplier that isn't one. The strangers are those that the planner had for the route when the search started. Working out who they are is only tested.
-- **No answers.** If nobody has answered a search, learning its lesson leaves its route's usual count as it was. Like any lesson on a new route, it can make the planner forget the route that was searched longest ago, once there are `max_routes` of them.
+- **No answers.** If nobody has answered a search, learning its lesson leaves its route's usual count as it was.
 - **No giving up.** A search keeps going while it has fewer rows than half of the usual count, or after a more, fewer than its length. It only ends like that by a stop, by the time limit, or when no question is open and it can't pay for anyone who hasn't been asked.
 - **No hasty cancels.** A question is only canceled by a stop, by the time limit, or after more offers have come in since it was asked.
 - **Order.** Until a refresh, every published row stays, in the same order, and no row comes in above one that was reported as seen. A more counts as seeing every row. A view of a page from before the latest refresh doesn't count.
 - **More.** A more that follows a page always publishes a new one, which begins with the old page's rows, in the same order. The length becomes the old page's rows plus the page size.
 - **Has more.** A page has more in just two cases: an itinerary that was offered isn't on it, or there has been no stop and what's left of the budget, reserve included, covers someone who hasn't been asked. While the latest page is final and has no more, nobody is asked, and only a refresh can change its rows. A refresh cuts a page back to the length, so it may have more again.
-- **Once.** No two rows of a page are the same itinerary, even if suppliers write its codes' ASCII letters in another case, or put any Unicode white space around them. Other look-alike characters, such as a Cyrillic "В", a full-width letter or a zero-width space, still make different codes.
+- **Once.** No two rows of a page are the same itinerary, even if suppliers write its codes' ASCII letters in another case, or put any Unicode white space around them.
 - **Price.** A row's price, supplier and reference all come from one offer that the supplier made for that itinerary. When the page is published, no offer for it is lower.
 - **No hidden bargains.** An itinerary that has been offered is only left off a page if enough rows to fill the length cost the same or less.
 - **True reports are accepted.** That's any tick, refresh, more or stop, the first well-formed reply to each question, and a view of a row that was published.
-
-The rules share three gaps:
-- A canceled supplier is never asked again, even after a more, and its late answer is accepted and ignored. So a search can end short, with no more and with budget to spare, though that supplier has further flights or lower prices.
-- One malformed offer, such as one with a negative price or with text that isn't UTF-8, gets its whole answer refused. None of that answer's offers count.
-- A question is open until its reply is reported, or it's canceled. So a first failure that's reported twice closes the second question too, and the real answer is then refused.
 
 These are proved of each call of `Search.report`, in [search.stet](search.stet):
 - A report that's refused changes nothing. A reply from a supplier that wasn't asked, or has already answered, or has failed and wasn't asked again, is refused.
