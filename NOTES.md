@@ -3,18 +3,15 @@
 ## Rules that must always hold
 1. I get my first page by the deadline, however slow the suppliers are.
 2. A page that's missing an answer says so.
-3. A search never asks more questions, or runs up more fees, than its budget allows.
-4. Rows that I've seen keep their order until I refresh.
+3. A search never asks more questions, or runs up more fees, than its budget allows, however often I ask for more. Nothing in its reserve is spent until I do.
+4. Rows that I've seen keep their order until I refresh. Asking for more never moves or drops a row that I have.
 5. I never see the same itinerary twice on a page, whatever white space is around its codes.
 6. Each row shows the lowest price that any supplier has offered for it.
 7. Unless I leave or time runs out, my search doesn't end with fewer than half of the route's usual count while it can still pay to ask someone. The reserve only counts once I've asked for more.
-8. Nothing in the reserve is spent until I ask for more, and however often I ask, the search stays within its budget.
-9. Asking for more never moves, drops or repeats a row that I have.
-10. If a final page says that it has no more, everything that was found is on it, and asking again would bring nothing new.
-11. No supplier is asked more than twice in my search, or has two questions open at once.
-12. A supplier is only asked again straight after its first question has failed within the retry window.
-13. Apart from one probe, my search never turns to a stranger while it could pay for an unasked supplier that isn't one.
-14. A search in which nobody answered never lowers its route's usual count.
+8. If a final page says that it has no more, everything that was found is on it, and asking again would bring nothing new.
+9. A supplier is only asked again straight after its first question has failed within the retry window. So none is asked more than twice in my search, or has two questions open at once.
+10. Apart from one probe, my search never turns to a stranger while it could pay for an unasked supplier that isn't one.
+11. A search in which nobody answered never lowers the usual count of the route that was searched.
 
 ## Other rules
 - A route's usual count is the most distinct itineraries that any of its last five learned searches found, or this search's page size if that's less. A search is thin while it has found fewer than half of that. A route with nothing learned has no thin searches.
@@ -34,7 +31,7 @@
 - Everything that Unicode counts as white space is ignored around a code, in legs and in a request's origin and destination. A code with nothing else in it is refused, as is one with only zero-width spaces or joiners.
 - The lower price wins. The frontend gives all of a search's prices in one currency.
 - When a supplier's first question fails, less than the retry window after it was asked, that report's step asks it again. The window is zero by default, which turns this off, and a negative one is refused. There's no second try after an empty answer, for a canceled question, or for a failure that's reported at or past the time limit.
-- A second question counts against the budget, in number and in fees. By rules 3 and 8 it isn't sent if the budget can't pay for it, leaving out the reserve until a more. The failure then stands, even after a more.
+- A second question counts against the budget, in number and in fees. By rule 3 it isn't sent if the budget can't pay for it, leaving out the reserve until a more. The failure then stands, even after a more.
 - A second question is paid for ahead of anyone who hasn't been asked, so it may take the last of the budget. A stranger gets one like anyone else.
 - A second question is no part of a wave, so it neither waits for the wave gap nor restarts it, and doesn't count toward the wave size. A wave that's due goes out in the same step, with what's left of the budget.
 - A second question is waited for and canceled like any other, going by when it was itself asked and by how long its supplier's questions have taken, leaving out first ones that were asked again. Its reply is the supplier's reply. Until it answers, the supplier is missing, and is named once. If it answers, the first failure doesn't mark the page.

@@ -67,7 +67,7 @@ export fn Planner.start(self, request: Request) -> Search {
 export fn Planner.learn(edit self, finished: Lesson) fails UnknownSupplier {
   claim @suppliers() == (old self).suppliers() and @retry_window() == (old self).retry_window()
 
-  // Rule 14. A search in which nobody answered leaves its route's usual count as it was.
+  // Rule 11. A search in which nobody answered leaves its route's usual count as it was.
   claim if not finished.showings.any(showing => showing.timing.is_answer) {
     every request: Request {
       if request.origin == finished.origin and request.destination == finished.destination {

@@ -180,7 +180,7 @@ pub spec fn Transcript.keeps_budget(self) -> Bool {
     and @asked.all(supplier => @suppliers.has(supplier))
 }
 
-// Rule 8, along with rule 3.
+// Rule 3, for the reserve.
 pub spec fn Transcript.keeps_reserve(self) -> Bool {
   @asked.size + @held_back().queries <= @request.budget.queries
     and @asked.sum(supplier => supplier.fee) + @held_back().fees <= @request.budget.fees
@@ -264,8 +264,8 @@ pub spec fn Transcript.may_end_with(self, step: Step, page: Page) -> Bool {
     and not @can_pay_for_another(@held_back())
 }
 
-// Rule 9, for the page that a more brings. By rule 4 each id still names the same itinerary, and by
-// rule 5 none is repeated.
+// Rule 4, for the page that a more brings. By `keeps_order` each id still names the same itinerary,
+// and by rule 5 none is repeated.
 pub spec fn Transcript.only_adds_below(self, next: Page) -> Bool {
   @rows().map(row => row.id).is_prefix_of(ids(next))
 }
@@ -276,7 +276,7 @@ pub spec fn Transcript.shows_every_offer(self, page: Page) -> Bool {
   }
 }
 
-// The first half of rule 10, and that a page never offers more for nothing.
+// The first half of rule 8, and that a page never offers more for nothing.
 pub spec fn Transcript.offers_more_truly(self, page: Page) -> Bool {
   page.has_more
     == (not @shows_every_offer(page)
@@ -294,7 +294,7 @@ pub spec fn Transcript.keeps_last_word(self, event: Event, step: Step) -> Bool {
   event is :refresh or (is_last_word(page) and page.rows == @rows())
 }
 
-// Rule 11. All of a supplier's questions but one have failed, so two are never open at once.
+// Rule 9. All of a supplier's questions but one have failed, so two are never open at once.
 pub spec fn Transcript.pesters_nobody(self) -> Bool {
   every supplier in @suppliers {
     @times_asked(supplier.name) <= min(2, @times_failed(supplier.name) + 1)
@@ -312,7 +312,7 @@ pub spec fn Transcript.is_drop(self, name: Str, now: Duration, event: Event) -> 
     }
 }
 
-// Rule 12, for the step that comes next, and that only the time limit or the budget can cost a
+// Rule 9, for the step that comes next, and that only the time limit or the budget can cost a
 // supplier its second try.
 pub spec fn Transcript.retries_truly(self, elapsed: Duration, event: Event, step: Step) -> Bool {
   now = max(@now, elapsed)
@@ -324,7 +324,7 @@ pub spec fn Transcript.retries_truly(self, elapsed: Duration, event: Event, step
   }
 }
 
-// Rule 13, for the latest step. If it turned to strangers, then nobody else who is still unasked
+// Rule 10, for the latest step. If it turned to strangers, then nobody else who is still unasked
 // could have been paid for in their place.
 pub spec fn Transcript.keeps_strangers_last(self, event: Event, step: Step) -> Bool {
   turned = turned_to(step.ask, event, @strangers, @probe)
@@ -336,7 +336,7 @@ pub spec fn Transcript.keeps_strangers_last(self, event: Event, step: Step) -> B
   }
 }
 
-// The search's half of rule 14. `Planner.learn` claims that such a lesson leaves the count alone.
+// The search's half of rule 11. `Planner.learn` claims that such a lesson leaves the count alone.
 pub spec fn Transcript.invents_no_answer(self, step: Step) -> Bool {
   lesson = step.lesson else return true
   lesson.origin == @request.origin
