@@ -1,9 +1,9 @@
-import ./samples { usually }
+import ./samples { unknown, usually }
 
 test "with no history, an answer has even odds while there's any time left" {
-  unknown = Forecast { ..usually("a", 0.5, 0s), timings: [] }
-  expect unknown.answer_chance(0s, 1s) == 0.5
-  expect unknown.answer_chance(1s, 0s) == 0.0
+  forecast = unknown(["a"])[0]
+  expect forecast.answer_chance(0s, 1s) == 0.5
+  expect forecast.answer_chance(1s, 0s) == 0.0
 }
 
 test "only questions that lasted as long say anything about an open one" {

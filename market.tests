@@ -3,7 +3,7 @@
 import ./fanout { Planner }
 import ./lesson { Lesson }
 import ./roster { Budget, Supplier }
-import ./samples { answer, names_of, request }
+import ./samples { answer, names_of, prices, request }
 import ./search { Event, Page, Request, Step }
 import ./settings { Settings }
 import ./trips { Money }
@@ -18,7 +18,19 @@ pub data Script {
   drops_after: Duration? = none,
 }
 
-pub const hangs = Script { flights: none, takes: 1h }
+pub fn errs(after: Duration = 50ms) -> Script { Script { flights: none, takes: after } }
+
+pub const hangs = errs(after: 1h)
+pub const has_nothing = Script { flights: List() }
+
+// Returns suppliers called e0, e1 and so on, which always answer empty.
+pub fn empties(count: Size) -> List<(Text, Script)> {
+  List.filled_by(count, at => ("e{at}", has_nothing))
+}
+
+pub fn dropping(script: Script, after: Duration = 50ms) -> Script {
+  Script { ..script, drops_after: after }
+}
 
 // Offers flights 0 to `count - 1`, each at `price` plus its number.
 pub fn offers(count: Size, price: Int, takes: Duration = 100ms) -> Script {
@@ -73,9 +85,6 @@ pub fn Trial.last_page(self) -> Page { @pages.last() else panic("nothing was pub
 
 // Whether the last page has flights 0 to 9, each at `price` plus its number.
 pub fn Trial.ends_with(self, price: Size) -> Bool { prices(@last_page()) == span(price, price + 9) }
-
-pub fn prices(page: Page) -> List<Int> { page.rows.map(row => Int(row.price)) }
-pub fn flights(page: Page) -> List<Int> { page.rows.map(row => Int(row.legs[0].number)) }
 
 // Returns who was asked, and when.
 pub fn questions(trial: Trial) -> List<(Duration, Text)> {
@@ -133,9 +142,14 @@ pub fn Market.searches(edit self, count: Size) -> List<Trial> {
   List.filled_by(count, _ => @search())
 }
 
-// Returns a market that has had 50 searches, in which everyone had ten flights and A won them all.
-pub fn usual_market() -> Market {
-  var market = Market.new([("A", offers(10, 100)), ("B", offers(10, 200)), ("C", offers(10, 200))])
+// Returns a new market in which A, B and C have the same ten flights, and A wins them all.
+pub fn abc_market(settings: Settings = Settings {}) -> Market {
+  tight_market([("A", offers(10, 100)), ("B", offers(10, 200)), ("C", offers(10, 200))], settings)
+}
+
+// Returns that market after 50 searches, by when its planner only asks A.
+pub fn usual_market(settings: Settings = Settings {}) -> Market {
+  var market = abc_market(settings)
   _ = market.searches(50)
   market
 }
@@ -229,7 +243,7 @@ test "a route that always has three flights needs about one question a search" {
 
 test "a route that always has few flights costs no more than if searches were never thin" {
   favorite = offers(each(1, 2, 3), 100, takes: each(100ms, 700ms, 2s))
-  rival = each(offers(0, 200), offers(3, 200), offers(3, 200, takes: 2s), Script { flights: none })
+  rival = each(has_nothing, offers(3, 200), offers(3, 200, takes: 2s), errs(after: 100ms))
   names: List<Text> = ["A", "B", "C", "D", "E", "F"]
   var market = Market.new(names.map(name => (name, if name == "A" { favorite } else { rival })))
   var never_thin = Market { ..market, hides_counts: true }
@@ -238,8 +252,7 @@ test "a route that always has few flights costs no more than if searches were ne
 }
 
 test "a thin search gets past suppliers that don't serve the route in time for its first page" {
-  strangers = List.filled_by(20, at => ("s{at}", offers(0, 200)))
-  var market = Market.new([("A", offers(10, 100))] + strangers + [("Z", offers(10, 200))])
+  var market = Market.new([("A", offers(10, 100))] + empties(20) + [("Z", offers(10, 200))])
   _ = market.searches(50)
   market.scripts["A"] = offers(1, 100)
   expect market.search().pages[0].rows.size == 10
@@ -268,7 +281,7 @@ test "a winner is back for good once it answers after an outage" {
   names: List<Text> = ["A", "B", "C", "D", "E", "F"]
   var market = Market.new(List.filled_by(6, at => (names[at], offers(10, 100 + 50 * at))))
   _ = market.searches(100)
-  market.scripts["A"] = Script { flights: none, takes: 50ms }
+  market.scripts["A"] = errs()
   _ = market.searches(30)
   market.scripts["A"] = offers(10, 100)
 

@@ -4,7 +4,7 @@
 import random
 import ./fanout { Planner }
 import ./roster { Budget, Supplier }
-import ./samples { leg, request }
+import ./samples { flights, leg, request }
 import ./search { Answer, Event, Page, Request, Step, View }
 import ./settings { Settings }
 import ./trips { Leg, Offer }
@@ -64,8 +64,6 @@ type Frontend {
   is_stopped: Bool = false,
   has_ever_ended: Bool = false,
 }
-
-fn flights(page: Page) -> List<Int> { page.rows.map(row => Int(row.legs[0].number)) }
 
 // Returns the event for an action, or a tick if the action isn't possible now.
 fn Frontend.act(edit self, action: Action) -> Event {

@@ -2,11 +2,10 @@
 
 import ./forecast { Timing }
 import ./market {
-  Market, Script, flights, hangs, lessons, offers, offers_from, prices, questions, span, steps_from,
-  usual_market,
+  Market, Script, hangs, lessons, offers, offers_from, questions, span, steps_from, usual_market,
 }
 import ./roster { Budget }
-import ./samples { names_of }
+import ./samples { flights, names_of, prices }
 import ./search { Event, Request, View }
 
 test "each more adds a page's worth of what was found, and a refresh keeps them" {

@@ -1,21 +1,17 @@
 // What failures teach, and where that counts.
 
-import ./market { Market, Script, hangs, lessons, offers, tight_market }
-
-const errs = Script { flights: none, takes: 50ms }
-
-fn three_suppliers() -> Market {
-  tight_market([("A", offers(10, 100)), ("B", offers(10, 200)), ("C", offers(10, 200))])
+import ./market {
+  Market, Script, abc_market, errs, hangs, has_nothing, lessons, offers, usual_market,
 }
 
 test "errors on routes that a supplier doesn't fly don't cost it the one that it wins" {
-  var market = three_suppliers(), won = 0, filled = 0, asked_in_vain = 0
+  var market = abc_market(), won = 0, filled = 0, asked_in_vain = 0
   for round in 0..300 {
     market.wanted.destination = "JFK"
     market.scripts["A"] = offers(10, 100)
     if market.search().ends_with(100) { won += 1 }
 
-    market.scripts["A"] = errs
+    market.scripts["A"] = errs()
     for at in 0..50 {
       market.wanted.destination = "place {(50 * round + at) % 200}"
       trial = market.search()
@@ -29,13 +25,13 @@ test "errors on routes that a supplier doesn't fly don't cost it the one that it
 }
 
 test "an outage on one route that it flies carries over to another" {
-  var market = three_suppliers()
+  var market = abc_market()
   for destination in ["CDG", "JFK"] {
     market.wanted.destination = destination
     _ = market.searches(50)
   }
 
-  market.scripts["A"] = errs
+  market.scripts["A"] = errs()
   _ = market.searches(40)
   market.wanted.destination = "CDG"
   expect market.search().asked[0] != "A"
@@ -43,8 +39,7 @@ test "an outage on one route that it flies carries over to another" {
 
 // Returns a market that has had 50 good searches, and then these, in which everyone did the same.
 fn market_after(script: Script, searches: Size) -> Market {
-  var market = three_suppliers()
-  _ = market.searches(50)
+  var market = usual_market()
   usual = copy market.scripts
   for name in usual.keys() { market.scripts[name] = script }
   expect market.searches(searches).all(trial => lessons(trial).size == 1)
@@ -53,13 +48,13 @@ fn market_after(script: Script, searches: Size) -> Market {
 }
 
 test "after everyone has been down, a search doesn't settle for the favorite's one flight" {
-  (script, searches) = each((errs, 5), (errs, 30), (hangs, 5))
+  (script, searches) = each((errs(), 5), (errs(), 30), (hangs, 5))
   var market = market_after(script, searches)
   market.scripts["A"] = offers(1, 100)
   expect market.searches(20).count(trial => trial.last_page().rows.size == 10) == 20
 }
 
 test "empty answers do lower the usual count" {
-  market = market_after(offers(0, 100), 5)
+  market = market_after(has_nothing, 5)
   expect market.planner.usual_count(market.wanted) == 0
 }

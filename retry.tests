@@ -1,33 +1,17 @@
 // What happens when a supplier drops a question.
 
-import ./fanout { Planner }
 import ./forecast { Timing }
 import ./lesson { Showing }
 import ./market {
-  Market, Script, Trial, flights, hangs, lessons, offers, offers_from, prices, questions, span,
-  steps_from, tight_market,
+  Script, Trial, dropping, hangs, has_nothing, lessons, offers, offers_from, questions, span,
+  tight_market,
 }
 import ./roster { Budget }
-import ./samples { answer, free_suppliers, names_of, request, usually }
-import ./search { Event, Search }
+import ./samples { answer, flights, names_of, new_search, prices, unknown, usually }
+import ./search { Event }
 import ./settings { Settings }
 
 const retrying = Settings { retry_window: 200ms }
-
-fn dropping(script: Script, after: Duration = 50ms) -> Script {
-  Script { ..script, drops_after: after }
-}
-
-fn market_of(scripts: [(Text, Script)], settings: Settings = retrying) -> Market {
-  tight_market(scripts, settings)
-}
-
-// Returns a search that has asked its first wave, at 0 ms.
-fn search_of(names: [Str], settings: Settings = retrying) -> Search {
-  var search = Planner.new(free_suppliers(names), settings).start(request())
-  _ = search.report(0s, :tick)
-  search
-}
 
 fn showings(trial: Trial) -> List<Showing> { lessons(trial).flat_map(each => each.showings) }
 
@@ -37,7 +21,7 @@ fn failure(supplier: Str, took: Duration) -> Showing {
 }
 
 test "a dropped question is asked again at once, and its answer is the supplier's" {
-  var market = market_of([("A", dropping(offers(10, 100)))])
+  var market = tight_market([("A", dropping(offers(10, 100)))], retrying)
   trial = market.search()
   expect questions(trial) == [(0s, "A"), (50ms, "A")] and trial.published_at == [150ms]
   page = trial.last_page()
@@ -48,7 +32,8 @@ test "a dropped question is asked again at once, and its answer is the supplier'
 }
 
 test "a second failure is the end of it, however quick" {
-  var search = search_of(["A"])
+  var search = new_search(unknown(["A"]), retrying)
+  _ = search.report(0s, :tick)
   expect names_of(search.report(50ms, :failed("A")).ask) == ["A"]
   at = each(50ms, 100ms)
   step = search.report(at, :failed("A"))
@@ -60,24 +45,24 @@ test "a second failure is the end of it, however quick" {
 }
 
 test "a failure just within the window brings a second question" {
-  var market = market_of([("A", dropping(offers(10, 100), after: 199ms))])
+  var market = tight_market([("A", dropping(offers(10, 100), after: 199ms))], retrying)
   expect questions(market.search()) == [(0s, "A"), (199ms, "A")]
 }
 
 test "a slower one doesn't, nor an empty answer, nor any failure by default" {
   (script, settings, ends_at) = each(
     (dropping(offers(10, 100), after: 200ms), retrying, 200ms),
-    (offers(0, 100, takes: 50ms), retrying, 50ms),
+    (Script { ..has_nothing, takes: 50ms }, retrying, 50ms),
     (dropping(offers(10, 100), after: 0s), Settings {}, 0s),
   )
 
-  var market = market_of([("A", script)], settings)
+  var market = tight_market([("A", script)], settings)
   trial = market.search()
   expect trial.asked == ["A"] and trial.published_at == [ends_at] and trial.last_page().is_final
 }
 
 test "nor does a failure at the time limit" {
-  var market = market_of([("A", dropping(offers(10, 100), after: 100ms))])
+  var market = tight_market([("A", dropping(offers(10, 100), after: 100ms))], retrying)
   market.wanted.deadline = 100ms
   market.wanted.time_limit = 100ms
   trial = market.search()
@@ -86,10 +71,10 @@ test "nor does a failure at the time limit" {
 }
 
 test "the supplier is missing until its second question is answered" {
-  var market = market_of([
-    ("A", dropping(offers(10, 100, takes: 1450ms))),
-    ("B", offers(10, 200, takes: 20ms)),
-  ])
+  var market = tight_market(
+    [("A", dropping(offers(10, 100, takes: 1450ms))), ("B", offers(10, 200, takes: 20ms))],
+    retrying,
+  )
 
   trial = market.search()
   expect questions(trial) == [(0s, "A"), (0s, "B"), (50ms, "A")]
@@ -101,7 +86,7 @@ test "the supplier is missing until its second question is answered" {
 }
 
 test "a second question that hangs is canceled once, and is timed from the first asking" {
-  var market = market_of([("A", dropping(hangs))])
+  var market = tight_market([("A", dropping(hangs))], retrying)
   (leaves_at, ends_at) = each((1h, 5s), (1s, 1s))
   market.leaves_at = leaves_at
   trial = market.search()
@@ -111,7 +96,8 @@ test "a second question that hangs is canceled once, and is timed from the first
 }
 
 test "a canceled question gets no second try, whether it's the first or the second" {
-  var search = search_of(["A"])
+  var search = new_search(unknown(["A"]), retrying)
+  _ = search.report(0s, :tick)
   if each(false, true) {
     expect names_of(search.report(50ms, :failed("A")).ask) == ["A"]
   }
@@ -123,7 +109,8 @@ test "a canceled question gets no second try, whether it's the first or the seco
 }
 
 test "a reopened search tries again too, with the window running from its own question" {
-  var market = market_of([("A", offers(6, 200)), ("B", dropping(offers_from(4, 9, 100)))])
+  var market =
+    tight_market([("A", offers(6, 200)), ("B", dropping(offers_from(4, 9, 100)))], retrying)
   market.wanted.reserve = Budget { queries: 9, fees: 0 }
   market.actions = [(8s, :more)]
   trial = market.search()
@@ -135,7 +122,7 @@ test "a reopened search tries again too, with the window running from its own qu
 }
 
 test "a second question has to fit the budget, and leaves the reserve alone even after a more" {
-  var market = market_of([("A", dropping(Script { ..offers(10, 100), fee: 3 }))])
+  var market = tight_market([("A", dropping(Script { ..offers(10, 100), fee: 3 }))], retrying)
   (queries, fees) = (each(1, 2), each(5, 6))
   spare = each(0, 4)
   market.wanted.budget = Budget { queries: queries + spare, fees: fees + spare }
@@ -145,7 +132,8 @@ test "a second question has to fit the budget, and leaves the reserve alone even
 }
 
 test "a second question doesn't wait for the wave gap, restart it or fill a wave" {
-  var search = search_of(["A", "B", "C"], Settings { ..retrying, wave_size: 1 })
+  var search = new_search(unknown(["A", "B", "C"]), Settings { ..retrying, wave_size: 1 })
+  _ = search.report(0s, :tick)
   var late = copy search
   expect names_of(search.report(50ms, :failed("A")).ask) == ["A"]
   expect search.report(149ms, :tick).ask == []
@@ -155,7 +143,7 @@ test "a second question doesn't wait for the wave gap, restart it or fill a wave
 }
 
 test "it's paid for ahead of a wave that's due" {
-  var market = market_of(
+  var market = tight_market(
     [("A", dropping(offers(10, 100), after: 150ms)), ("B", offers(10, 200))],
     Settings { ..retrying, wave_size: 1 },
   )
@@ -166,7 +154,7 @@ test "it's paid for ahead of a wave that's due" {
 
 test "it gets as long as any question before a backup is asked" {
   forecasts = [usually("best", 0.99, 100ms), usually("poor", 0.001, 100ms)]
-  var search = Search.new(request(), retrying, forecasts)
+  var search = new_search(forecasts, retrying)
   expect names_of(search.report(0s, :tick).ask) == ["best"]
   expect names_of(search.report(90ms, :failed("best")).ask) == ["best"]
   expect search.report(150ms, :tick).ask == []
@@ -176,7 +164,7 @@ test "it gets as long as any question before a backup is asked" {
 test "one that doesn't matter is only canceled once more offers have come in" {
   straggler = usually("straggler", 0.02, 500ms)
   forecasts = [straggler, usually("best", 0.6, 100ms), usually("good", 0.38, 120ms)]
-  var search = Search.new(request(), retrying, forecasts)
+  var search = new_search(forecasts, retrying)
   expect search.report(0s, :tick).ask.size == 3
   _ = search.report(100ms, answer("best", [(1, 100)]))
   expect names_of(search.report(110ms, :failed("straggler")).ask) == ["straggler"]
@@ -191,10 +179,10 @@ test "one that doesn't matter is only canceled once more offers have come in" {
 }
 
 test "a second question that always answers in time is waited for" {
-  var market = market_of([
-    ("A", dropping(offers(10, 100, takes: 750ms), after: 150ms)),
-    ("B", offers(10, 200)),
-  ])
+  var market = tight_market(
+    [("A", dropping(offers(10, 100, takes: 750ms), after: 150ms)), ("B", offers(10, 200))],
+    retrying,
+  )
 
   market.wanted.time_limit = each(5s, 1s)
   for trial in market.searches(1000) {
@@ -204,7 +192,7 @@ test "a second question that always answers in time is waited for" {
 }
 
 test "so is one that takes as long as its supplier's first questions, when those are answered" {
-  var market = market_of([("A", hangs), ("B", offers(10, 200))])
+  var market = tight_market([("A", hangs), ("B", offers(10, 200))], retrying)
   for at in 0..100 {
     market.scripts["A"] = if at % 4 == 0 { hangs } else { offers(10, 100) }
     _ = market.search()
@@ -219,7 +207,7 @@ test "so is one that takes as long as its supplier's first questions, when those
 
 test "one that a drop has made too late for the first page gets a backup, and isn't waited for" {
   winner = offers(10, 100, takes: 900ms)
-  var market = market_of([("A", winner), ("B", offers(10, 200))])
+  var market = tight_market([("A", winner), ("B", offers(10, 200))], retrying)
   _ = market.searches(50)
   market.scripts["A"] = dropping(winner, after: 150ms)
   trial = market.search()
@@ -237,7 +225,7 @@ test "a winner that's always in time fills every first page, whenever it drops i
   has_time_to_spare: Bool,
 ) {
   winner = offers(10, 100, takes: takes * 1ms)
-  var market = market_of([("A", winner), ("B", offers(10, 200))])
+  var market = tight_market([("A", winner), ("B", offers(10, 200))], retrying)
   market.wanted.time_limit = if has_time_to_spare { 5s } else { 1s }
   for at in 0..60 {
     market.scripts["A"] = Script { ..winner, drops_after: drops[at % 4].map(ms => ms * 1ms) }

@@ -2,7 +2,8 @@
 
 import ./forecast { Forecast, Timing }
 import ./roster { Budget, Supplier }
-import ./search { Answer, Event, Request }
+import ./search { Answer, Event, Page, Request, Search, Step }
+import ./settings { Settings }
 import ./trips { Leg, Money, Offer }
 
 pub fn leg(number: Size) -> Leg {
@@ -29,6 +30,11 @@ pub fn usually(name: Str, share: F64, took: Duration) -> Forecast {
   Forecast { supplier: Supplier { name, fee: 0 }, share, timings }
 }
 
+// Returns the forecasts for free suppliers of which nothing is known.
+pub fn unknown(names: [Str]) -> List<Forecast> {
+  free_suppliers(names).map(supplier => Forecast { supplier, share: 1.0, timings: [] })
+}
+
 pub fn names_of(suppliers: [Supplier]) -> List<Text> { suppliers.map(supplier => supplier.name) }
 
 pub fn request() -> Request {
@@ -41,3 +47,19 @@ pub fn request() -> Request {
     time_limit: 5s,
   }
 }
+
+// Returns a search that asks its suppliers in this order, and hasn't had its first tick.
+pub fn new_search(
+  take forecasts: List<Forecast>,
+  settings: Settings = Settings {},
+  wanted: Request = request(),
+  usual_count: Size = 0,
+) -> Search {
+  require Set.of(forecasts.map(forecast => forecast.supplier.name)).size == forecasts.size
+
+  Search.new(wanted, settings, forecasts, usual_count)
+}
+
+pub fn page_of(step: Step) -> Page { step.publish else panic("nothing was published") }
+pub fn prices(page: Page) -> List<Int> { page.rows.map(row => Int(row.price)) }
+pub fn flights(page: Page) -> List<Int> { page.rows.map(row => Int(row.legs[0].number)) }

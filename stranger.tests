@@ -1,14 +1,15 @@
 // What happens on a route that some suppliers don't fly.
 
-import ./market { Script, Trial, flights, hangs, lessons, offers, questions, span, tight_market }
+import ./market {
+  Script, Trial, dropping, empties, errs, hangs, has_nothing, lessons, offers, questions, span,
+  tight_market, usual_market,
+}
 import ./roster { Budget }
+import ./samples { flights }
 import ./search { Request }
 import ./settings { Settings }
 
-const empty = offers(0, 0)
 const slow_winner = offers(10, 100, takes: 2s)
-
-fn empties(count: Size) -> List<(Text, Script)> { List.filled_by(count, at => ("e{at}", empty)) }
 
 test "a slow winner's first page comes from the one other supplier that has flights" {
   var market = tight_market([("A", slow_winner), ("B", offers(10, 200))] + empties(38))
@@ -44,7 +45,7 @@ test "so does the backup for a winner that seldom fails" {
   for _ in 0..10 {
     market.scripts["A"] = quick_winner
     _ = market.searches(499)
-    market.scripts["A"] = Script { flights: none, takes: 110ms }
+    market.scripts["A"] = errs(after: 110ms)
     expect market.search().ends_with(200)
   }
 }
@@ -63,14 +64,12 @@ test "a quick supplier with no flights doesn't shut out the only one that has th
 }
 
 test "a winner that has been sold out for a while is still asked" {
-  var market =
-    tight_market([("A", offers(10, 100)), ("B", offers(10, 200)), ("C", offers(10, 200))])
-  _ = market.searches(50)
+  var market = usual_market()
 
   // On the second route it's sold out from the start.
   (destination, sold_out_for) = each(("JFK", 5), ("CDG", 1))
   market.wanted.destination = destination
-  market.scripts["A"] = empty
+  market.scripts["A"] = has_nothing
   _ = market.searches(sold_out_for)
   market.scripts["A"] = offers(10, 100)
   expect market.searches(200).count(trial => trial.ends_with(100)) == 200
@@ -99,10 +98,10 @@ fn Seller.script(self, habit: Habit) -> Script {
   script = match habit {
     :flies => flying
     :flies_slowly => Script { ..flying, takes: 2s }
-    :has_nothing => empty
-    :errs => Script { flights: none, takes: 50ms }
+    :has_nothing => has_nothing
+    :errs => errs()
     :stalls => hangs
-    :drops_and_has_nothing => Script { ..empty, drops_after: 50ms }
+    :drops_and_has_nothing => dropping(has_nothing)
   }
 
   Script { ..script, fee: @fee }
