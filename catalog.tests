@@ -27,7 +27,7 @@ test "the spelling of a code doesn't make a new itinerary" {
   expect catalog.cheapest(10) == [0] and catalog.row(0).legs == [leg(1)]
 }
 
-test "any other difference does" {
+test "any difference in legs, other than spelling, makes a new itinerary" {
   catalog = catalog_of([
     [leg(1)],
     [leg(2)],

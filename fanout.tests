@@ -1,3 +1,4 @@
+import ./market { usual_market }
 import ./roster { Budget }
 import ./samples { answer, free_suppliers, names_of, request }
 
@@ -37,7 +38,7 @@ test "a planner comes to ask only the winner, even one that the budget first lef
   expect planner.search_won_by("f", 2) == ["f"]
 }
 
-test "it finds out when a loser starts to win" {
+test "a planner finds out when a loser starts to win" {
   var planner = Planner.new(free_suppliers(six), Settings {})
   for _ in 0..300 { _ = planner.search_won_by("a", 6) }
   for _ in 0..200 { _ = planner.search_won_by("d", 6) }
@@ -45,7 +46,7 @@ test "it finds out when a loser starts to win" {
   expect asked.all(names => names[0] == "d") and asked.sum(names => names.size) < 120
 }
 
-test "it asks few of a route's losers, even if each of them wins on another route" {
+test "a planner asks few of a route's losers, even if each of them wins on another route" {
   market = List.filled_by(20, at => Supplier { name: "s{at}", fee: 0 })
   var planner = Planner.new(market, Settings {})
   for _ in 0..40 {
@@ -82,4 +83,12 @@ test "a search can ask all of a large market, and pays the fees that the planner
   expect planner.asked_in_vain(Budget { queries: 100, fees: 5_050_000 }) == market
   expect planner.asked_in_vain(Budget { queries: 100, fees: 5_049_999 }) == market[..99]
   expect planner.asked_in_vain(Budget { queries: 40, fees: 5_050_000 }) == market[..40]
+}
+
+test "white space around a request's codes doesn't make a new route" {
+  var market = usual_market()
+  market.wanted = Request { ..market.wanted, origin: "\u{2003}LHR", destination: "JFK\u{a0}" }
+
+  // A new route would get a probe.
+  expect market.search().asked == ["A"]
 }

@@ -167,7 +167,7 @@ type Reply = failures(Run) | nothing | offer
 // A timing, and whether its supplier had had an offer on its route when it was learned.
 type Learned { timing: Timing, had_offers: Bool }
 
-test "where it has had offers, only failures on routes where it hadn't are left out" (
+test "where a supplier has had offers, only failures on routes where it hadn't are left out" (
   replies: List<(Town, Reply)>,
 ) {
   var history = new_history(), learned = List<Learned>(), flown = Set<Int>(), clock = 0, run = 0

@@ -445,7 +445,7 @@ fn busy_action(edit rng: random.Rng) -> Action {
 }
 
 // Generated searches seldom get as far as a view and then a cheaper answer, and these often do.
-test "so does every busy search" (
+test "every busy search keeps the rules" (
   seed: u32,
   page_size: Few,
   wave_size: Few,

@@ -1,8 +1,6 @@
 // What failures teach, and where that counts.
 
-import ./market {
-  Market, Script, abc_market, errs, hangs, has_nothing, lessons, offers, usual_market,
-}
+import ./market { Market, Script, abc_market, errs, hangs, offers }
 
 test "errors on routes that a supplier doesn't fly don't cost it the one that it wins" {
   var market = abc_market(), won = 0, filled = 0, asked_in_vain = 0
@@ -37,24 +35,26 @@ test "an outage on one route that it flies carries over to another" {
   expect market.search().asked[0] != "A"
 }
 
-// Returns a market that has had 50 good searches, and then these, in which everyone did the same.
-fn market_after(script: Script, searches: Size) -> Market {
-  var market = usual_market()
-  usual = copy market.scripts
-  for name in usual.keys() { market.scripts[name] = script }
-  expect market.searches(searches).all(trial => lessons(trial).size == 1)
-  market.scripts = usual
-  market
+test "a hung supplier is soon left out, though travelers always leave before the time limit" {
+  var market = Market.new([
+    ("A", Script { ..offers(10, 100), fee: 0 }),
+    ("B", Script { ..offers(10, 200), fee: 0 }),
+    ("H", hangs),
+  ])
+
+  market.leaves_at = 3s
+  expect market.searches(200).count(trial => trial.asked.has("H")) <= 25
 }
 
-test "after everyone has been down, a search doesn't settle for the favorite's one flight" {
-  (script, searches) = each((errs(), 5), (errs(), 30), (hangs, 5))
-  var market = market_after(script, searches)
-  market.scripts["A"] = offers(1, 100)
-  expect market.searches(20).count(trial => trial.last_page().rows.size == 10) == 20
-}
+test "a winner is back for good once it answers after an outage" {
+  names: List<Text> = ["A", "B", "C", "D", "E", "F"]
+  var market = Market.new(List.filled_by(6, at => (names[at], offers(10, 100 + 50 * at))))
+  _ = market.searches(100)
+  market.scripts["A"] = errs()
+  _ = market.searches(30)
+  market.scripts["A"] = offers(10, 100)
 
-test "empty answers do lower the usual count" {
-  market = market_after(has_nothing, 5)
-  expect market.planner.usual_count(market.wanted) == 0
+  was_asked = market.searches(1000).map(trial => trial.asked.has("A"))
+  expect was_asked.count(each => not each) <= 110
+  expect was_asked.find(true) is some(first) and was_asked[first..].all(each => each)
 }

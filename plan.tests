@@ -31,7 +31,7 @@ test "likely winners come first, and the cheaper of equal ones" {
   ]) == "free dear poor hung"
 }
 
-test "the best that can make the deadline, and the budget, goes ahead of slow favorites" {
+test "the best supplier that can make the deadline, and the budget, goes ahead of slow favorites" {
   expect planned([
     candidate("slow", 0.5, took: 3s),
     candidate("slower", 0.3, took: 4s),
@@ -41,7 +41,7 @@ test "the best that can make the deadline, and the budget, goes ahead of slow fa
   ]) == "quick slow forgotten? slower dear"
 }
 
-test "of those that can make the deadline, the best that has had offers on the route leads" {
+test "of the suppliers that can make the deadline, the best that has had offers on the route leads" {
   expect planned([
     Candidate { ..candidate("slow", 0.5, took: 3s), has_had_offers: true },
     candidate("untried", 0.3),

@@ -31,7 +31,7 @@ test "a dropped question is asked again at once, and its answer is the supplier'
   expect showings(trial) == [Showing { supplier: "A", timing, share: 1.0, offers: 10 }]
 }
 
-test "a second failure is the end of it, however quick" {
+test "a supplier isn't asked a third time, however quickly its second question fails" {
   var search = new_search(unknown(["A"]), retrying)
   _ = search.report(0s, :tick)
   expect names_of(search.report(50ms, :failed("A")).ask) == ["A"]
@@ -49,7 +49,7 @@ test "a failure just within the window brings a second question" {
   expect questions(market.search()) == [(0s, "A"), (199ms, "A")]
 }
 
-test "a slower one doesn't, nor an empty answer, nor any failure by default" {
+test "there's no second question after a slow failure or an empty answer, or by default" {
   (script, settings, ends_at) = each(
     (dropping(offers(10, 100), after: 200ms), retrying, 200ms),
     (Script { ..has_nothing, takes: 50ms }, retrying, 50ms),
@@ -61,7 +61,7 @@ test "a slower one doesn't, nor an empty answer, nor any failure by default" {
   expect trial.asked == ["A"] and trial.published_at == [ends_at] and trial.last_page().is_final
 }
 
-test "nor does a failure at the time limit" {
+test "there's no second question after a failure at the time limit" {
   var market = tight_market([("A", dropping(offers(10, 100), after: 100ms))], retrying)
   market.wanted.deadline = 100ms
   market.wanted.time_limit = 100ms
@@ -70,7 +70,7 @@ test "nor does a failure at the time limit" {
   expect trial.steps.all(((_, step)) => step.cancel == [])
 }
 
-test "the supplier is missing until its second question is answered" {
+test "a supplier is missing until its second question is answered" {
   var market = tight_market(
     [("A", dropping(offers(10, 100, takes: 1450ms))), ("B", offers(10, 200, takes: 20ms))],
     retrying,
@@ -142,7 +142,7 @@ test "a second question doesn't wait for the wave gap, restart it or fill a wave
   expect names_of(late.report(160ms, :failed("A")).ask) == ["A", "B"]
 }
 
-test "it's paid for ahead of a wave that's due" {
+test "a second question is paid for ahead of a wave that's due" {
   var market = tight_market(
     [("A", dropping(offers(10, 100), after: 150ms)), ("B", offers(10, 200))],
     Settings { ..retrying, wave_size: 1 },
@@ -152,7 +152,7 @@ test "it's paid for ahead of a wave that's due" {
   expect questions(market.search()) == [(0s, "A"), (150ms, "A")]
 }
 
-test "it gets as long as any question before a backup is asked" {
+test "a second question gets as long as any other before a backup is asked" {
   forecasts = [usually("best", 0.99, 100ms), usually("poor", 0.001, 100ms)]
   var search = new_search(forecasts, retrying)
   expect names_of(search.report(0s, :tick).ask) == ["best"]
@@ -161,7 +161,7 @@ test "it gets as long as any question before a backup is asked" {
   expect names_of(search.report(300ms, :tick).ask) == ["poor"]
 }
 
-test "one that doesn't matter is only canceled once more offers have come in" {
+test "a second question that doesn't matter is only canceled once more offers have come in" {
   straggler = usually("straggler", 0.02, 500ms)
   forecasts = [straggler, usually("best", 0.6, 100ms), usually("good", 0.38, 120ms)]
   var search = new_search(forecasts, retrying)
@@ -191,7 +191,7 @@ test "a second question that always answers in time is waited for" {
   }
 }
 
-test "so is one that takes as long as its supplier's first questions, when those are answered" {
+test "a second question is waited for if it takes as long as its supplier's answered first ones" {
   var market = tight_market([("A", hangs), ("B", offers(10, 200))], retrying)
   for at in 0..100 {
     market.scripts["A"] = if at % 4 == 0 { hangs } else { offers(10, 100) }
@@ -205,7 +205,7 @@ test "so is one that takes as long as its supplier's first questions, when those
   expect trial.steps.all(((_, step)) => not names_of(step.cancel).has("A"))
 }
 
-test "one that a drop has made too late for the first page gets a backup, and isn't waited for" {
+test "a second question that's too late for the first page gets a backup, and doesn't hold it up" {
   winner = offers(10, 100, takes: 900ms)
   var market = tight_market([("A", winner), ("B", offers(10, 200))], retrying)
   _ = market.searches(50)

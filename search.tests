@@ -159,7 +159,7 @@ test "a supplier that rarely wins isn't asked, and isn't missing" {
   expect step.ask == [] and page_of(step).is_final and not page_of(step).is_incomplete
 }
 
-test "it is asked if the favorite fails or has nothing" {
+test "a supplier that rarely wins is asked if the favorite fails or has nothing" {
   var search = new_search([usually("best", 0.98, 100ms), usually("poor", 0.02, 100ms)])
   _ = search.report(0s, :tick)
   step = search.report(100ms, each(Event.failed("best"), answer("best", [])))
@@ -285,14 +285,14 @@ test "nothing is learned from a question that was canceled early, or a search th
   expect stopped.report(990ms, :stop).lesson is none
 }
 
-test "nor from one that ran out of time, or was stopped, before it could ask" {
+test "nothing is learned from a search that ran out of time, or was stopped, before it could ask" {
   var search = new_search(unknown(["a"]))
   (at, event) = each((5s, Event.tick), (2s, Event.stop))
   step = search.report(at, event)
   expect page_of(step).is_final and step.lesson is none
 }
 
-test "a later stop teaches what the time limit would have" {
+test "a stop at or past the time limit teaches what the limit would have" {
   var search = search_with_a_page()
   _ = search.report(2s, answer("b", [(4, 50)]))
 
@@ -369,7 +369,7 @@ test "a thin search asks one backup if that's likely to be enough, and another w
   }
 }
 
-test "it asks a wave of those that usually have too few" {
+test "a thin search asks a whole wave of suppliers that usually have too few flights" {
   others = [
     loser("a", 0),
     loser("b", 0),
@@ -384,13 +384,13 @@ test "it asks a wave of those that usually have too few" {
   expect names_of(search.report(200ms, answer("c", [(1, 200)])).ask) == ["d", "e"]
 }
 
-test "it only backs up a slow question with a supplier that could fill the first page" {
+test "a thin search only backs up a slow question with a supplier that could fill the first page" {
   (spare, asked) = each((loser("spare", 5), 2), (loser("spare", 4), 1), (loser("spare", 5, 2s), 1))
   var search = search_for_ten([loser("slow", 10, 2s), spare])
   expect search.report(100ms, answer("best", [(1, 100)])).ask.size == asked
 }
 
-test "when its question hangs and no backup is likely, it asks a long shot" {
+test "a thin search asks a long shot when its question hangs and no backup is likely" {
   var search = search_for_ten([loser("hung", 10), loser("tardy", 10, 1h)])
   expect names_of(search.report(100ms, answer("best", [(1, 100)])).ask) == ["hung"]
   expect names_of(search.report(250ms, :tick).ask) == ["tardy"]

@@ -23,7 +23,7 @@ test "a slow winner's first page comes from the one other supplier that has flig
   expect market.searches(150).any(trial => trial.ends_with(50))
 }
 
-test "so it does if that supplier is listed last, once it has been heard from" {
+test "a supplier that's listed after 38 empty ones fills every first page once it has been heard from" {
   var market = tight_market([("A", slow_winner)] + empties(38) + [("B", offers(10, 200))])
   trials = market.searches(1000)
   heard_in = trials.find_where(trial => trial.asked.has("B")) else panic("B was never asked")
@@ -40,7 +40,7 @@ test "a more goes to the supplier that has further flights" {
   expect market.searches(500).count(trial => flights(trial.last_page()) == span(0, 19)) == 500
 }
 
-test "so does the backup for a winner that seldom fails" {
+test "the backup for a winner that seldom fails is the supplier that has flights" {
   var market = tight_market([("A", quick_winner), ("B", offers(30, 200))] + empties(38))
   for _ in 0..10 {
     market.scripts["A"] = quick_winner
