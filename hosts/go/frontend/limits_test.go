@@ -97,10 +97,3 @@ func TestFortyLargeAnswers(t *testing.T) {
 		}
 	}
 }
-
-func must[T any](value T, err error) T {
-	if err != nil {
-		panic(err)
-	}
-	return value
-}

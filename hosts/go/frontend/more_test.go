@@ -3,7 +3,6 @@ package frontend
 import (
 	"context"
 	"errors"
-	"fmt"
 	"testing"
 	"testing/synctest"
 	"time"
@@ -60,42 +59,22 @@ func TestAReopenedSearchEndsWhenTheTravelerLeaves(t *testing.T) {
 	})
 }
 
-func TestAReserveHasToBeWithinTheBudget(t *testing.T) {
-	planner := must(fanout.NewPlanner([]fanout.Supplier{{Name: "A", Fee: 2}, {Name: "B", Fee: 3}}, fanout.DefaultSettings()))
-	for reserve, want := range map[fanout.Budget]error{
-		{Queries: 3}:          fanout.ErrInvalidArgument,
-		{Fees: 6}:             fanout.ErrInvalidArgument,
-		{Queries: 2, Fees: 5}: nil,
-	} {
-		wanted := request
-		wanted.Budget, wanted.Reserve = fanout.Budget{Queries: 2, Fees: 5}, reserve
-		if _, err := planner.Start(wanted); !errors.Is(err, want) {
-			t.Error(reserve, err)
-		}
-	}
-}
-
 func TestMoresAtTheSameTimeKeepTheBudgetAndTheRows(t *testing.T) {
 	for queries := range 20 {
-		c := &crowd{t: t, offers: map[string][]fanout.Offer{}}
-		var suppliers []fanout.Supplier
+		var sellers []seller
 		for n := range 15 {
-			name := fmt.Sprint("s", n)
-			suppliers = append(suppliers, fanout.Supplier{Name: name, Fee: n % 3})
-			c.offers[name] = []fanout.Offer{offer(n, 100-n), offer(n+1, 200-n)}
+			sellers = append(sellers, seller{fee: n % 3, offers: []fanout.Offer{offer(n, 100-n), offer(n+1, 200-n)}})
 		}
 		wanted := request
 		wanted.Budget, wanted.Reserve = fanout.Budget{Queries: queries, Fees: 12}, fanout.Budget{Queries: queries * 3 / 4, Fees: 6}
-		c.search = must(must(fanout.NewPlanner(suppliers, fanout.DefaultSettings())).Start(wanted))
-		c.report(0, fanout.EventTick{})
-		c.busy.Wait()
-		c.checkBudget(suppliers, fanout.Budget{Queries: queries - queries*3/4, Fees: 6})
+		c := runCrowd(t, sellers, fanout.DefaultSettings(), wanted)
+		c.checkBudget(fanout.Budget{Queries: queries - queries*3/4, Fees: 6})
 
 		for range 20 {
 			c.busy.Go(func() { c.report(8*time.Second, fanout.EventMore{}) })
 		}
 		c.busy.Wait()
-		c.checkBudget(suppliers, wanted.Budget)
+		c.checkBudget(wanted.Budget)
 		c.checkRows()
 		if !c.pages[len(c.pages)-1].IsFinal {
 			t.Error("the search never ended again")

@@ -3,7 +3,6 @@ package frontend
 import (
 	"context"
 	"errors"
-	"fmt"
 	"math"
 	"testing"
 	"testing/synctest"
@@ -95,27 +94,22 @@ func TestASecondQuestionThatIsAlwaysInTimeIsWaitedFor(t *testing.T) {
 
 func TestDropsAtTheSameTimeKeepTheRules(t *testing.T) {
 	for queries := range 70 {
-		c := &crowd{t: t, offers: map[string][]fanout.Offer{}, drops: map[string]bool{}}
-		var suppliers []fanout.Supplier
-		for n := range 40 {
-			name := fmt.Sprint("s", n)
-			suppliers = append(suppliers, fanout.Supplier{Name: name, Fee: n % 3})
-			c.drops[name] = n%2 == 0
+		sellers := make([]seller, 40)
+		for n := range sellers {
+			sellers[n] = seller{fee: n % 3, drops: n%2 == 0}
 			if n%4 != 0 {
-				c.offers[name] = []fanout.Offer{offer(n, 100-n), offer(n+1, 200-n)}
+				sellers[n].offers = []fanout.Offer{offer(n, 100-n), offer(n+1, 200-n)}
 			}
 		}
 		settings := retrying(math.MaxInt64)
 		settings.Tolerance = 0
 		wanted := request
 		wanted.Budget = fanout.Budget{Queries: queries, Fees: 40 + queries%2*40}
-		c.search = must(must(fanout.NewPlanner(suppliers, settings)).Start(wanted))
-		c.report(0, fanout.EventTick{})
-		c.busy.Wait()
 
-		c.checkBudget(suppliers, wanted.Budget)
+		c := runCrowd(t, sellers, settings, wanted)
+		c.checkBudget(wanted.Budget)
 		c.checkPages()
-		c.checkFinalPage(len(suppliers), wanted.PageSize)
+		c.checkFinalPage()
 		if wanted.Budget.Fees == 80 && len(c.asked) != min(queries, 60) {
 			t.Error("a question that could be paid for wasn't asked:", queries, c.asked)
 		}
