@@ -1,6 +1,7 @@
 // Values that the tests of several modules share.
 
 import ./forecast { Forecast, Timing }
+import ./lesson { Showing }
 import ./roster { Budget, Supplier }
 import ./search { Answer, Event, Page, Request, Search, Step }
 import ./settings { Settings }
@@ -61,5 +62,10 @@ pub fn new_search(
 }
 
 pub fn page_of(step: Step) -> Page { step.publish else panic("nothing was published") }
+
+pub fn showings_of(step: Step) -> List<Showing> {
+  (step.lesson else panic("there's no lesson")).showings
+}
+
 pub fn prices(page: Page) -> List<Int> { page.rows.map(row => Int(row.price)) }
 pub fn flights(page: Page) -> List<Int> { page.rows.map(row => Int(row.legs[0].number)) }

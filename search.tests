@@ -1,6 +1,8 @@
 import ./forecast { Timing }
 import ./lesson { Showing }
-import ./samples { answer, flights, leg, names_of, new_search, page_of, request, unknown, usually }
+import ./samples {
+  answer, flights, leg, names_of, new_search, page_of, request, showings_of, unknown, usually,
+}
 import ./trips { Leg }
 
 // Returns a search that has asked a, b and c, and published a's three flights at its deadline.
@@ -248,15 +250,13 @@ test "a stranger that led the plan gives way to a supplier that a more can pay f
   expect names_of(search.report(1s, :more).ask) == ["dear"]
 }
 
-fn Step.showings(self) -> List<Showing> { (@lesson else panic("there's no lesson")).showings }
-
 test "a lesson credits the cheapest offers, whatever order the page was in" {
   var search = search_with_a_page()
   _ = search.report(1s, :viewed(View { version: 1, row: 2 }))
   expect search.report(2s, answer("b", [(4, 50), (1, 100)])).lesson is none
 
   total = 1.0 + 1.0 / 2.0 + 1.0 / 3.0
-  expect search.report(5s, :tick).showings() == [
+  expect showings_of(search.report(5s, :tick)) == [
     Showing {
       supplier: "a",
       timing: Timing { is_answer: true, took: 100ms },
@@ -278,7 +278,7 @@ test "a lesson credits the cheapest offers, whatever order the page was in" {
 test "nothing is learned from a question that was canceled early, or a search that was stopped early" {
   var search = new_search([usually("straggler", 0.02, 500ms), usually("best", 0.98, 100ms)])
   _ = search.report(0s, :tick)
-  expect search.report(100ms, answer("best", [(1, 100)])).showings().map(each => each.supplier)
+  expect showings_of(search.report(100ms, answer("best", [(1, 100)]))).map(each => each.supplier)
     == ["best"]
 
   var stopped = search_with_a_page()
@@ -412,7 +412,7 @@ test "a stop teaches from the deadline on, once, and only of silences as long as
   expect stopped_early.report(999ms, :stop).lesson is none
   expect stopped_early.report(1s, :stop).lesson is none
 
-  expect search.report(1s, :stop).showings()
+  expect showings_of(search.report(1s, :stop))
     == [Showing { supplier: "A", timing: Timing { is_answer: false, took: 1s }, share: 0.0 }]
   expect search.report(2s, :stop).lesson is none
 }

@@ -63,6 +63,23 @@ test "a quick supplier with no flights doesn't shut out the only one that has th
   expect trials.count(trial => trial.ends_with(100)) == 1000 - ended_empty
 }
 
+// This is a limit, which README.md gives.
+test "a supplier that stops flying a route can take the budget, and one that never flew it can't" {
+  has_flown = each(true, false)
+  var market =
+    tight_market([("A", slow_winner), ("B", if has_flown { offers(10, 200) } else { has_nothing })])
+  _ = market.searches(20)
+  market.scripts["B"] = has_nothing
+  market.wanted.budget.queries = 1
+  for trial in market.searches(100) {
+    if has_flown {
+      expect trial.asked == ["B"] and trial.last_page().rows == []
+    } else {
+      expect trial.asked == ["A"] and trial.ends_with(100)
+    }
+  }
+}
+
 test "a winner that has been sold out for a while is still asked" {
   var market = usual_market()
 

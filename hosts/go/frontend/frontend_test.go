@@ -39,6 +39,33 @@ func TestOneFlightInTwoTimeZonesAppearsOnce(t *testing.T) {
 	})
 }
 
+func TestAFlightThatOneAnswerRepeatsHasOneRowInUTC(t *testing.T) {
+	utc := time.Date(2027, 3, 2, 4, 30, 0, 0, time.UTC)
+	local := time.Date(2027, 3, 1, 23, 30, 0, 0, time.FixedZone("New York", -5*3600))
+	flight := func(price int, reference string, departs time.Time) fanout.Offer {
+		each := offer(1, price)
+		each.Reference, each.Legs[0].Departs = reference, departs
+		return each
+	}
+	offers := []fanout.Offer{flight(120, "x", utc), flight(100, "y", local), flight(100, "z", utc)}
+
+	wanted := request
+	wanted.PageSize = 10
+	search := must(must(fanout.NewPlanner([]fanout.Supplier{{Name: "A", Fee: 1}}, fanout.DefaultSettings())).Start(wanted))
+	must(search.Report(0, fanout.EventTick{}))
+	step := must(search.Report(100*ms, fanout.EventAnswered{Value: fanout.Answer{Supplier: "A", Offers: offers}}))
+	rows, lesson := step.Publish.Rows, step.Lesson
+	if len(rows) != 1 || rows[0].Price != 100 || rows[0].Reference != "y" {
+		t.Fatal(rows)
+	}
+	if departs := rows[0].Legs[0].Departs; !departs.Equal(utc) || departs.Location() != time.UTC {
+		t.Error(departs)
+	}
+	if lesson.Found != 1 || len(lesson.Showings) != 1 || lesson.Showings[0].Supplier != "A" || lesson.Showings[0].Offers != 3 {
+		t.Error(lesson)
+	}
+}
+
 func TestPaddedCodesAreOneFlightAndBlankOnesAreRefused(t *testing.T) {
 	planner := must(fanout.NewPlanner([]fanout.Supplier{{Name: "A"}, {Name: "B"}}, fanout.DefaultSettings()))
 	search := must(planner.Start(request))
