@@ -2,9 +2,10 @@
 
 import ./history { History, Route, UnknownSupplier }
 import ./lesson { Lesson }
+import ./messages { Request }
 import ./plan { plan }
 import ./roster { Supplier }
-import ./search { Request, Search }
+import ./search { Search }
 import ./settings { Settings }
 
 pub data DuplicateSupplier { name: Text }

@@ -3,9 +3,9 @@
 
 import ./fanout { Planner }
 import ./lesson { Lesson }
+import ./messages { Event, Page, Request, Step }
 import ./roster { Budget, Supplier }
 import ./samples { answer, names_of, prices, request }
-import ./search { Event, Page, Request, Step }
 import ./settings { Settings }
 import ./trips { Money }
 

@@ -3,9 +3,9 @@
 
 import random
 import ./fanout { Planner }
+import ./messages { Answer, Event, Page, Request, Step, View }
 import ./roster { Budget, Supplier }
 import ./samples { flights, leg, request }
-import ./search { Answer, Event, Page, Request, Step, View }
 import ./settings { Settings }
 import ./trips { Leg, Offer }
 

@@ -4,9 +4,9 @@ import ./forecast { Timing }
 import ./market {
   Market, Script, hangs, lessons, offers, offers_from, questions, span, steps_from, usual_market,
 }
+import ./messages { Event, Request, View }
 import ./roster { Budget }
 import ./samples { flights, names_of, prices }
-import ./search { Event, Request, View }
 
 test "each more adds a page's worth of what was found, and a refresh keeps them" {
   var market = Market.new([("A", offers(25, 100))])

@@ -2,8 +2,8 @@
 
 import ./forecast { Forecast, has_one_probe_at_most, strangers_of }
 import ./history { Candidate }
+import ./messages { Request, first_page_due }
 import ./roster { Supplier }
-import ./search { Request, first_page_due }
 import ./settings { Settings }
 
 // The most promising come first and strangers last, with two exceptions. The best that's likely to

@@ -6,9 +6,9 @@ import ./market {
   Script, Trial, dropping, hangs, has_nothing, lessons, offers, offers_from, questions, span,
   tight_market,
 }
+import ./messages { Event }
 import ./roster { Budget }
 import ./samples { answer, flights, names_of, new_search, prices, unknown, usually }
-import ./search { Event }
 import ./settings { Settings }
 
 const retrying = Settings { retry_window: 200ms }

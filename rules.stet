@@ -3,8 +3,8 @@
 // this is built.
 
 import ./catalog { Row, RowId }
+import ./messages { Answer, Event, Page, Request, Step, View }
 import ./roster { Budget, Supplier }
-import ./search { Answer, Event, Page, Request, Step, View, is_thin, turned_to }
 import ./trips { Leg }
 
 pub spec data Question { supplier: Text, asked_at: Duration }
@@ -94,6 +94,8 @@ pub spec fn Transcript.rows(self) -> [Row] {
 pub spec fn Transcript.is_more(self, event: Event) -> Bool {
   event is :more and not @pages.is_empty()
 }
+
+pub spec fn is_thin(page: Page, usual_count: Size) -> Bool { 2 * page.rows.size < usual_count }
 
 pub spec fn is_short(page: Page, length: Int?) -> Bool {
   length is some(rows) and page.rows.size < rows
@@ -322,6 +324,19 @@ pub spec fn Transcript.retries_truly(self, elapsed: Duration, event: Event, step
         and now < @ends_at()
         and @can_pay_for(supplier, @held_back()))
   }
+}
+
+// Returns the strangers that a report's step turns to. A probe doesn't count, and nor does a second
+// question, which goes to the supplier whose failure was reported.
+pub spec fn turned_to(
+  asked: [Supplier],
+  event: Event,
+  strangers: [Supplier],
+  probe: Supplier?,
+) -> [Supplier] {
+  asked.filter(each => {
+    strangers.has(each) and probe != each and not (event is :failed(name) and name == each.name)
+  })
 }
 
 // Rule 10, for the latest step. If it turned to strangers, then nobody else who is still unasked

@@ -2,8 +2,9 @@
 
 import ./forecast { Forecast, Timing }
 import ./lesson { Showing }
+import ./messages { Answer, Event, Page, Request, Step }
 import ./roster { Budget, Supplier }
-import ./search { Answer, Event, Page, Request, Search, Step }
+import ./search { Search }
 import ./settings { Settings }
 import ./trips { Leg, Money, Offer }
 

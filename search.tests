@@ -1,9 +1,10 @@
 import ./forecast { Timing }
 import ./lesson { Showing }
+import ./messages { Answer, View }
 import ./samples {
   answer, flights, leg, names_of, new_search, page_of, request, showings_of, unknown, usually,
 }
-import ./trips { Leg }
+import ./trips { Leg, Offer }
 
 // Returns a search that has asked a, b and c, and published a's three flights at its deadline.
 fn search_with_a_page() -> Search {

@@ -4,9 +4,9 @@ import ./market {
   Script, Trial, dropping, empties, errs, hangs, has_nothing, lessons, offers, questions, span,
   tight_market, usual_market,
 }
+import ./messages { Request }
 import ./roster { Budget }
 import ./samples { flights }
-import ./search { Request }
 import ./settings { Settings }
 
 const slow_winner = offers(10, 100, takes: 2s)

@@ -1,9 +1,9 @@
 // What a search does when it has found too few flights, and what counts as too few on a route.
 
 import ./market { Market, Script, empties, errs, hangs, has_nothing, lessons, offers, usual_market }
+import ./messages { Request }
 import ./roster { Budget }
 import ./samples { prices }
-import ./search { Request }
 
 test "when the favorite has one flight of the usual ten, others fill the first page" {
   var market = usual_market()
