@@ -1,0 +1,77 @@
+// Decides when a page goes out, and what it says.
+
+part of search
+
+// Returns the page to publish now, if there is one.
+fn Search.next_page(edit self, is_ending: Bool, event: Event) -> Page? {
+  proved require if is_ending { not @roster.is_waiting() }
+  claim @is_over == (old @is_over or is_ending)
+  claim if @now >= @request.deadline { @version > 0 }
+  claim if result is some(page) {
+    page.is_incomplete == any seat in @roster.seats {
+      seat.standing is not :ended(:answered, _)
+        and (seat.standing is not :unasked or page.rows.is_empty())
+    }
+  }
+
+  claim if result is some(page) and page.rows.is_empty() { @contributors.is_empty() }
+  claim if result is some(page) { page.rows.size >= min(@length, @catalog.quotes.size) }
+
+  claim if event is not :refresh {
+    @board.order.filter(id => (old @board.order).has(id)) == old @board.order
+  }
+
+  claim if event is not :refresh {
+    @board.seen == old @board.seen
+      and @board.order[..@board.seen] == (old @board.order)[..@board.seen]
+  }
+
+  if @version == 0 {
+    due = first_page_due(@request, @settings)
+    if not is_ending and @now < due and not @is_settled(due) { return none }
+    _ = @update_rows(false)
+    return @publish(is_ending)
+  }
+
+  must_publish = is_ending or event is :refresh | :more
+  if not must_publish and (not @has_news or @now < @next_update_at) { return none }
+  has_changed = @update_rows(event is :refresh)
+  if must_publish or has_changed { @publish(is_ending) } else { none }
+}
+
+// Returns whether they changed.
+fn Search.update_rows(edit self, is_refresh: Bool) -> Bool {
+  if is_refresh {
+    @board = Board.new()
+    @refreshed_version = next_version(@version)
+  }
+
+  @has_news = false
+  @board.admit(@catalog, @length)
+  before = replace(edit @rows, @board.order.map(id => @catalog.row(id)))
+  @rows != before
+}
+
+fn next_version(version: Size) -> Size { version + 1 }
+
+fn Search.publish(edit self, is_ending: Bool) -> Page {
+  proved require if is_ending { not @roster.is_waiting() }
+
+  @version = next_version(@version)
+  if is_ending { @is_over = true }
+
+  // An empty page has nothing that could jump, so its update needn't wait.
+  @next_update_at = if @rows.is_empty() { @now } else { @now + @settings.update_gap }
+
+  missing = @roster.seats.filter(seat => seat.is_missing()).map(seat => seat.supplier.name)
+  has_unasked = @roster.seats.any(seat => seat.standing is :unasked)
+  Page {
+    version: @version,
+    is_incomplete: not missing.is_empty() or (@rows.is_empty() and has_unasked),
+    missing,
+    is_out_of_order: not @rows.map(row => row.price).is_sorted(),
+    is_final: @is_over,
+    has_more: @rows.size < @catalog.quotes.size or @could_ask_further(),
+    rows: @rows,
+  }
+}
