@@ -90,27 +90,51 @@ type SupplierRecord {
   flown_log: TimingLog = TimingLog {},
 }
 
-fn SupplierRecord.add_timing(edit self, timing: Timing, has_had_offers: Bool) {
+// `has_had_offers` is whether it had had one on the showing's route, before this showing.
+fn SupplierRecord.learn(edit self, showing: Showing, has_had_offers: Bool) {
+  timing = showing.timing
   is_outage = @full_log.failures.size >= outage_after
   @full_log.add(timing, is_outage)
   if timing.is_answer or has_had_offers { @flown_log.add(timing, is_outage) }
+
+  // A failure counts against the chance of an answer, so it mustn't lower the share as well.
+  if timing.is_answer { @share.add(showing.share, overall_memory) }
 }
 
 fn SupplierRecord.latest_timings(self, has_had_offers: Bool) -> List<Timing> {
   if has_had_offers { @flown_log.latest() } else { @full_log.latest() }
 }
 
-// `heard_in` is the number of the route's latest search that had a result from the supplier.
-// `offers` is none until it has answered there.
+// How one supplier has done on one route.
 type RouteResult {
+  // These two are of its latest answers there.
   share: Average = Average {},
+  offers: RecentCounts = RecentCounts {},
+
+  // The number of the route's latest search that had a result from it.
   heard_in: Int? = none,
-  offers: RecentCounts? = none,
 
   // These three cover all of its results there, however old.
   has_had_offers: Bool = false,
   answers: Int = 0,
   failures: Int = 0,
+}
+
+// Takes in a showing from the route's search that has this number.
+fn RouteResult.learn(edit self, showing: Showing, search: Int) {
+  @heard_in = search
+  if showing.timing.is_answer {
+    @share.add(showing.share, route_memory)
+    @offers.add(showing.offers)
+    @answers += 1
+    if showing.offers > 0 { @has_had_offers = true }
+  } else {
+    @failures += 1
+  }
+}
+
+fn RouteResult.usual_offers(self) -> Size? {
+  if @answers == 0 { none } else { @offers.most() }
 }
 
 fn RouteResult.is_stranger(self) -> Bool {
@@ -130,6 +154,13 @@ type RouteRecord {
   searches: Int = 0,
   found: RecentCounts = RecentCounts {},
   results: List<RouteResult>,
+}
+
+fn RouteRecord.count_search(edit self, showings: [Showing], found: Size) {
+  @searches += 1
+
+  // If nobody answered, finding nothing says nothing of how many flights the route has.
+  if showings.any(showing => showing.timing.is_answer) { @found.add(found) }
 }
 
 pub type History { suppliers: List<SupplierRecord>, routes: Lru<Route, RouteRecord> }
@@ -154,7 +185,8 @@ pub UnknownSupplier is Shown {
   fn text(self) -> Text { "there's no supplier called {@name}" }
 }
 
-pub fn History.learn(edit self, route: Route, showings: [Showing], found: Size = 0)
+// Takes in a search that found this many itineraries. One that's refused changes nothing.
+pub fn History.learn(edit self, route: Route, showings: [Showing], found: Size)
     fails UnknownSupplier {
   claim @listed() == (old self).listed()
   claim if not showings.any(showing => showing.timing.is_answer) {
@@ -167,28 +199,11 @@ pub fn History.learn(edit self, route: Route, showings: [Showing], found: Size =
   })
 
   var record = @route_record(route)
-  record.searches += 1
-
-  // If nobody answered, finding nothing says nothing of how many flights the route has.
-  if showings.any(showing => showing.timing.is_answer) { record.found.add(found) }
+  record.count_search(showings, found)
   for n, showing in showings {
-    edit overall = @suppliers[positions[n]]
     edit result = record.results[positions[n]]
-    overall.add_timing(showing.timing, result.has_had_offers)
-    result.heard_in = record.searches
-
-    // A failure counts against the chance of an answer, so it mustn't lower the share as well.
-    if showing.timing.is_answer {
-      overall.share.add(showing.share, overall_memory)
-      result.share.add(showing.share, route_memory)
-      var offers = result.offers else RecentCounts {}
-      offers.add(showing.offers)
-      result.offers = offers
-      result.answers += 1
-      if showing.offers > 0 { result.has_had_offers = true }
-    } else {
-      result.failures += 1
-    }
+    @suppliers[positions[n]].learn(showing, result.has_had_offers)
+    result.learn(showing, record.searches)
   }
 
   _ = @routes.put(route, record, 1)
@@ -237,7 +252,7 @@ pub fn History.candidates(self, route: Route) -> List<Candidate> {
       supplier: overall.supplier,
       share,
       timings: overall.latest_timings(result.has_had_offers),
-      usual_offers: result.offers.map(offers => offers.most()),
+      usual_offers: result.usual_offers(),
       is_stale,
       is_stranger: result.is_stranger(),
     }

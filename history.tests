@@ -10,6 +10,11 @@ fn new_history(max_routes: Count = 10) -> History {
   History.new(free_suppliers(["a", "b"]), max_routes)
 }
 
+// Learns a search whose count of itineraries doesn't matter to the test.
+fn History.learn_showings(edit self, route: Route, showings: [Showing]) {
+  @learn(route, showings, found: 0)
+}
+
 fn History.shares(self, route: Route) -> List<F64> {
   @candidates(route).map(each => each.forecast.share)
 }
@@ -17,8 +22,13 @@ fn History.shares(self, route: Route) -> List<F64> {
 test "each route has its own winners, and a new one starts from the others" {
   var history = new_history()
   expect history.shares(to("JFK")) == [0.5, 0.5]
-  for _ in 0..30 { history.learn(to("JFK"), [won("a", 1.0), won("b", 0.0)]) }
-  for _ in 0..10 { history.learn(to("CDG"), [won("a", 0.0), won("b", 1.0)]) }
+  for _ in 0..30 {
+    history.learn_showings(to("JFK"), [won("a", 1.0), won("b", 0.0)])
+  }
+
+  for _ in 0..10 {
+    history.learn_showings(to("CDG"), [won("a", 0.0), won("b", 1.0)])
+  }
 
   expect history.shares(Route.new("lhr", " jfk"))[0] > 0.95 and history.shares(to("JFK"))[1] < 0.05
   expect history.shares(to("CDG"))[0] < 0.05 and history.shares(to("CDG"))[1] > 0.95
@@ -27,7 +37,7 @@ test "each route has its own winners, and a new one starts from the others" {
 
 test "a route is told from another by its origin and by its direction" {
   var history = new_history()
-  history.learn(Route.new("LHR", "JFK"), [won("a", 1.0)])
+  history.learn_showings(Route.new("LHR", "JFK"), [won("a", 1.0)])
   other = each(Route.new("CDG", "JFK"), Route.new("JFK", "LHR"))
   expect history.candidates(other)[0].unheard_for is none
 }
@@ -42,8 +52,14 @@ test "each route has its own count of itineraries, and a new one has none" {
 
 test "a long record gives way to recent results" {
   var history = new_history()
-  for _ in 0..1000 { history.learn(to("JFK"), [won("a", 1.0), won("b", 0.0)]) }
-  for _ in 0..20 { history.learn(to("JFK"), [won("a", 0.0), won("b", 1.0)]) }
+  for _ in 0..1000 {
+    history.learn_showings(to("JFK"), [won("a", 1.0), won("b", 0.0)])
+  }
+
+  for _ in 0..20 {
+    history.learn_showings(to("JFK"), [won("a", 0.0), won("b", 1.0)])
+  }
+
   expect history.shares(to("JFK"))[1] > history.shares(to("JFK"))[0]
   expect history.candidates(to("JFK"))[0].forecast.timings.size == 32
 }
@@ -51,8 +67,8 @@ test "a long record gives way to recent results" {
 test "a failure is a timing, and leaves the share alone" {
   var history = new_history()
   failure = Timing { is_answer: false, took: 1s }
-  history.learn(to("JFK"), [Showing { supplier: "a", timing: failure, share: 0.0 }])
-  history.learn(to("JFK"), [])
+  history.learn_showings(to("JFK"), [Showing { supplier: "a", timing: failure, share: 0.0 }])
+  history.learn_showings(to("JFK"), [])
 
   candidates = history.candidates(to("JFK"))
   expect candidates[0].forecast.share == 0.5 and candidates[0].forecast.timings == [failure]
@@ -61,14 +77,14 @@ test "a failure is a timing, and leaves the share alone" {
 
 test "the route that was searched longest ago is forgotten first" {
   var history = new_history(max_routes: 2)
-  for place in ["JFK", "CDG", "JFK", "SIN"] { history.learn(to(place), [won("a", 1.0)]) }
+  for place in ["JFK", "CDG", "JFK", "SIN"] { history.learn_showings(to(place), [won("a", 1.0)]) }
   expect history.candidates(to("CDG"))[0].unheard_for is none
   expect history.candidates(to("JFK"))[0].unheard_for == 0
 }
 
 test "a lesson about an unknown supplier teaches nothing" {
   var history = new_history()
-  expect history.learn(to("JFK"), [won("a", 1.0), won("z", 0.0)]) fails UnknownSupplier {
+  expect history.learn_showings(to("JFK"), [won("a", 1.0), won("z", 0.0)]) fails UnknownSupplier {
     name: "z",
   }
 
@@ -86,12 +102,12 @@ test "a route's own results settle its forecasts, whatever was learned on other 
   names = List.filled_by(rivals + 1, at => "s{at}")
   var history = History.new(free_suppliers(names), 10)
   for (at, percent) in elsewhere {
-    history.learn(to("CDG"), [won(names[at % names.size], F64(percent) / 100.0)])
+    history.learn_showings(to("CDG"), [won(names[at % names.size], F64(percent) / 100.0)])
   }
 
   truth = List.filled_by(names.size, at => if at == winner % names.size { 1.0 } else { 0.0 })
   results = List.filled_by(names.size, at => won(names[at], truth[at]))
-  for _ in 0..30 { history.learn(to("JFK"), results) }
+  for _ in 0..30 { history.learn_showings(to("JFK"), results) }
 
   // A search adds up what it expects of everyone, so it's the sum of the errors that has to be
   // small.
@@ -101,14 +117,17 @@ test "a route's own results settle its forecasts, whatever was learned on other 
 
 test "no run of losses rules a supplier out" {
   var history = new_history()
-  for _ in 0..20_000 { history.learn(to("JFK"), [won("a", 1.0), won("b", 0.0)]) }
+  for _ in 0..20_000 {
+    history.learn_showings(to("JFK"), [won("a", 1.0), won("b", 0.0)])
+  }
+
   expect history.shares(to("JFK"))[1] > 0.0
 }
 
 type Run = Int where 0 <= it <= 45
 
 fn History.learn_timing(edit self, at: Int, timing: Timing) {
-  @learn(to("place {at % 3}"), [Showing { supplier: "a", timing, share: 0.0 }])
+  @learn_showings(to("place {at % 3}"), [Showing { supplier: "a", timing, share: 0.0 }])
 }
 
 // Each run of failures ends with an answer, apart from the last.
@@ -135,19 +154,19 @@ test "a supplier is judged on its latest timings, without any outage that it has
 
 fn History.learn_failures(edit self, route: Route, count: Size) {
   failure = Showing { supplier: "a", timing: Timing { is_answer: false, took: 50ms }, share: 0.0 }
-  for _ in 0..count { @learn(route, [failure]) }
+  for _ in 0..count { @learn_showings(route, [failure]) }
 }
 
 fn History.is_a_stranger(self, route: Route) -> Bool { @candidates(route)[0].forecast.is_stranger }
 
 test "three answers or ten failures make a stranger on one route, until its first offer there" {
   var history = new_history()
-  for _ in 0..2 { history.learn(to("JFK"), [won("a", 0.0)]) }
+  for _ in 0..2 { history.learn_showings(to("JFK"), [won("a", 0.0)]) }
   history.learn_failures(to("JFK"), 9)
   expect not history.is_a_stranger(to("JFK"))
 
   if each(false, true) {
-    history.learn(to("JFK"), [won("a", 0.0)])
+    history.learn_showings(to("JFK"), [won("a", 0.0)])
   } else {
     history.learn_failures(to("JFK"), 1)
   }
@@ -155,8 +174,8 @@ test "three answers or ten failures make a stranger on one route, until its firs
   expect history.is_a_stranger(to("JFK")) and not history.is_a_stranger(to("CDG"))
 
   // The offer needn't win anything, and no later run of results undoes it.
-  history.learn(to("JFK"), [Showing { ..won("a", 0.0), offers: 1 }])
-  for _ in 0..50 { history.learn(to("JFK"), [won("a", 0.0)]) }
+  history.learn_showings(to("JFK"), [Showing { ..won("a", 0.0), offers: 1 }])
+  for _ in 0..50 { history.learn_showings(to("JFK"), [won("a", 0.0)]) }
   history.learn_failures(to("JFK"), 50)
   expect not history.is_a_stranger(to("JFK"))
 }
@@ -177,7 +196,9 @@ test "where a supplier has had offers, only failures on routes where it hadn't a
     for _ in 0..if reply is :failures(count) { count } else { 1 } {
       clock += 1
       timing = Timing { is_answer, took: clock * 1ms }
-      history.learn(to("town {town}"), [Showing { supplier: "a", timing, share: 0.0, offers }])
+      history.learn_showings(to("town {town}"), [
+        Showing { supplier: "a", timing, share: 0.0, offers },
+      ])
 
       // An outage is ten failures in a row, on any routes.
       if is_answer and run >= 10 { learned.truncate(learned.size - run) }

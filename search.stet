@@ -94,7 +94,7 @@ pub fn Search.new(
   request: Request,
   settings: Settings,
   take forecasts: List<Forecast>,
-  usual_count: Size = 0,
+  usual_count: Size,
 ) -> Search {
   proved require forecasts.all_distinct(forecast => forecast.supplier.name)
   proved require usual_count <= request.page_size and has_one_probe_at_most(forecasts)
