@@ -21,9 +21,19 @@ fn Timing.took_for(self, is_second: Bool) -> Duration {
   if is_second { @took - @dropped_after } else { @took }
 }
 
+// What a route knows of a supplier.
+pub type Footing =
+  // It has had an offer there.
+  | regular
+  // It hasn't yet, but hasn't had all of its chances either.
+  | newcomer
+  // It has had its chances there, and has never had an offer.
+  | stranger
+
 // What's expected of a supplier in one search.
 pub data Forecast {
   supplier: Supplier,
+  footing: Footing,
 
   // The share that it wins when it answers.
   share: F64,
@@ -38,13 +48,10 @@ pub data Forecast {
   // Whether to hear it out if it's asked. A canceled question teaches nothing, so without this an
   // overrated supplier could be paid for and canceled in every search.
   is_stale: Bool = false,
-
-  // Whether it has had its chances on the route, and has never had an offer there.
-  is_stranger: Bool = false,
 } where share > 0.0
 
 pub spec fn strangers_of(forecasts: [Forecast]) -> [Supplier] {
-  forecasts.filter(each => each.is_stranger).map(each => each.supplier)
+  forecasts.filter(each => each.footing is :stranger).map(each => each.supplier)
 }
 
 pub spec fn probe_of(forecasts: [Forecast]) -> Supplier? {
@@ -62,19 +69,19 @@ pub spec fn has_one_probe_at_most(forecasts: [Forecast]) -> Bool {
 // Whether it has to wait until the others have been asked. Until then nothing is expected of it,
 // or a search would pay for all of them for the sake of a stranger's share.
 pub fn Forecast.is_held_back(self, takes_strangers: Bool) -> Bool {
-  @is_stranger and not @is_probe and not takes_strangers
+  @footing is :stranger and not @is_probe and not takes_strangers
 }
 
 // Whether the budget can't pay for any unasked supplier that isn't a stranger.
 pub fn is_down_to_strangers(forecasts: [Forecast], roster: Roster) -> Bool {
   claim if forecasts.size == roster.seats.size {
     result == every at, forecast in forecasts {
-      forecast.is_stranger or roster.is_out_of_reach(roster.seats[at], roster.budget)
+      forecast.footing is :stranger or roster.is_out_of_reach(roster.seats[at], roster.budget)
     }
   }
 
   for at, forecast in forecasts {
-    if not forecast.is_stranger and roster.can_ask(at) { return false }
+    if forecast.footing is not :stranger and roster.can_ask(at) { return false }
   }
 
   true

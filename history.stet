@@ -1,7 +1,7 @@
 // Remembers how suppliers have done: what they win on each route, and how fast they answer on all.
 
 import lru { Lru, is_well_formed, never_expires }
-import ./forecast { Forecast, Timing }
+import ./forecast { Footing, Forecast, Timing }
 import ./lesson { Showing }
 import ./roster { Supplier }
 import ./settings { Count }
@@ -137,9 +137,10 @@ fn RouteResult.usual_offers(self) -> Size? {
   if @answers == 0 { none } else { @offers.most() }
 }
 
-fn RouteResult.is_stranger(self) -> Bool {
-  not @has_had_offers
-    and (@answers >= stranger_after_answers or @failures >= stranger_after_failures)
+fn RouteResult.footing(self) -> Footing {
+  if @has_had_offers { return :regular }
+  has_had_chances = @answers >= stranger_after_answers or @failures >= stranger_after_failures
+  if has_had_chances { :stranger } else { :newcomer }
 }
 
 // A supplier is mostly asked where it wins, so its overall share flatters it, and has to give way
@@ -224,12 +225,12 @@ pub fn History.most_found(self, route: Route) -> Size {
 pub spec fn History.is_stranger(self, route: Route, supplier: Supplier) -> Bool {
   found = @routes.peek_index(route) else return false
   any at, result in @routes.value(found).results {
-    at < @suppliers.size and @suppliers[at].supplier == supplier and result.is_stranger()
+    at < @suppliers.size and @suppliers[at].supplier == supplier and result.footing() is :stranger
   }
 }
 
 // `unheard_for` counts the route's searches since the supplier's last result, if it has had one.
-pub data Candidate { forecast: Forecast, unheard_for: Int?, has_had_offers: Bool = false }
+pub data Candidate { forecast: Forecast, unheard_for: Int? }
 
 // Until a supplier has results on a route, it's expected to do there as it does elsewhere.
 pub fn History.candidates(self, route: Route) -> List<Candidate> {
@@ -237,7 +238,7 @@ pub fn History.candidates(self, route: Route) -> List<Candidate> {
   claim every each in result { not each.forecast.is_probe }
   claim every supplier: Supplier {
     @is_stranger(route, supplier) == any each in result {
-      each.forecast.supplier == supplier and each.forecast.is_stranger
+      each.forecast.supplier == supplier and each.forecast.footing is :stranger
     }
   }
 
@@ -250,13 +251,13 @@ pub fn History.candidates(self, route: Route) -> List<Candidate> {
     is_stale = not (unheard_for is some(searches) and searches < stale_after)
     forecast = Forecast {
       supplier: overall.supplier,
+      footing: result.footing(),
       share,
       timings: overall.latest_timings(result.has_had_offers),
       usual_offers: result.usual_offers(),
       is_stale,
-      is_stranger: result.is_stranger(),
     }
 
-    Candidate { forecast, unheard_for, has_had_offers: result.has_had_offers }
+    Candidate { forecast, unheard_for }
   })
 }

@@ -157,7 +157,9 @@ fn History.learn_failures(edit self, route: Route, count: Size) {
   for _ in 0..count { @learn_showings(route, [failure]) }
 }
 
-fn History.is_a_stranger(self, route: Route) -> Bool { @candidates(route)[0].forecast.is_stranger }
+fn History.is_a_stranger(self, route: Route) -> Bool {
+  @candidates(route)[0].forecast.footing is :stranger
+}
 
 test "three answers or ten failures make a stranger on one route, until its first offer there" {
   var history = new_history()

@@ -15,22 +15,23 @@ pub fn plan(candidates: [Candidate], request: Request, settings: Settings) -> Li
   claim if candidates.all(each => not each.forecast.is_probe) { has_one_probe_at_most(result) }
   claim every supplier: Supplier {
     strangers_of(result).has(supplier) == any each in candidates {
-      each.forecast.supplier == supplier and each.forecast.is_stranger
+      each.forecast.supplier == supplier and each.forecast.footing is :stranger
     }
   }
 
   var queue = candidates.sorted_by(each => {
     forecast = each.forecast
     promise = forecast.share * forecast.answer_chance(0s, request.time_limit)
-    (forecast.is_stranger, -promise, forecast.supplier.fee)
+    (forecast.footing is :stranger, -promise, forecast.supplier.fee)
   })
 
   due = first_page_due(request, settings)
   fees = request.opening_budget().fees
 
   // One that has had offers on the route is surer to fill the page than any that hasn't.
-  opener = queue.find_where(each => each.has_had_offers and can_open(each.forecast, fees, due))
-    else queue.find_where(each => can_open(each.forecast, fees, due))
+  opener = queue.find_where(
+    each => each.forecast.footing is :regular and can_open(each.forecast, fees, due)
+  ) else queue.find_where(each => can_open(each.forecast, fees, due))
 
   // A probe never takes the place or the fee of the opener or the favorite. The favorite is the
   // best that can still be paid for, unless the opener is better.
@@ -63,7 +64,7 @@ pub fn plan(candidates: [Candidate], request: Request, settings: Settings) -> Li
 }
 
 fn can_open(forecast: Forecast, fees: Int, due: Duration) -> Bool {
-  not forecast.is_stranger
+  forecast.footing is not :stranger
     and forecast.supplier.fee <= fees
     and forecast.answer_chance(0s, due) >= 0.5
 }
@@ -75,14 +76,13 @@ spec fn suppliers_of(candidates: [Candidate]) -> [Supplier] {
 proof fn same_suppliers(forecasts: [Forecast], queue: [Candidate], candidates: [Candidate]) {
   require is_permutation(queue, candidates) and forecasts.size == queue.size
   require every at, each in forecasts {
-    each.supplier == queue[at].forecast.supplier
-      and each.is_stranger == queue[at].forecast.is_stranger
+    each.supplier == queue[at].forecast.supplier and each.footing == queue[at].forecast.footing
   }
 
   claim is_permutation(forecasts.map(each => each.supplier), suppliers_of(candidates))
   claim every supplier: Supplier {
     strangers_of(forecasts).has(supplier) == any each in candidates {
-      each.forecast.supplier == supplier and each.forecast.is_stranger
+      each.forecast.supplier == supplier and each.forecast.footing is :stranger
     }
   }
 

@@ -1,3 +1,4 @@
+import ./forecast { Footing }
 import ./roster { Budget, Roster }
 import ./samples { request, usually }
 
@@ -7,9 +8,10 @@ fn candidate(
   took: Duration = 100ms,
   fee: Int = 0,
   unheard_for: Int? = 0,
+  footing: Footing = :newcomer,
 ) -> Candidate {
   Candidate {
-    forecast: Forecast { ..usually(name, share, took), supplier: Supplier { name, fee } },
+    forecast: Forecast { ..usually(name, share, took), supplier: Supplier { name, fee }, footing },
     unheard_for,
   }
 }
@@ -43,29 +45,25 @@ test "the best supplier that can make the deadline, and the budget, goes ahead o
 
 test "of the suppliers that can make the deadline, the best that has had offers on the route leads" {
   expect planned([
-    Candidate { ..candidate("slow", 0.5, took: 3s), has_had_offers: true },
+    candidate("slow", 0.5, took: 3s, footing: :regular),
     candidate("untried", 0.3),
-    Candidate { ..candidate("good", 0.1), has_had_offers: true },
-    Candidate { ..candidate("poor", 0.01), has_had_offers: true },
+    candidate("good", 0.1, footing: :regular),
+    candidate("poor", 0.01, footing: :regular),
   ]) == "good slow untried poor"
-}
-
-fn stranger(take known: Candidate) -> Candidate {
-  known.forecast.is_stranger = true
-  known
 }
 
 test "a stranger comes last, however quick or promising, unless it's the probe" {
   slow = candidate("slow", 0.1, took: 3s)
   poor = candidate("poor", 0.01, took: 3s)
-  expect planned([stranger(candidate("x", 0.9)), poor, slow]) == "slow poor x"
-  expect planned([stranger(candidate("x", 0.9, unheard_for: 100)), poor, slow]) == "slow x? poor"
+  expect planned([candidate("x", 0.9, footing: :stranger), poor, slow]) == "slow poor x"
+  expect planned([candidate("x", 0.9, unheard_for: 100, footing: :stranger), poor, slow])
+    == "slow x? poor"
 }
 
 test "among strangers alone, a probe still isn't first" {
   expect planned([
-    stranger(candidate("a", 0.1, unheard_for: 100)),
-    stranger(candidate("b", 0.2, took: 3s)),
+    candidate("a", 0.1, unheard_for: 100, footing: :stranger),
+    candidate("b", 0.2, took: 3s, footing: :stranger),
   ]) == "b a?"
 }
 

@@ -29,12 +29,13 @@ pub fn free_suppliers(names: [Str]) -> List<Supplier> {
 // Returns the forecast for a free supplier that has always answered in the same time.
 pub fn usually(name: Str, share: F64, took: Duration) -> Forecast {
   timings = List.filled(30, Timing { is_answer: true, took })
-  Forecast { supplier: Supplier { name, fee: 0 }, share, timings }
+  Forecast { supplier: Supplier { name, fee: 0 }, footing: :newcomer, share, timings }
 }
 
 // Returns the forecasts for free suppliers of which nothing is known.
 pub fn unknown(names: [Str]) -> List<Forecast> {
-  free_suppliers(names).map(supplier => Forecast { supplier, share: 1.0, timings: [] })
+  free_suppliers(names)
+    .map(supplier => Forecast { supplier, footing: :newcomer, share: 1.0, timings: [] })
 }
 
 pub fn names_of(suppliers: [Supplier]) -> List<Text> { suppliers.map(supplier => supplier.name) }

@@ -222,7 +222,7 @@ test "while there's nothing to show, even a long shot is asked and waited for" {
 }
 
 fn stranger(name: Str, share: F64) -> Forecast {
-  Forecast { ..usually(name, share, 100ms), is_stranger: true }
+  Forecast { ..usually(name, share, 100ms), footing: :stranger }
 }
 
 test "nobody is paid for the sake of a stranger's share, which it has from other routes" {

@@ -376,7 +376,11 @@ proof fn one_more_turn(wave: [Supplier], forecasts: [Forecast], at: Size) {
     turned_to(wave + [next.supplier], :tick, strangers_of(forecasts), probe_of(forecasts))
 
   claim after
-    == if next.is_stranger and not next.is_probe { before + [next.supplier] } else { before }
+    == if next.footing is :stranger and not next.is_probe {
+      before + [next.supplier]
+    } else {
+      before
+    }
 }
 
 // Leaving a second question out can only leave fewer strangers, and less in fees.

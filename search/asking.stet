@@ -47,7 +47,7 @@ fn Search.ask_wave(edit self) -> List<Supplier> {
     invariant @had_no_choice(wave, :tick)
     invariant @roster.seats[at..] == (old @roster.seats)[at..]
     invariant takes_strangers == every n, forecast in @forecasts {
-      forecast.is_stranger or @roster.is_out_of_reach(@roster.seats[n], @roster.budget)
+      forecast.footing is :stranger or @roster.is_out_of_reach(@roster.seats[n], @roster.budget)
     }
 
     invariant if @has_too_little() and not @roster.is_waiting() {

@@ -76,7 +76,9 @@ spec fn Search.had_no_choice(self, asked: [Supplier], event: Event) -> Bool {
   turned = turned_to(asked, event, @strangers(), @probe())
   fees_left = @roster.budget.fees - @roster.spent.fees + turned.sum(each => each.fee)
   turned.is_empty() or every at, seat in @roster.seats {
-    @forecasts[at].is_stranger or seat.standing is not :unasked or seat.supplier.fee > fees_left
+    @forecasts[at].footing is :stranger
+      or seat.standing is not :unasked
+      or seat.supplier.fee > fees_left
   }
 }
 
