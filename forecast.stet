@@ -1,7 +1,8 @@
 // Estimates how much a page would gain from asking more suppliers, or from waiting for them.
 //
 // A *share* is the part of a page that a supplier wins, and a *gain* is the part that's expected to
-// change. These are only guesses, so no rule that must always hold depends on them.
+// change. The estimates are only guesses, so no rule that must always hold depends on them. Who may
+// be asked at all is such a rule, and turns.stet decides that.
 
 import ./catalog { Length }
 import ./roster { Roster, Seat, Supplier }
@@ -49,43 +50,6 @@ pub data Forecast {
   // overrated supplier could be paid for and canceled in every search.
   is_stale: Bool = false,
 } where share > 0.0
-
-pub spec fn strangers_of(forecasts: [Forecast]) -> [Supplier] {
-  forecasts.filter(each => each.footing is :stranger).map(each => each.supplier)
-}
-
-pub spec fn probe_of(forecasts: [Forecast]) -> Supplier? {
-  forecasts.find_where(each => each.is_probe).map(at => forecasts[at].supplier)
-}
-
-pub spec fn has_one_probe_at_most(forecasts: [Forecast]) -> Bool {
-  every a in forecasts {
-    every b in forecasts {
-      if a.is_probe and b.is_probe { a.supplier == b.supplier }
-    }
-  }
-}
-
-// Whether it has to wait until the others have been asked. Until then nothing is expected of it,
-// or a search would pay for all of them for the sake of a stranger's share.
-pub fn Forecast.is_held_back(self, takes_strangers: Bool) -> Bool {
-  @footing is :stranger and not @is_probe and not takes_strangers
-}
-
-// Whether the budget can't pay for any unasked supplier that isn't a stranger.
-pub fn is_down_to_strangers(forecasts: [Forecast], roster: Roster) -> Bool {
-  claim if forecasts.size == roster.seats.size {
-    result == every at, forecast in forecasts {
-      forecast.footing is :stranger or roster.is_out_of_reach(roster.seats[at], roster.budget)
-    }
-  }
-
-  for at, forecast in forecasts {
-    if forecast.footing is not :stranger and roster.can_ask(at) { return false }
-  }
-
-  true
-}
 
 // Returns the chance that a question which has been open for `waited` is answered within `more`.
 pub fn Forecast.answer_chance(
@@ -136,30 +100,28 @@ pub fn is_enough_coming(
   lacking == 0
 }
 
-// Whether a supplier can be asked that's likely to have `wanted` itineraries, within `time_left`.
+// Whether one of the `askable` suppliers is likely to have `wanted` itineraries within `time_left`.
 pub fn has_backup(
   forecasts: [Forecast],
-  roster: Roster,
+  askable: [Size],
   wanted: Length,
   time_left: Duration,
 ) -> Bool {
-  takes_strangers = is_down_to_strangers(forecasts, roster)
-  for at, forecast in forecasts {
-    if not roster.can_ask(at) or forecast.is_held_back(takes_strangers) { continue }
-    if forecast.may_bring(wanted) < wanted { continue }
-    if forecast.answer_chance(0s, time_left) > 0.5 { return true }
-  }
-
-  false
+  askable.any(at => {
+    forecast = forecasts[at]
+    forecast.may_bring(wanted) == wanted and forecast.answer_chance(0s, time_left) > 0.5
+  })
 }
 
 pub data Gains { by_waiting: F64, by_asking: F64 }
 
 // Estimates the gains between `now` and `until`. There's a forecast for each of the roster's seats,
-// and `contributors` are the suppliers that have made an offer.
+// `askable` has the positions of those that may be asked now, and `contributors` are the suppliers
+// that have made an offer.
 pub fn gains(
   forecasts: [Forecast],
   roster: Roster,
+  askable: [Size],
   contributors: Map<Text, Size>,
   now: Duration,
   until: Duration,
@@ -178,9 +140,8 @@ pub fn gains(
   }
 
   var by_asking = 0.0, best_chance = 0.0
-  takes_strangers = is_down_to_strangers(forecasts, roster)
-  for at, forecast in forecasts {
-    if not roster.can_ask(at) or forecast.is_held_back(takes_strangers) { continue }
+  for at in askable {
+    forecast = forecasts[at]
     chance = forecast.answer_chance(0s, until - now)
     by_asking += chance * forecast.share / (held + coming + forecast.share)
     best_chance = max(best_chance, chance)

@@ -1,10 +1,11 @@
 // Puts a search's suppliers in the order to ask them. The budget may run out anywhere in it.
 
-import ./forecast { Forecast, has_one_probe_at_most, strangers_of }
+import ./forecast { Forecast }
 import ./history { Candidate }
 import ./messages { Request, first_page_due }
 import ./roster { Supplier }
 import ./settings { Settings }
+import ./turns { has_one_probe_at_most, strangers_of }
 
 // The most promising come first and strangers last, with two exceptions. The best that's likely to
 // make the deadline leads, so that slow favorites can't use up the budget and leave the first page

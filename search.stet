@@ -7,16 +7,14 @@ part search/terms, proofs/search
 
 import ./board { Board }
 import ./catalog { Catalog, Length, Quote, Row, RowId }
-import ./forecast {
-  Forecast, Gains, gains, has_backup, has_one_probe_at_most, is_down_to_strangers, is_enough_coming,
-  probe_of, strangers_of,
-}
+import ./forecast { Forecast, Gains, gains, has_backup, is_enough_coming }
 import ./lesson { Lesson, showing, showings }
 import ./messages { BadReport, Event, Page, Request, Step, first_page_due }
 import ./roster { Budget, Outcome, Roster, Seat, Stage, Supplier }
 import ./rules { is_thin, turned_to }
 import ./settings { Settings }
 import ./trips { standard_code }
+import ./turns { has_one_probe_at_most, may_ask, probe_of, strangers_in, strangers_of }
 
 pub type Search {
   request: Request,
@@ -322,7 +320,9 @@ export fn Search.report(edit self, elapsed: Duration, event: Event) -> Step fail
 
   // **Strangers.** Apart from the probe, they only get what nobody else could be paid with.
   claim identical(@forecasts, old @forecasts)
-  claim if succeeds { @had_no_choice(result.ask, event) }
+  claim if succeeds {
+    @had_no_choice(turned_to(result.ask, event, @strangers(), @probe()))
+  }
 
   // A supplier only counts as having answered once its answer is reported.
   claim every at, seat in @roster.seats {

@@ -125,6 +125,7 @@ pub fn Watched.report(edit self, elapsed: Duration, event: Event) -> Step fails 
   }
 
   prove (old @transcript).retries_truly(elapsed, event, step)
+  proof strangers_agree(@search, @transcript, event, step)
   prove catalog_agrees(@search.catalog, @transcript)
   proof if step.publish is some(page) {
     page_agrees(@search.roster, @transcript, page)
@@ -283,6 +284,14 @@ proof fn page_agrees(roster: Roster, transcript: Transcript, page: Page) {
   claim transcript.names_the_missing(page)
 }
 
+proof fn strangers_agree(search: Search, transcript: Transcript, event: Event, step: Step) {
+  require roster_agrees(search.roster, transcript)
+  require search.strangers() == transcript.strangers and search.probe() == transcript.probe
+  require search.roster.budget.fees == transcript.request.budget.fees - transcript.held_back().fees
+  require search.had_no_choice(turned_to(step.ask, event, search.strangers(), search.probe()))
+  claim transcript.keeps_strangers_last(event, step)
+}
+
 proof fn prices_agree(catalog: Catalog, transcript: Transcript, page: Page) {
   require catalog_agrees(catalog, transcript)
   require every row in page.rows {
@@ -371,11 +380,9 @@ proof fn one_more_turn(wave: [Supplier], forecasts: [Forecast], at: Size) {
   require forecasts.all_distinct(each => each.supplier.name)
 
   spec next = forecasts[at]
-  spec before = turned_to(wave, :tick, strangers_of(forecasts), probe_of(forecasts))
-  spec after =
-    turned_to(wave + [next.supplier], :tick, strangers_of(forecasts), probe_of(forecasts))
+  spec before = strangers_in(wave, strangers_of(forecasts), probe_of(forecasts))
 
-  claim after
+  claim strangers_in(wave + [next.supplier], strangers_of(forecasts), probe_of(forecasts))
     == if next.footing is :stranger and not next.is_probe {
       before + [next.supplier]
     } else {
@@ -386,7 +393,7 @@ proof fn one_more_turn(wave: [Supplier], forecasts: [Forecast], at: Size) {
 // Leaving a second question out can only leave fewer strangers, and less in fees.
 proof fn fewer_turns(asked: [Supplier], event: Event, strangers: [Supplier], probe: Supplier?) {
   spec some_of = turned_to(asked, event, strangers, probe)
-  spec all_of = turned_to(asked, :tick, strangers, probe)
+  spec all_of = strangers_in(asked, strangers, probe)
 
   claim some_of.size <= all_of.size
     and some_of.sum(each => each.fee) <= all_of.sum(each => each.fee)

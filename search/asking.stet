@@ -5,7 +5,8 @@ part of search
 // Returns whom to ask after a report. A second question goes first, and is no part of a wave.
 fn Search.ask(edit self, event: Event) -> List<Supplier> {
   proved require not @is_over
-  claim has_asked(result, old @roster, @roster, @now) and @had_no_choice(result, event)
+  claim has_asked(result, old @roster, @roster, @now)
+    and @had_no_choice(turned_to(result, event, @strangers(), @probe()))
   claim every seat in old @roster.seats {
     if seat.standing is not :unasked {
       result.has(seat.supplier)
@@ -25,51 +26,52 @@ fn Search.ask(edit self, event: Event) -> List<Supplier> {
     return [supplier] + wave
   }
 
-  @ask_wave()
+  wave = @ask_wave()
+  proof fewer_turns(wave, event, @strangers(), @probe())
+  wave
 }
 
 // Asks more suppliers, once the earlier ones have replied or had their time.
 fn Search.ask_wave(edit self) -> List<Supplier> {
   proved require not @is_over
   claim is_wave(result, old @roster, @roster, @now)
-  claim @had_no_choice(result, :tick)
+  claim @had_no_choice(strangers_in(result, @strangers(), @probe()))
   claim @roster.is_waiting() == ((old @roster).is_waiting() or not result.is_empty())
   claim if @has_too_little() and not @roster.is_waiting() { @roster.is_exhausted(@roster.budget) }
 
   var wave = List<Supplier>()
   if @now < @next_wave_at and @roster.is_waiting() { return wave }
 
-  var wants_more = @wants_more_suppliers()
-  var takes_strangers = is_down_to_strangers(@forecasts, @roster)
-  for at in 0..@roster.seats.size {
+  // A wave goes down the plan once, so anyone that it has passed over waits for the next.
+  var from = 0
+  while wave.size < @settings.wave_size {
     // So far, all that has happened is that the wave's suppliers were asked.
     invariant is_wave(wave, old @roster, @roster, @now)
-    invariant @had_no_choice(wave, :tick)
-    invariant @roster.seats[at..] == (old @roster.seats)[at..]
-    invariant takes_strangers == every n, forecast in @forecasts {
-      forecast.footing is :stranger or @roster.is_out_of_reach(@roster.seats[n], @roster.budget)
-    }
+    invariant @had_no_choice(strangers_in(wave, @strangers(), @probe()))
+    invariant if not @roster.is_waiting() { wave.is_empty() and from == 0 }
 
-    invariant if @has_too_little() and not @roster.is_waiting() {
-      wave.is_empty() and wants_more and every n in 0..at {
-        @forecasts[n].is_held_back(takes_strangers)
-          or @roster.is_out_of_reach(@roster.seats[n], @roster.budget)
-      }
-    }
-
-    if wave.size >= @settings.wave_size { break }
-    if not wants_more and not @forecasts[at].is_probe { continue }
-
-    // The plan's order isn't enough, since a more can bring others within reach.
-    if @forecasts[at].is_held_back(takes_strangers) { continue }
+    at = @next_to_ask(from) else break
     spec earlier = wave
-    wave.push(@roster.ask(at, @now) else continue)
+    wave.push(@roster.ask(at, @now) else panic("an askable supplier can be paid for"))
     proof one_more_turn(earlier, @forecasts, at)
-    wants_more = @wants_more_suppliers()
-    takes_strangers = is_down_to_strangers(@forecasts, @roster)
+    from = at + 1
   }
 
   // Hopes fade as time passes, so it's worth looking again even if nobody was asked.
   @next_wave_at = @now + @settings.wave_gap
   wave
+}
+
+// Returns the position of the first supplier at or after `from` that may be asked and is worth it.
+// A probe always is.
+fn Search.next_to_ask(self, from: Int) -> Size? {
+  claim never panics
+  claim if result is some(at) { may_ask(@forecasts, @roster, at) }
+  claim if result is none and from == 0 and @has_too_little() and not @roster.is_waiting() {
+    @roster.is_exhausted(@roster.budget)
+  }
+
+  askable = turns.askable(@forecasts, @roster)
+  wants_more = @wants_more_suppliers(askable)
+  askable.first_where(at => at >= from and (wants_more or @forecasts[at].is_probe))
 }

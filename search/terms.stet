@@ -72,8 +72,7 @@ spec fn brings_offers(event: Event, before: Roster) -> Bool {
 
 // Whether, even without the fees of the strangers that were turned to, the budget couldn't pay for
 // anyone else who is still unasked.
-spec fn Search.had_no_choice(self, asked: [Supplier], event: Event) -> Bool {
-  turned = turned_to(asked, event, @strangers(), @probe())
+spec fn Search.had_no_choice(self, turned: [Supplier]) -> Bool {
   fees_left = @roster.budget.fees - @roster.spent.fees + turned.sum(each => each.fee)
   turned.is_empty() or every at, seat in @roster.seats {
     @forecasts[at].footing is :stranger
