@@ -1,16 +1,16 @@
 // Puts a search's suppliers in the order to ask them. The budget may run out anywhere in it.
 
-import ./forecast { Forecast }
+import ./forecast { Footing, Forecast }
 import ./history { Candidate }
 import ./messages { Request, first_page_due }
 import ./roster { Supplier }
 import ./settings { Settings }
 import ./turns { has_one_probe_at_most, strangers_of }
 
-// The most promising come first and strangers last, with two exceptions. The best that's likely to
-// make the deadline leads, so that slow favorites can't use up the budget and leave the first page
-// empty. And one supplier that hasn't been heard from lately moves up as a probe, or else an early
-// loser would never get another chance.
+// Up to three suppliers are picked to go first, and the rest follow by rank:
+// - The *opener*, so that slow favorites can't use up the budget and leave the first page empty.
+// - The *favorite*, so that the probe never takes the place or the fee of the best supplier.
+// - The *probe*, or else an early loser would never get another chance.
 pub fn plan(candidates: [Candidate], request: Request, settings: Settings) -> List<Forecast> {
   claim is_permutation(result.map(each => each.supplier), suppliers_of(candidates))
   claim if candidates.all(each => not each.forecast.is_probe) { has_one_probe_at_most(result) }
@@ -20,54 +20,83 @@ pub fn plan(candidates: [Candidate], request: Request, settings: Settings) -> Li
     }
   }
 
-  var queue = candidates.sorted_by(each => {
-    forecast = each.forecast
-    promise = forecast.share * forecast.answer_chance(0s, request.time_limit)
-    (forecast.footing is :stranger, -promise, forecast.supplier.fee)
-  })
-
-  due = first_page_due(request, settings)
-  fees = request.opening_budget().fees
-
-  // One that has had offers on the route is surer to fill the page than any that hasn't.
-  opener = queue.find_where(
-    each => each.forecast.footing is :regular and can_open(each.forecast, fees, due)
-  ) else queue.find_where(each => can_open(each.forecast, fees, due))
-
-  // A probe never takes the place or the fee of the opener or the favorite. The favorite is the
-  // best that can still be paid for, unless the opener is better.
-  var leaders = 0, fees_left = fees, rivals_end = queue.size
-  if opener is some(at) {
-    move_up(edit queue, at, 0)
-    fees_left -= queue[0].forecast.supplier.fee
-    (leaders, rivals_end) = (1, at + 1)
+  var draft = Draft {
+    queue: ranked(candidates, request.time_limit),
+    fees_left: request.opening_budget().fees,
   }
 
-  favorite = queue[leaders..rivals_end].find_where(each => each.forecast.supplier.fee <= fees_left)
-  if favorite is some(at) {
-    move_up(edit queue, leaders + at, leaders)
-    fees_left -= queue[leaders].forecast.supplier.fee
-    leaders += 1
-  }
+  opener = draft.find_opener(first_page_due(request, settings))
+  draft.pick(opener)
+  draft.pick(draft.find_favorite(opener))
+  probe = draft.find_probe(settings.probe_after)
+  draft.pick(probe)
+  prove is_permutation(draft.queue, candidates)
 
-  probe = most_overdue(queue[leaders..], fees_left, settings.probe_after)
-  if probe is some(at) { move_up(edit queue, leaders + at, leaders) }
-  prove is_permutation(queue, candidates)
-
-  var forecasts = queue.map(each => each.forecast)
+  var forecasts = draft.queue.map(each => each.forecast)
   prove if candidates.all(each => not each.forecast.is_probe) {
     every each in forecasts { not each.is_probe }
   }
 
-  if probe is not none { forecasts[leaders].is_probe = true }
-  proof same_suppliers(forecasts, queue, candidates)
+  if probe is not none { forecasts[draft.picked - 1].is_probe = true }
+  proof same_suppliers(forecasts, draft.queue, candidates)
   forecasts
 }
 
-fn can_open(forecast: Forecast, fees: Int, due: Duration) -> Bool {
-  forecast.footing is not :stranger
-    and forecast.supplier.fee <= fees
-    and forecast.answer_chance(0s, due) >= 0.5
+// Puts the most promising first, the cheaper of equal ones first, and strangers last.
+fn ranked(candidates: [Candidate], time_limit: Duration) -> List<Candidate> {
+  candidates.sorted_by(each => {
+    forecast = each.forecast
+    promise = forecast.share * forecast.answer_chance(0s, time_limit)
+    (forecast.footing is :stranger, -promise, forecast.supplier.fee)
+  })
+}
+
+// A plan that's being made. The first `picked` of its queue have their places, and have had their
+// fees set aside. The rest are still ranked, and its methods' positions are among those.
+type Draft { queue: List<Candidate>, picked: Size = 0, fees_left: Int }
+
+fn Draft.rest(self) -> [Candidate] { @queue[@picked..] }
+fn Draft.can_pay_for(self, each: Candidate) -> Bool { each.forecast.supplier.fee <= @fees_left }
+
+// Gives the next place to the candidate that was found, if one was.
+fn Draft.pick(edit self, found: Size?) {
+  claim is_permutation(@queue, old @queue)
+
+  at = found else return
+  @queue.insert(@picked, @queue.remove(@picked + at))
+  @fees_left -= @queue[@picked].forecast.supplier.fee
+  @picked += 1
+}
+
+// The opener is the best that's likely to make the first page. One that has had offers on the route
+// is surer to fill it than any that hasn't, and a stranger never opens for being quick.
+fn Draft.find_opener(self, due: Duration) -> Size? {
+  @find_in_time(:regular, due) else @find_in_time(:newcomer, due)
+}
+
+fn Draft.find_in_time(self, footing: Footing, due: Duration) -> Size? {
+  @rest().find_where(each => {
+    each.forecast.footing == footing
+      and @can_pay_for(each)
+      and each.forecast.answer_chance(0s, due) >= 0.5
+  })
+}
+
+// The favorite is the best that can still be paid for. There's none if the opener outranked it.
+fn Draft.find_favorite(self, opener: Size?) -> Size? {
+  @rest()[..opener else @rest().size].find_where(each => @can_pay_for(each))
+}
+
+// The probe is the best that has never been heard from, or else the one that's most overdue.
+fn Draft.find_probe(self, probe_after: Int) -> Size? {
+  var found: Size? = none, longest = probe_after - 1
+  for at, each in @rest() {
+    if not @can_pay_for(each) { continue }
+    unheard_for = each.unheard_for else return at
+    if unheard_for > longest { (found, longest) = (at, unheard_for) }
+  }
+
+  found
 }
 
 spec fn suppliers_of(candidates: [Candidate]) -> [Supplier] {
@@ -89,21 +118,4 @@ proof fn same_suppliers(forecasts: [Forecast], queue: [Candidate], candidates: [
 
   permutation_map(queue, candidates, each => each.forecast.supplier)
   prove forecasts.map(each => each.supplier) == suppliers_of(queue)
-}
-
-fn move_up(edit queue: List<Candidate>, from: Size, to: Size) {
-  claim is_permutation(queue, old queue)
-
-  queue.insert(to, queue.remove(from))
-}
-
-fn most_overdue(candidates: [Candidate], max_fee: Int, probe_after: Int) -> Size? {
-  var found: Size? = none, longest = probe_after - 1
-  for at, each in candidates {
-    if each.forecast.supplier.fee > max_fee { continue }
-    unheard_for = each.unheard_for else return at
-    if unheard_for > longest { (found, longest) = (at, unheard_for) }
-  }
-
-  found
 }

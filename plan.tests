@@ -1,4 +1,3 @@
-import ./forecast { Footing }
 import ./roster { Budget, Roster }
 import ./samples { request, usually }
 
