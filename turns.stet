@@ -19,6 +19,7 @@ pub fn askable(forecasts: [Forecast], roster: Roster) -> List<Size> {
 
   takes_strangers = not can_ask_others(forecasts, roster)
   var found = List<Size>()
+  found.reserve(forecasts.size)
   for at, forecast in forecasts {
     invariant if found.is_empty() {
       every n in 0..at {

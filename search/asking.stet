@@ -72,6 +72,7 @@ fn Search.next_to_ask(self, from: Int) -> Size? {
   }
 
   askable = turns.askable(@forecasts, @roster)
-  wants_more = @wants_more_suppliers(askable)
-  askable.first_where(at => at >= from and (wants_more or @forecasts[at].is_probe))
+  next = try askable.first_where(at => at >= from)
+  if @wants_more_suppliers(askable) { return next }
+  askable.first_where(at => at >= from and @forecasts[at].is_probe)
 }
