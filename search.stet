@@ -267,24 +267,10 @@ export fn Search.report(edit self, elapsed: Duration, event: Event) -> Step fail
   // no later question can make that untrue.
   claim if succeeds and result.publish is some(page) { page.is_final or page.is_incomplete }
 
-  // A page with rows is complete exactly when everyone who was asked has answered, and an empty
-  // one when all the suppliers have.
-  claim if succeeds and result.publish is some(page) {
-    page.is_incomplete == any seat in @roster.seats {
-      seat.standing is not :ended(:answered, _)
-        and (seat.standing is not :unasked or page.rows.is_empty())
-    }
-  }
-
-  claim if succeeds and result.publish is some(page) {
-    page.missing == @roster.seats
-      .filter(seat => seat.stage() is not :unasked | :answered)
-      .map(seat => seat.supplier.name)
-  }
+  claim if succeeds and result.publish is some(page) { is_marked_by(page, @roster) }
 
   // Those who count as asked or canceled are the ones that the steps have named, and those who
   // count as having replied are the ones that were reported.
-  claim @roster.seats.size == old @roster.seats.size
   claim if succeeds {
     every at, seat in old @roster.seats {
       @roster.seats[at].stage() == next_stage(seat.stage(), seat.supplier, event, result)
@@ -324,28 +310,13 @@ export fn Search.report(edit self, elapsed: Duration, event: Event) -> Step fail
     @had_no_choice(turned_to(result.ask, event, @strangers(), @probe()))
   }
 
-  // A supplier only counts as having answered once its answer is reported.
-  claim every at, seat in @roster.seats {
-    if seat.standing is :ended(:answered, _) {
-      (old @roster.seats)[at].standing is :ended(:answered, _)
-        or (event is :answered(answer) and answer.supplier == seat.supplier.name)
-    }
-  }
-
   // **Order.** `rows` is what the traveler has. Without a refresh, its rows all stay, in the same
   // order, and nothing comes above or between those that have been seen.
   claim if succeeds {
     @rows == if result.publish is some(page) { page.rows } else { old @rows }
   }
 
-  claim if event is not :refresh {
-    @board.order.filter(id => (old @board.order).has(id)) == old @board.order
-  }
-
-  claim if event is not :refresh {
-    old @board.seen <= @board.seen <= old @rows.size
-      and @board.order[..@board.seen] == (old @board.order)[..@board.seen]
-  }
+  claim if event is not :refresh { only_adds_to(@board, old @board) }
 
   // A view counts unless a refresh has replaced its page.
   claim @refreshed_version
@@ -367,22 +338,11 @@ export fn Search.report(edit self, elapsed: Duration, event: Event) -> Step fail
   claim @rows.all_distinct(row => row.legs)
 
   // **Price.** All the offers in an answer to an open question are recorded, and nothing else is.
-  claim if succeeds
-      and event is :answered(answer)
-      and (old @roster).is_waiting_for(answer.supplier) {
-    @catalog.has_added(old @catalog, answer.supplier, answer.offers)
-  } else {
-    identical(@catalog, old @catalog)
-  }
+  claim if succeeds { @has_recorded(old self, event) }
 
   // No page goes out with a price that has since been bettered, and each row has the supplier and
   // the reference that came with its price.
-  claim if succeeds and result.publish is some(page) {
-    every row in page.rows {
-      @catalog.quotes.get(row.legs)
-        == Quote { price: row.price, supplier: row.supplier, reference: row.reference }
-    }
-  }
+  claim if succeeds and result.publish is some(page) { has_latest_prices(page.rows, @catalog) }
 
   // Every page has the cheapest itineraries. The first has just those, in order, as does a
   // refresh's.

@@ -20,7 +20,7 @@ pub type Watched { search: Search, transcript: ProofOnly<Transcript> }
   claim @search.is_over or (@search.now < @search.ends_at and not @search.is_stopped)
   claim @search.is_extended == (@transcript.length is not none)
   claim @search.length == (@transcript.length else @transcript.request.page_size)
-  claim if @search.is_over { has_latest_prices(@search) }
+  claim if @search.is_over { has_latest_prices(@search.rows, @search.catalog) }
   claim if @transcript.pages.last() is some(page) and is_last_word(page) {
     @search.rows.size == @search.catalog.quotes.size and not @search.has_anyone_to_ask()
   }
@@ -137,13 +137,6 @@ pub fn Watched.report(edit self, elapsed: Duration, event: Event) -> Step fails 
   }
 
   step
-}
-
-spec fn has_latest_prices(search: Search) -> Bool {
-  every row in search.rows {
-    search.catalog.quotes.get(row.legs)
-      == Quote { price: row.price, supplier: row.supplier, reference: row.reference }
-  }
 }
 
 spec fn roster_agrees(roster: Roster, transcript: Transcript) -> Bool {
@@ -272,14 +265,7 @@ proof fn seat_follows(
 
 proof fn page_agrees(roster: Roster, transcript: Transcript, page: Page) {
   require roster_agrees(roster, transcript)
-  require page.is_incomplete == any seat in roster.seats {
-    seat.standing is not :ended(:answered, _)
-      and (seat.standing is not :unasked or page.rows.is_empty())
-  }
-
-  require page.missing == roster.seats
-    .filter(seat => seat.stage() is not :unasked | :answered)
-    .map(seat => seat.supplier.name)
+  require is_marked_by(page, roster)
   claim transcript.is_marked_truly(page)
   claim transcript.names_the_missing(page)
 }
@@ -294,11 +280,7 @@ proof fn strangers_agree(search: Search, transcript: Transcript, event: Event, s
 
 proof fn prices_agree(catalog: Catalog, transcript: Transcript, page: Page) {
   require catalog_agrees(catalog, transcript)
-  require every row in page.rows {
-    catalog.quotes.get(row.legs)
-      == Quote { price: row.price, supplier: row.supplier, reference: row.reference }
-  }
-
+  require has_latest_prices(page.rows, catalog)
   claim transcript.has_lowest_prices(page)
 }
 

@@ -7,23 +7,12 @@ fn Search.next_page(edit self, is_ending: Bool, event: Event) -> Page? {
   proved require if is_ending { not @roster.is_waiting() }
   claim @is_over == (old @is_over or is_ending)
   claim if @now >= @request.deadline { @version > 0 }
-  claim if result is some(page) {
-    page.is_incomplete == any seat in @roster.seats {
-      seat.standing is not :ended(:answered, _)
-        and (seat.standing is not :unasked or page.rows.is_empty())
-    }
-  }
-
+  claim if result is some(page) { is_marked_by(page, @roster) }
   claim if result is some(page) and page.rows.is_empty() { @contributors.is_empty() }
   claim if result is some(page) { page.rows.size >= min(@length, @catalog.quotes.size) }
 
   claim if event is not :refresh {
-    @board.order.filter(id => (old @board.order).has(id)) == old @board.order
-  }
-
-  claim if event is not :refresh {
-    @board.seen == old @board.seen
-      and @board.order[..@board.seen] == (old @board.order)[..@board.seen]
+    only_adds_to(@board, old @board) and @board.seen == old @board.seen
   }
 
   if @version == 0 {

@@ -18,14 +18,7 @@ fn Search.record(edit self, event: Event, now: Duration) fails BadReport {
     }
   }
 
-  claim if succeeds
-      and event is :answered(answer)
-      and (old @roster).is_waiting_for(answer.supplier) {
-    @catalog.has_added(old @catalog, answer.supplier, answer.offers)
-  } else {
-    identical(@catalog, old @catalog)
-  }
-
+  claim if succeeds { @has_recorded(old self, event) } else { identical(@catalog, old @catalog) }
   claim if succeeds {
     @asked_since_offers
       == if brings_offers(event, old @roster) { [] } else { old @asked_since_offers }

@@ -70,6 +70,42 @@ spec fn brings_offers(event: Event, before: Roster) -> Bool {
     and not answer.offers.is_empty()
 }
 
+// Whether the catalog has gained all the offers of an answer to an open question, and nothing else.
+spec fn Search.has_recorded(self, before: Search, event: Event) -> Bool {
+  if event is :answered(answer) and before.roster.is_waiting_for(answer.supplier) {
+    @catalog.has_added(before.catalog, answer.supplier, answer.offers)
+  } else {
+    identical(@catalog, before.catalog)
+  }
+}
+
+// Whether each row has the best price, with the supplier and the reference that came with it.
+spec fn has_latest_prices(rows: [Row], catalog: Catalog) -> Bool {
+  every row in rows {
+    catalog.quotes.get(row.legs)
+      == Quote { price: row.price, supplier: row.supplier, reference: row.reference }
+  }
+}
+
+// Whether a page names just those who were asked and haven't answered, and is marked if there are
+// any. An empty page is marked unless all the suppliers have answered.
+spec fn is_marked_by(page: Page, roster: Roster) -> Bool {
+  missing = roster.seats.filter(seat => seat.stage() is not :unasked | :answered)
+  page.missing == missing.map(seat => seat.supplier.name)
+    and page.is_incomplete == any seat in roster.seats {
+      seat.standing is not :ended(:answered, _)
+        and (seat.standing is not :unasked or page.rows.is_empty())
+    }
+}
+
+// Whether all of the earlier rows stay, in the same order, and nothing has come above or between
+// those that have been seen.
+spec fn only_adds_to(board: Board, before: Board) -> Bool {
+  board.order.filter(id => before.order.has(id)) == before.order
+    and before.seen <= board.seen <= before.order.size
+    and board.order[..board.seen] == before.order[..board.seen]
+}
+
 // Whether, even without the fees of the strangers that were turned to, the budget couldn't pay for
 // anyone else who is still unasked.
 spec fn Search.had_no_choice(self, turned: [Supplier]) -> Bool {
