@@ -53,7 +53,7 @@ pub fn Catalog.add(edit self, supplier: Str, offer: Offer) {
   claim @quotes.size >= old @quotes.size
   claim every id in 0..old @quotes.size { @quotes.key_at(id) == (old @quotes).key_at(id) }
 
-  // **Price.** This itinerary gets the lower of its two prices, and the others keep theirs.
+  // Rule 6. This itinerary gets the lower of its two prices, and the others keep theirs.
   spec key = standard_legs(offer.legs)
   claim @quotes.get(key) is some(quote)
     and quote.price == min(offer.price, (old @quotes).get(key)?.price else offer.price)

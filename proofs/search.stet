@@ -274,7 +274,7 @@ proof fn strangers_agree(search: Search, transcript: Transcript, event: Event, s
   require roster_agrees(search.roster, transcript)
   require search.strangers() == transcript.strangers and search.probe() == transcript.probe
   require search.roster.budget.fees == transcript.request.budget.fees - transcript.held_back().fees
-  require search.had_no_choice(turned_to(step.ask, event, search.strangers(), search.probe()))
+  require search.keeps_strangers_last(event, step)
   claim transcript.keeps_strangers_last(event, step)
 }
 

@@ -6,7 +6,16 @@ part of search
 fn Search.next_page(edit self, is_ending: Bool, event: Event) -> Page? {
   proved require if is_ending { not @roster.is_waiting() }
   claim @is_over == (old @is_over or is_ending)
+  claim if result is some(page) { page.is_final == @is_over } else { not is_ending }
+  claim if result is some(page) {
+    page.has_more == (page.rows.size < @catalog.quotes.size or @has_anyone_to_ask())
+  }
+
   claim if @now >= @request.deadline { @version > 0 }
+  claim if old @version == 0 and result is some(page) and is_thin(page, @usual_count) {
+    is_ending or @now >= @request.deadline - @settings.timer_margin
+  }
+
   claim if result is some(page) { is_marked_by(page, @roster) }
   claim if result is some(page) and page.rows.is_empty() { @contributors.is_empty() }
   claim if result is some(page) { page.rows.size >= min(@length, @catalog.quotes.size) }

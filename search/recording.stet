@@ -3,7 +3,18 @@
 part of search
 
 fn Search.record(edit self, event: Event, now: Duration) fails BadReport {
-  claim @suppliers() == (old self).suppliers()
+  claim @suppliers() == (old self).suppliers() and @roster.spent == old @roster.spent
+
+  spec is_more = (old self).is_more(event)
+  spec reopens = (old self).is_reopened_by(event)
+  claim @is_extended == (old @is_extended or is_more)
+  claim @is_over == (old @is_over and not reopens) and @is_reopened == (old @is_reopened or reopens)
+  claim if is_more {
+    @length == old @rows.size + @request.page_size and @board.seen == old @rows.size
+  } else {
+    @length == old @length and @roster.budget == old @roster.budget
+  }
+
   claim if succeeds {
     every at, seat in old @roster.seats {
       @roster.seats[at].stage() == stage_after_reply(seat.stage(), seat.supplier, event)

@@ -3,6 +3,10 @@
 part of search
 
 fn Search.lesson(self) -> Lesson? {
+  claim if result is some(taught) and taught.showings.any(showing => showing.timing.is_answer) {
+    any seat in @roster.seats { seat.stage() is :answered }
+  }
+
   // Finding nothing without asking says nothing of the route, and would lower its usual count.
   if @roster.spent.queries == 0 { return none }
 

@@ -1,4 +1,4 @@
-// The words that a search's claims use. None of this is built.
+// The smaller terms that a search's claims are made of. None of this is built.
 
 part of search
 
@@ -29,6 +29,18 @@ spec fn Search.is_short(self) -> Bool { @is_extended and @catalog.quotes.size < 
 
 spec fn Search.has_anyone_to_ask(self) -> Bool {
   not @is_stopped and not @roster.is_exhausted(@request.budget)
+}
+
+// Before the first page, a more or a refresh is only a tick.
+spec fn Search.is_more(self, event: Event) -> Bool { event is :more and @version > 0 }
+spec fn Search.is_refresh(self, event: Event) -> Bool { event is :refresh and @version > 0 }
+
+spec fn Search.is_left_short_by(self, event: Event) -> Bool {
+  @is_more(event) and @catalog.quotes.size < @rows.size + @request.page_size
+}
+
+spec fn Search.is_reopened_by(self, event: Event) -> Bool {
+  @is_left_short_by(event) and @is_over and @has_anyone_to_ask()
 }
 
 // Where a supplier stands after a report, going only by what the frontend said and was told.
