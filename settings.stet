@@ -9,7 +9,8 @@ pub data Settings {
   // How long to wait for a wave's answers before asking more suppliers.
   wave_gap: Duration = 150ms,
 
-  // The least time between a page and an update to it, apart from the final page and a refresh.
+  // The least time between a page and an update to it. It doesn't hold up the final page, one that
+  // a refresh or a more brings, or an update to an empty page.
   update_gap: Duration = 750ms,
 
   // How long before the deadline the first page is due, to allow for a timer that fires late.
