@@ -141,7 +141,7 @@ export fn Search.report(edit self, elapsed: Duration, event: Event) -> Step fail
   claim if succeeds { @shows_lowest_prices(old self, event, result) }  // Rule 6
   claim if succeeds { @does_not_give_up(old self, result) }            // Rule 7
   claim if succeeds { @offers_more_truly(result) }                     // Rule 8
-  claim if succeeds { @retries_truly(old self, event, result) }        // Rule 9
+  claim if succeeds { @retries_truly(old self, event, result.ask) }    // Rule 9
   claim if succeeds { @keeps_strangers_last(event, result) }           // Rule 10
   claim if succeeds { @invents_no_answer(result) }                     // Rule 11
 
@@ -166,14 +166,7 @@ export fn Search.report(edit self, elapsed: Duration, event: Event) -> Step fail
       and any seat in @roster.seats { seat.supplier == supplier and seat.stage() is :waiting }
   }
 
-  prove every seat in old @roster.seats {
-    if seat.standing is not :unasked {
-      ask.has(seat.supplier)
-        == (is_dropped(seat, event, now, @retry_window())
-          and not must_end
-          and (old @roster).can_afford(seat.supplier))
-    }
-  }
+  prove @retries_truly(old self, event, ask)
 
   is_ending = not @is_over and (must_end or @is_done())
   prove ask.is_empty() or not is_ending
@@ -182,12 +175,8 @@ export fn Search.report(edit self, elapsed: Duration, event: Event) -> Step fail
   }
 
   cancel = if is_ending { @roster.cancel_all(now) } else { [] }
+  prove were_open(cancel, old @roster, event)
   publish = @next_page(is_ending, event)
-  prove if publish is some(page)
-      and (page.rows.is_empty() or is_thin(page, @usual_count) or @is_short()) {
-    @has_too_little()
-  }
-
   lesson = if is_ending and not @is_reopened { @lesson() } else { none }
   Step { ask, cancel, publish, wake_at: @wake_at(), lesson }
 }

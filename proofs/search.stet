@@ -357,6 +357,20 @@ proof fn all_shown_agrees(search: Search, transcript: Transcript, page: Page) {
     == every legs, _ in quotes { page.rows.any(row => row.legs == legs) }
 }
 
+proof fn wave_grows(
+  wave: [Supplier],
+  next: Supplier,
+  first: Roster,
+  earlier: Roster,
+  later: Roster,
+  now: Duration,
+) {
+  require is_wave(wave, first, earlier, now), is_wave([next], earlier, later, now)
+  claim is_wave(wave + [next], first, later, now)
+
+  prove not wave.has(next)
+}
+
 proof fn one_more_turn(wave: [Supplier], forecasts: [Forecast], at: Size) {
   require at < forecasts.size and has_one_probe_at_most(forecasts)
   require forecasts.all_distinct(each => each.supplier.name)

@@ -26,9 +26,7 @@ fn Search.ask(edit self, event: Event) -> List<Supplier> {
     return [supplier] + wave
   }
 
-  wave = @ask_wave()
-  proof fewer_turns(wave, event, @strangers(), @probe())
-  wave
+  @ask_wave()
 }
 
 // Asks more suppliers, once the earlier ones have replied or had their time.
@@ -51,9 +49,12 @@ fn Search.ask_wave(edit self) -> List<Supplier> {
     invariant if not @roster.is_waiting() { wave.is_empty() and from == 0 }
 
     at = @next_to_ask(from) else break
-    spec earlier = wave
-    wave.push(@roster.ask(at, @now) else panic("an askable supplier can be paid for"))
-    proof one_more_turn(earlier, @forecasts, at)
+    proof one_more_turn(wave, @forecasts, at)
+    spec earlier = @roster
+    supplier = @roster.ask(at, @now) else panic("an askable supplier can be paid for")
+    prove is_wave([supplier], earlier, @roster, @now)
+    proof wave_grows(wave, supplier, old @roster, earlier, @roster, @now)
+    wave.push(supplier)
     from = at + 1
   }
 

@@ -118,8 +118,7 @@ spec fn Search.shows_lowest_prices(self, before: Search, event: Event, step: Ste
 spec fn Search.does_not_give_up(self, before: Search, step: Step) -> Bool {
   page = step.publish else return true
   ends_by_choice = page.is_final and not (before.is_over or @is_stopped or @now >= @ends_at)
-  lacks_rows = page.rows.is_empty() or is_thin(page, @usual_count) or @is_short()
-  not (ends_by_choice and lacks_rows)
+  not (ends_by_choice and @lacks_rows(page))
     or (step.cancel.is_empty() and @roster.is_exhausted(@roster.budget))
 }
 
@@ -131,10 +130,10 @@ spec fn Search.offers_more_truly(self, step: Step) -> Bool {
 
 // Rule 9. A supplier is asked again exactly when this report is that it has dropped its first
 // question, and there's time and budget left.
-spec fn Search.retries_truly(self, before: Search, event: Event, step: Step) -> Bool {
+spec fn Search.retries_truly(self, before: Search, event: Event, asked: [Supplier]) -> Bool {
   every seat in before.roster.seats {
     if seat.standing is not :unasked {
-      step.ask.has(seat.supplier)
+      asked.has(seat.supplier)
         == (is_dropped(seat, event, @now, @retry_window())
           and not @is_stopped
           and @now < @ends_at
@@ -223,11 +222,7 @@ spec fn Search.cancels_with_cause(self, before: Search, event: Event, step: Step
   @asked_since_offers == earlier + step.ask
     and (step.cancel.is_empty() or (is_ending and step.ask.is_empty()))
     and (is_cut_short or every supplier in step.cancel { not @asked_since_offers.has(supplier) })
-    and every supplier in step.cancel {
-      any seat in before.roster.seats {
-        seat.supplier == supplier and stage_after_reply(seat.stage(), supplier, event) is :waiting
-      }
-    }
+    and were_open(step.cancel, before.roster, event)
 }
 
 // A search gives one lesson, as it first ends, unless it has asked nobody or is stopped before its

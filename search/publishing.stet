@@ -18,6 +18,7 @@ fn Search.next_page(edit self, is_ending: Bool, event: Event) -> Page? {
 
   claim if result is some(page) { is_marked_by(page, @roster) }
   claim if result is some(page) and page.rows.is_empty() { @contributors.is_empty() }
+  claim if result is some(page) and @lacks_rows(page) { @has_too_little() }
   claim if result is some(page) { page.rows.size >= min(@length, @catalog.quotes.size) }
 
   claim if event is not :refresh {

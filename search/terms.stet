@@ -27,6 +27,10 @@ spec fn Search.probe(self) -> Supplier? { probe_of(@forecasts) }
 
 spec fn Search.is_short(self) -> Bool { @is_extended and @catalog.quotes.size < @length }
 
+spec fn Search.lacks_rows(self, page: Page) -> Bool {
+  page.rows.is_empty() or is_thin(page, @usual_count) or @is_short()
+}
+
 spec fn Search.has_anyone_to_ask(self) -> Bool {
   not @is_stopped and not @roster.is_exhausted(@request.budget)
 }
@@ -54,6 +58,15 @@ spec fn stage_after_reply(before: Stage, supplier: Supplier, event: Event) -> St
     :answered(answer) if before is :waiting and answer.supplier == supplier.name => :answered
     :failed(name) if before is :waiting and name == supplier.name => :failed
     else => before
+  }
+}
+
+// Whether each of these suppliers had a question open before a report, and still has after it.
+spec fn were_open(suppliers: [Supplier], before: Roster, event: Event) -> Bool {
+  every supplier in suppliers {
+    any seat in before.seats {
+      seat.supplier == supplier and stage_after_reply(seat.stage(), supplier, event) is :waiting
+    }
   }
 }
 
